@@ -1,0 +1,3 @@
+# Chiller Plant Sequencer
+
+A simulated chiller plant, served over Modbus TCP.

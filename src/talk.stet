@@ -1,0 +1,49 @@
+// Handles one connection: it reads each frame, carries out the request, and sends the reply.
+import net
+import shared_state { SharedState }
+import server/listener
+import ./holding_registers
+import ./modbus { Exception, Span }
+import ./plant { Plant }
+
+// Each write runs on a draft of the plant, so one that fails partway changes nothing.
+pub shared port Shared = SharedState<Plant>
+
+pub const options: listener.Options = listener.Options {
+  files_per_connection: 0,
+  shutdown_timeout: 4s,
+}
+
+pub fn handle_connection(edit connection: listener.Connection) {
+  loop {
+    connection.mark_idle()  // A shutdown doesn't wait for a connection that is between requests.
+
+    // After a bad header there's no telling where the next frame begins, so the connection ends.
+    header = modbus.parse_header(connection.read_exact(modbus.header_size)) else return
+    pdu = connection.read_exact(header.pdu_size)
+    function = pdu[0]
+    reply = answer(function, pdu[1..]) catch e { modbus.exception_reply(function, e) }
+    connection.send(header.frame(reply))
+  }
+}
+
+fn answer(function: u8, body: [u8]) -> List<u8> fails Exception {
+  match modbus.parse_request(function, body) {
+    :read_holding_registers(span) =>
+      modbus.registers_reply(function, read_span(span, holding_registers.get))
+    :write_registers(start, values) => {
+      shared_state.change(Shared, (plant, _) => holding_registers.write(edit plant, start, values))
+      modbus.write_reply(function, body)
+    }
+  }
+}
+
+// All the values come from the same instant.
+fn read_span<T: Plain>(span: Span, get: fn(Plant, Int) -> T fails Exception) -> List<T>
+    fails Exception {
+  snapshot = shared_state.read(Shared, plant => plant)
+  List.filled_by(span.count, i => get(snapshot, span.start + i))
+}
+
+// Modbus has no message for closing a connection.
+pub fn send_goodbye(_socket: net.Conn, _reason: listener.EndReason) {}
