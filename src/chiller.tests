@@ -1,0 +1,78 @@
+// Returns the seconds until the chiller is in this stage.
+fn Chiller.time_to(edit self, stage: Stage, order: Order) -> Int {
+  for second in 0..2000 {
+    if @stage == stage { return second }
+    @tick(order)
+  }
+
+  panic("it never reached that stage")
+}
+
+fn carrying(model: Model) -> Chiller {
+  var chiller = Chiller(model)
+  _ = chiller.time_to(:carrying, :run)
+  chiller
+}
+
+test "valves, pumps and compressor start in order" {
+  var chiller = Chiller(:screw)
+  expect chiller.time_to(:opening_valves, :run) == 1
+  expect chiller.time_to(:starting_condenser_pump, :run) == 20
+  expect chiller.time_to(:proving_flow, :run) == 5
+  expect chiller.time_to(:loading, :run) == 11
+  expect chiller.time_to(:carrying, :run) == 120
+}
+
+test "the pumps run on after a stop, and the valves close last" {
+  var chiller = carrying(:screw)
+  expect chiller.time_to(:pump_run_on, :stop) == 1
+  expect chiller.time_to(:closing_valves, :stop) == 30
+  expect chiller.time_to(:off, :stop) == 20
+  expect chiller.valve_travel == 0
+}
+
+test "a prepared chiller waits for its order for as long as it takes" {
+  var chiller = Chiller(:screw)
+  for _ in 0..500 { chiller.tick(:prepare) }
+  expect chiller.time_to(:loading, :run) == 1
+}
+
+test "it rests in full whatever stopped it" {
+  var chiller = carrying(each(Model.all))
+  match each(0..4) {
+    0 => chiller.tick(:stop)
+    1 => chiller.lose_power()
+    2 => chiller.trip_for(:by_caller)
+    else => chiller.set_pump_broken(true)
+  }
+
+  expect not chiller.is_running()
+  chiller.set_pump_broken(false)
+  chiller.reset()
+  expect chiller.time_to(:loading, :run) == chiller.model.rest_time + 1
+}
+
+test "a start without flow trips, and stays locked out until it's reset" {
+  var chiller = Chiller(:scroll)
+  chiller.set_pump_broken(true)
+  expect chiller.time_to(:closing_valves, :run) == 1 + 20 + 5 + 30
+  expect chiller.trip == :no_flow
+
+  chiller.set_pump_broken(false)
+  for _ in 0..100 { chiller.tick(:run) }
+  expect chiller.stage == :off
+  chiller.reset()
+  expect chiller.time_to(:loading, :run) == 37
+}
+
+test "no pump starts behind stuck valves" {
+  var chiller = Chiller(:scroll)
+  for _ in 0..each(0, 19) { chiller.tick(:run) }
+  chiller.set_valves_stuck(true)
+  for _ in 0..100 {
+    chiller.tick(:run)
+    expect not chiller.stage.condenser_pump
+  }
+
+  expect chiller.trip == :valves_not_open
+}
