@@ -1,9 +1,10 @@
 // The numbers that callers set.
 import ./modbus { Exception }
 import ./plant { Heat, Plant }
+import ./weather { AirTemperature, Humidity, Weather }
 
 // In the order of their addresses, from 0.
-type Register = | heat
+type Register = heat | outdoor_temperature | humidity
 
 fn register_at(address: Int) -> Register fails Exception {
   Register.all.get(address) else fail Exception.illegal_address
@@ -12,6 +13,8 @@ fn register_at(address: Int) -> Register fails Exception {
 pub fn get(plant: Plant, address: Int) -> u16 fails Exception {
   match register_at(address) {
     :heat => u16(plant.heat)
+    :outdoor_temperature => modbus.from_signed(plant.weather.temperature)
+    :humidity => u16(plant.weather.humidity)
   }
 }
 
@@ -19,9 +22,19 @@ pub fn get(plant: Plant, address: Int) -> u16 fails Exception {
 pub fn write(edit plant: Plant, start: u16, values: [u16]) fails Exception {
   // Modbus reports a bad address ahead of a bad value.
   registers = List.filled_by(values.size, i => register_at(start + i))
-  for i, register in registers {
-    match register {
-      :heat => plant.heat = Heat.of(values[i]) else fail Exception.illegal_value
+  for i, register in registers { set(edit plant, register, values[i]) }
+}
+
+fn set(edit plant: Plant, register: Register, value: u16) fails Exception {
+  match register {
+    :heat => plant.heat = Heat.of(value) else fail Exception.illegal_value
+    :outdoor_temperature => {
+      temperature = AirTemperature.of(modbus.to_signed(value)) else fail Exception.illegal_value
+      plant.set_weather(Weather { ..plant.weather, temperature })
+    }
+    :humidity => {
+      humidity = Humidity.of(value) else fail Exception.illegal_value
+      plant.set_weather(Weather { ..plant.weather, humidity })
     }
   }
 }

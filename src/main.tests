@@ -79,3 +79,18 @@ test "a shutdown doesn't wait for an idle client" with scenarios {
     expect elapsed_ms < 1000
   })
 }
+
+fn set_registers(start: u16, values: [u16]) -> List<u8> {
+  ask(pdu(16, [start, u16(values.size)]) + pdu(u8(2 * values.size), values))
+}
+
+test "heat and weather are written together or not at all" with scenarios {
+  with_server(() => {
+    minus_five_degrees: u16 = 65486
+    expect set_registers(0, [700, minus_five_degrees, 80]) == pdu(16, [0, 3])
+    expect set_registers(0, [900, 300, 101]) == [0x90, 3]
+    expect set_registers(0, [900, 551, 10]) == [0x90, 3]
+    expect set_registers(0, [9999, 0, 0, 0, 0, 0]) == [0x90, 2]
+    expect [holding(0), holding(1), holding(2)] == [700, minus_five_degrees, 80]
+  })
+}

@@ -102,3 +102,12 @@ pub fn Header.frame(self, pdu: [u8]) -> List<u8> {
   frame.extend(pdu)
   frame
 }
+
+// A register holds a signed number in two's complement.
+pub fn from_signed(number: Int) -> u16 {
+  require -32768 <= number <= 32767
+
+  u16.wrap(number)
+}
+
+pub fn to_signed(register: u16) -> Int { i16.wrap(register) }
