@@ -8,13 +8,46 @@ pub type ChillerId = Int where 0 <= it < chiller_count
 
 pub type Seconds = u16
 
-// A chiller's capacity grows from its minimum load over `loading_time`, after its compressor
-// starts.
-pub table Model | capacity: u16 | min_load: u16 | loading_time: Seconds | rest_time: Seconds {
-  centrifugal   | 2000          | 600           | 180                   | 900
-  magnetic      | 1400          | 280           | 60                    | 300
-  screw         | 1000          | 250           | 120                   | 600
-  scroll        | 500           | 50            | 30                    | 180
+// After its compressor starts, what a chiller can make grows from `min_load` to `capacity` over
+// `loading_time`. It has two pumps, and each draws `pump_kw`.
+pub table Model | capacity: u16 | min_load: u16 | loading_time: Seconds | rest_time: Seconds
+    | pump_kw: u8 | curve: Curve {
+  centrifugal | 2000 | 600 | 180 | 900 | 20 | :best_near_full
+  magnetic    | 1400 | 280 | 60  | 300 | 15 | :best_at_part_load
+  screw       | 1000 | 250 | 120 | 600 | 9  | :middling
+  scroll      | 500  | 50  | 30  | 180 | 5  | :flat
 }
 
 pub fn model_of(id: ChillerId) -> Model { Model.all[id] }
+
+// An efficiency curve. At a fraction x of its capacity, a compressor draws
+// `fixed + linear * x + square * x^2` thousandths of `full_kw`. That's with condenser water at 30
+// C, and each degree more or less changes it by `per_degree` thousandths.
+pub table Curve     | full_kw: u16 | fixed: u16 | linear: u16 | square: u16 | per_degree: u8 {
+  best_near_full    | 310          | 180        | 330         | 490         | 22
+  best_at_part_load | 240          | 70         | 280         | 650         | 32
+  middling          | 175          | 160        | 540         | 300         | 20
+  flat              | 105          | 40         | 860         | 100         | 16
+}
+
+// A tower's capacity is the cooling whose heat it can reject, compressors' heat included.
+pub table Tower | capacity: u16 | fan_kw: u8 {
+  large         | 2500          | 30
+  medium        | 1600          | 18
+  small         | 900           | 8
+}
+
+// A combination of towers, with a bit for each.
+pub data Towers { bits: u8 = 0 } where bits <= all_tower_bits
+
+pub const all_tower_bits: u8 = 0b111
+
+pub fn Towers.has(self, tower: Tower) -> Bool { ((@bits >> Int(tower)) & 1) == 1 }
+
+pub fn Towers.capacity(self) -> Int {
+  Tower.all.sum(tower => if @has(tower) { Int(tower.capacity) } else { 0 })
+}
+
+pub fn Towers.fan_kw(self) -> Int {
+  Tower.all.sum(tower => if @has(tower) { Int(tower.fan_kw) } else { 0 })
+}

@@ -1,0 +1,59 @@
+// The electricity that it takes to make cooling, and the towers that take the least.
+import ./equipment { Model, Towers, all_tower_bits, chiller_count, model_of }
+import ./sharing { Loads }
+import ./weather { WetBulb }
+
+const rated_condenser_water = 300
+const coldest_condenser_water = 150  // A bypass around the towers keeps it this warm.
+
+// How far above the wet bulb the towers' water is when they're idle, and how much a full load adds.
+const idle_approach = 20
+const loaded_approach = 80
+
+pub fn compressor_watts(model: Model, load: u16, condenser_water: Int) -> Int {
+  if load == 0 { return 0 }
+  curve = model.curve
+  part = Int(load) * 1000 / model.capacity
+  for_load = curve.fixed + (curve.linear * part * 1000 + curve.square * part * part) / 1_000_000
+  for_water = 1000 + curve.per_degree * (condenser_water - rated_condenser_water) / 10
+  curve.full_kw * for_load * for_water / 1000
+}
+
+// The temperature of the water that these towers send back to the chillers.
+pub fn condenser_water(towers: Towers, loads: Loads, wet_bulb: WetBulb) -> Int {
+  capacity = towers.capacity()
+  rise = if capacity == 0 { 0 } else { loaded_approach * sharing.total(loads) / capacity }
+  max(wet_bulb + idle_approach + rise, coldest_condenser_water)
+}
+
+// Another tower costs its fan's power, and saves some of the compressors' by making colder water.
+pub fn compressor_and_fan_watts(towers: Towers, loads: Loads, wet_bulb: WetBulb) -> Int {
+  water = condenser_water(towers, loads, wet_bulb)
+  var watts = 1000 * towers.fan_kw()
+  for id in 0..chiller_count { watts += compressor_watts(model_of(id), loads[id], water) }
+  watts
+}
+
+pub fn cheapest_towers(loads: Loads, wet_bulb: WetBulb) -> Towers {
+  claim every other: Towers {
+    if other.capacity() >= sharing.total(loads) {
+      result.capacity() >= sharing.total(loads)
+        and compressor_and_fan_watts(result, loads, wet_bulb)
+          <= compressor_and_fan_watts(other, loads, wet_bulb)
+    }
+  }
+
+  var best = Towers { bits: all_tower_bits }
+  var least_watts = compressor_and_fan_watts(best, loads, wet_bulb)
+  for bits in 0..all_tower_bits {
+    towers = Towers { bits }
+    if towers.capacity() < sharing.total(loads) { continue }
+    watts = compressor_and_fan_watts(towers, loads, wet_bulb)
+    if watts < least_watts {
+      best = towers
+      least_watts = watts
+    }
+  }
+
+  best
+}
