@@ -37,6 +37,24 @@ pub table Tower | capacity: u16 | fan_kw: u8 {
   small         | 900           | 8
 }
 
+// A combination of chillers, with a bit for each.
+pub data Lineup { bits: u8 = 0 } where bits < lineup_count
+
+pub const lineup_count: u8 = 1 << chiller_count
+
+pub fn Lineup.has(self, id: ChillerId) -> Bool { ((@bits >> id) & 1) == 1 }
+
+pub fn Lineup.capacity(self) -> Int {
+  var total = 0
+  for id in 0..chiller_count {
+    if @has(id) { total += model_of(id).capacity }
+  }
+
+  total
+}
+
+pub fn Lineup.includes(self, other: Lineup) -> Bool { (@bits & other.bits) == other.bits }
+
 // A combination of towers, with a bit for each.
 pub data Towers { bits: u8 = 0 } where bits <= all_tower_bits
 

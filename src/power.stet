@@ -3,27 +3,32 @@ import ./equipment { Model, Towers, all_tower_bits, chiller_count, model_of }
 import ./sharing { Loads }
 import ./weather { WetBulb }
 
-const rated_condenser_water = 300
-const coldest_condenser_water = 150  // A bypass around the towers keeps it this warm.
+// Condenser water is in thousandths of a degree, and fractions are in millionths. With anything
+// coarser, rounding would swap two lineups back and forth as the load passed their crossover.
+const million = 1_000_000
+const rated_condenser_water = 30_000
+const coldest_condenser_water = 15_000  // A bypass around the towers keeps it this warm.
 
 // How far above the wet bulb the towers' water is when they're idle, and how much a full load adds.
-const idle_approach = 20
-const loaded_approach = 80
+const idle_approach = 2000
+const loaded_approach = 8000
 
 pub fn compressor_watts(model: Model, load: u16, condenser_water: Int) -> Int {
   if load == 0 { return 0 }
   curve = model.curve
-  part = Int(load) * 1000 / model.capacity
-  for_load = curve.fixed + (curve.linear * part * 1000 + curve.square * part * part) / 1_000_000
-  for_water = 1000 + curve.per_degree * (condenser_water - rated_condenser_water) / 10
-  curve.full_kw * for_load * for_water / 1000
+  part = Int(load) * million / model.capacity
+  for_load = (
+    Int(curve.fixed) * million + curve.linear * part + curve.square * (part * part / million)
+  ) / 1000
+  for_water = million + curve.per_degree * (condenser_water - rated_condenser_water)
+  1000 * Int(curve.full_kw) * (for_load * for_water / million) / million
 }
 
 // The temperature of the water that these towers send back to the chillers.
 pub fn condenser_water(towers: Towers, loads: Loads, wet_bulb: WetBulb) -> Int {
   capacity = towers.capacity()
   rise = if capacity == 0 { 0 } else { loaded_approach * sharing.total(loads) / capacity }
-  max(wet_bulb + idle_approach + rise, coldest_condenser_water)
+  max(100 * wet_bulb + idle_approach + rise, coldest_condenser_water)
 }
 
 // Another tower costs its fan's power, and saves some of the compressors' by making colder water.

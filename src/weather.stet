@@ -1,4 +1,4 @@
-// The outdoor air. Temperatures are in tenths of a degree Celsius throughout the plant.
+// The outdoor air. Temperatures are in tenths of a degree Celsius.
 
 pub type AirTemperature = Int where -400 <= it <= 550
 pub type Humidity = Int where 0 <= it <= 100
