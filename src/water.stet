@@ -1,0 +1,72 @@
+// The cold water tank and the building's loop. The tank makes up whatever the chillers don't, and
+// the loop only warms once the tank is spent. Energy is in kJ, which is a kW for a second, and
+// temperatures are in tenths of a degree.
+
+pub const tank_capacity = 3_600_000  // 1000 kWh
+
+const supply_setpoint = 70
+const loop_kj_per_tenth = 25_000  // about 60 cubic meters of water
+const loop_kw_per_tenth = 60      // about 140 liters a second
+
+// At 60 C, the loop is taken to lose heat to its surroundings as fast as it gains it.
+const hottest_supply = 600
+const least_cold = (supply_setpoint - hottest_supply) * loop_kj_per_tenth
+
+// How hard the plant works to refill the tank. It chooses chillers for the heat plus `planned_kw`,
+// and they put in up to `max_kw`. An urgent refill asks for more than the plant has.
+pub table Refill | planned_kw: u16 | max_kw: u16 {
+  top_up         | 0               | 500
+  steady         | 500             | 500
+  urgent         | 5000            | 5000
+}
+
+pub type Water {
+  // what the tank holds or, below 0, the heat that's built up in the loop
+  cold: Int = tank_capacity,
+  pub readonly refill: Refill = :top_up,
+} where least_cold <= cold <= tank_capacity
+
+pub fn Water.new() -> Water { Water {} }
+
+pub fn Water.stored(self) -> Int { max(@cold, 0) }
+
+pub fn Water.supply_temperature(self) -> Int {
+  supply_setpoint + max(-@cold, 0) / loop_kj_per_tenth
+}
+
+pub fn Water.return_temperature(self, heat: Int) -> Int {
+  @supply_temperature() + heat / loop_kw_per_tenth
+}
+
+// How much the chillers should make beyond the building's heat.
+pub fn Water.wanted_surplus(self) -> Int { min(Int(@refill.max_kw), tank_capacity - @cold) }
+
+// Lets one second pass, in which the chillers made `surplus` kW more than the building's heat. What
+// a full tank can't take is wasted.
+pub fn Water.tick(edit self, surplus: Int) {
+  // The tank never gains cooling that wasn't made, and makes up every shortfall until it's spent.
+  claim @stored() <= max((old self).stored() + surplus, 0)
+  claim if (old self).stored() > 0 {
+    @stored() == min(max((old self).stored() + surplus, 0), tank_capacity)
+  }
+
+  @cold = (@cold + surplus).clamp(least_cold, tank_capacity)
+  @refill = next_refill(@refill, 100 * @stored() / tank_capacity)
+}
+
+// Each kind of refill ends well above where it begins, so that no chiller cycles at a threshold.
+table next_refill(refill: Refill, percent_full: Int) -> Refill {
+  _                  | 0..=49  => :urgent
+  :urgent            | 50..=89 => :urgent
+  _                  | 50..=89 => :steady
+  :urgent or :steady | 90..=99 => :steady
+  _                  | _       => :top_up
+}
+
+// The whole minutes for which the tank could supply `draw` kW, or none if that's no draw at all.
+pub fn Water.minutes_left(self, draw: Int) -> Int? {
+  claim (result is none) == (draw <= 0)
+  claim if result is some(minutes) { 60 * minutes * draw <= @stored() < 60 * (minutes + 1) * draw }
+
+  if draw <= 0 { none } else { @stored() / (60 * draw) }
+}
