@@ -62,6 +62,13 @@ pub fn Chiller.new(model: Model) -> Chiller { Chiller { model } }
 
 pub fn Chiller.is_running(self) -> Bool { @stage.compressor }
 
+pub fn Chiller.is_starting(self) -> Bool {
+  @stage is :opening_valves | :starting_condenser_pump | :proving_flow
+}
+
+// Whether it's running or could start now, as far as a controller could tell.
+pub fn Chiller.is_available(self) -> Bool { @trip is none and (@is_running() or @rest_left == 0) }
+
 pub fn Chiller.has_proven_flow(self) -> Bool { @flow_time == flow_proof_time }
 
 pub fn Chiller.are_valves_open(self) -> Bool { @valve_travel == valve_travel_time }

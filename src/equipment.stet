@@ -42,6 +42,15 @@ pub data Lineup { bits: u8 = 0 } where bits < lineup_count
 
 pub const lineup_count: u8 = 1 << chiller_count
 
+pub fn Lineup.of(is_member: fn(ChillerId) -> Bool) -> Lineup {
+  var bits: u8 = 0
+  for id in 0..chiller_count {
+    if is_member(id) { bits |= 1 << id }
+  }
+
+  Lineup { bits }
+}
+
 pub fn Lineup.has(self, id: ChillerId) -> Bool { ((@bits >> id) & 1) == 1 }
 
 pub fn Lineup.capacity(self) -> Int {

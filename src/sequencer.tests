@@ -1,0 +1,47 @@
+fn Sequencer.run(edit self, seconds: Int, bits: u8, heat: Int) {
+  for _ in 0..seconds { @tick(Lineup { bits }, heat) }
+}
+
+fn Sequencer.running_bits(self) -> u8 { Lineup.of(id => @chillers[id].is_running()).bits }
+
+fn settled(bits: u8, heat: Int) -> Sequencer {
+  var sequencer = Sequencer.new()
+  sequencer.run(400, bits, heat)
+  expect sequencer.carrying().bits == bits
+  sequencer
+}
+
+test "a chiller is released once the last of its replacements is carrying" {
+  var sequencer = settled(0b0001, 1200)
+  while not sequencer.carrying().includes(Lineup { bits: 0b0110 }) {
+    sequencer.run(1, 0b0110, 1200)
+    expect sequencer.chillers[0].is_running()
+  }
+
+  sequencer.run(1, 0b0110, 1200)
+  expect sequencer.running_bits() == 0b0110
+  expect sequencer.available().bits == 0b1110
+}
+
+test "a replacement that's too small releases nothing" {
+  var sequencer = settled(0b0001, 1401)
+  sequencer.run(1000, 0b0010, 1401)
+  expect sequencer.running_bits() == 0b0011
+}
+
+test "a wavering choice doesn't keep the plant from starting" {
+  var sequencer = Sequencer.new()
+  for _ in 0..4 {
+    sequencer.run(5, 0b0001, 1300)
+    sequencer.run(5, 0b0010, 1280)
+  }
+
+  expect sequencer.chillers[0].is_running()
+}
+
+test "a start that nothing needs any more is dropped" {
+  var sequencer = settled(0b0001, 1300)
+  sequencer.run(30, 0b0010, 1280)
+  sequencer.run(30, 0b0001, 1300)
+  expect sequencer.chillers[1] == Chiller(model_of(1))
+}
