@@ -1,8 +1,19 @@
 // Moves the chillers toward a chosen lineup, without leaving the building short on the way.
 import ./chiller { Chiller, Order }
-import ./equipment { ChillerId, Lineup, chiller_count, model_of }
+import ./equipment { ChillerId, Lineup, Seconds, chiller_count, model_of }
 
-pub type Sequencer { pub readonly chillers: [Chiller; chiller_count] }
+// How long the power has to be back before anything moves.
+const power_settling_time: Seconds = 15
+
+// The least time between two compressors' starts, which spreads out their inrush.
+const start_gap: Seconds = 30
+
+pub type Sequencer {
+  pub readonly chillers: [Chiller; chiller_count],
+  pub readonly has_power: Bool = true,
+  settling_left: Seconds = 0,
+  start_gap_left: Seconds = 0,
+}
   claim every id in 0..chiller_count { @chillers[id].model == model_of(id) }
 
 pub fn Sequencer.new() -> Sequencer {
@@ -17,20 +28,35 @@ pub fn Sequencer.new() -> Sequencer {
 }
 
 // The chillers that are running or could start now.
-pub fn Sequencer.available(self) -> Lineup { Lineup.of(id => @chillers[id].is_available()) }
+pub fn Sequencer.available(self) -> Lineup {
+  Lineup.of(id => @has_power and @chillers[id].is_available())
+}
 
 pub fn Sequencer.carrying(self) -> Lineup { Lineup.of(id => @chillers[id].stage is :carrying) }
 
 // Lets one second pass.
 pub fn Sequencer.tick(edit self, lineup: Lineup, heat: Int) {
   needed = Lineup.of(id => @is_needed(id, lineup, heat))
+  if @has_power and @settling_left > 0 { @settling_left -= 1 }
+  if @start_gap_left > 0 { @start_gap_left -= 1 }
+
+  // The chillers are in order of size, so the largest that's ready starts first.
   for id in 0..chiller_count {
-    order: Order = if needed.has(id) { :run } else { :stop }
+    order: Order = if not needed.has(id) {
+      :stop
+    } else if @start_gap_left > 0 {
+      :prepare
+    } else {
+      :run
+    }
+
+    if order is :run and @chillers[id].is_ready() { @start_gap_left = start_gap }
     @chillers[id].tick(order)
   }
 }
 
 fn Sequencer.is_needed(self, id: ChillerId, lineup: Lineup, heat: Int) -> Bool {
+  if not @has_power or @settling_left > 0 { return false }
   if @chillers[id].is_running() { return lineup.has(id) or not @has_taken_over(lineup, heat) }
 
   // While the building is short, a start is seen through. Otherwise a heat that wavered between two
@@ -40,4 +66,13 @@ fn Sequencer.is_needed(self, id: ChillerId, lineup: Lineup, heat: Int) -> Bool {
 
 fn Sequencer.has_taken_over(self, lineup: Lineup, heat: Int) -> Bool {
   @carrying().includes(lineup) and lineup.capacity() >= heat
+}
+
+pub fn Sequencer.set_power(edit self, is_on: Bool) {
+  if not is_on {
+    for edit chiller in @chillers { chiller.lose_power() }
+    @settling_left = power_settling_time
+  }
+
+  @has_power = is_on
 }

@@ -45,3 +45,32 @@ test "a start that nothing needs any more is dropped" {
   sequencer.run(30, 0b0001, 1300)
   expect sequencer.chillers[1] == Chiller(model_of(1))
 }
+
+test "an outage stops everything at once, and the restart comes in stages" {
+  var sequencer = settled(0b1111, 4800)
+  sequencer.set_power(false)
+  for _ in 0..900 {
+    expect sequencer.chillers.all(chiller => chiller.stage is :closing_valves | :off)
+    sequencer.run(1, 0b1111, 4800)
+  }
+
+  sequencer.set_power(true)
+  var starts = List<(Int, u8)>()
+  for second in 1..=300 {
+    before = sequencer.running_bits()
+    sequencer.run(1, 0b1111, 4800)
+    if sequencer.running_bits() != before { starts.push((second, sequencer.running_bits())) }
+  }
+
+  expect starts == [(52, 0b0001), (82, 0b0011), (112, 0b0111), (142, 0b1111)]
+}
+
+test "nothing starts while the power flickers" {
+  var sequencer = Sequencer.new()
+  for _ in 0..10 {
+    sequencer.set_power(false)
+    sequencer.set_power(true)
+    sequencer.run(15, 0b1111, 4800)
+    expect sequencer.chillers.all(chiller => chiller.stage is :off)
+  }
+}
