@@ -1,6 +1,7 @@
 // One chiller with its own valves and pumps: the order in which they start and stop, and the
 // interlocks that protect the compressor whatever it's told to do.
 import ./equipment { Model, Seconds }
+import ./sharing { Range }
 
 const valve_travel_time: Seconds = 20
 const condenser_pump_lead: Seconds = 5
@@ -80,6 +81,14 @@ fn Chiller.is_water_moving(self) -> Bool {
 // Whether all that its compressor is waiting for is the order to run.
 pub fn Chiller.is_ready(self) -> Bool {
   @stage is :proving_flow and @has_proven_flow() and @rest_left == 0
+}
+
+// The least and the most cooling that it can make just now.
+pub fn Chiller.range(self) -> Range {
+  if not @is_running() { return Range {} }
+  loading_left = if @stage is :loading { Int(@timer) } else { 0 }
+  held_back = (@model.capacity - @model.min_load) * loading_left / @model.loading_time
+  Range { low: @model.min_load, high: u16(@model.capacity - held_back) }
 }
 
 // Lets one second pass.

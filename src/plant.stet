@@ -1,4 +1,9 @@
 // The whole simulated plant, as one plain value.
+import ./equipment { Lineup, chiller_count }
+import ./planner
+import ./sequencer { Sequencer }
+import ./sharing { Loads, Range, Ranges }
+import ./water { Water }
 import ./weather { Weather, WetBulb }
 
 // The building's heat, in kW.
@@ -9,6 +14,9 @@ pub type Plant {
   pub readonly weather: Weather = Weather {},
   // This is kept because it's slow to find.
   pub readonly wet_bulb: WetBulb = Weather {}.wet_bulb(),
+  pub readonly sequencer: Sequencer = Sequencer.new(),
+  pub readonly water: Water = Water.new(),
+  pub readonly elapsed: u32 = 0,  // in simulated seconds, rolling over as its two registers do
 }
 
 pub fn Plant.new() -> Plant { Plant {} }
@@ -16,4 +24,31 @@ pub fn Plant.new() -> Plant { Plant {} }
 pub fn Plant.set_weather(edit self, outdoors: Weather) {
   @weather = outdoors
   @wet_bulb = outdoors.wet_bulb()
+}
+
+// The cooling that the plant chooses its chillers for.
+pub fn Plant.demand(self) -> Int { @heat + @water.refill.planned_kw }
+
+pub fn Plant.lineup(self) -> Lineup {
+  planner.cheapest_lineup(@sequencer.available(), @demand(), @wet_bulb)
+}
+
+// The cooling that each chiller is making.
+pub fn Plant.loads(self) -> Loads {
+  var ranges: Ranges = [Range {}; chiller_count]
+  for id, chiller in @sequencer.chillers { ranges[id] = chiller.range() }
+  sharing.share(@heat + @water.wanted_surplus(), ranges)
+}
+
+// How much more cooling is being made than the building needs. It's negative in a shortfall.
+pub fn Plant.surplus(self) -> Int { sharing.total(@loads()) - @heat }
+
+pub fn Plant.advance(edit self, seconds: Int) {
+  for _ in 0..seconds { @tick() }
+}
+
+fn Plant.tick(edit self) {
+  @water.tick(@surplus())
+  @sequencer.tick(@lineup(), @heat)
+  @elapsed = @elapsed +% 1
 }

@@ -1,0 +1,55 @@
+import ./water { tank_capacity }
+
+fn settled(heat: Heat) -> Plant {
+  var plant = Plant { heat }
+  plant.advance(3600)
+  plant
+}
+
+test "the tank carries the building until the chillers do, and is then refilled" {
+  var plant = Plant { heat: 1800 }
+  plant.advance(30)
+  expect plant.loads() == [0, 0, 0, 0]
+  expect plant.water.stored() == tank_capacity - 30 * 1800
+  plant.advance(3600)
+  expect plant.loads() == [1800, 0, 0, 0]
+  expect plant.water.stored() == tank_capacity
+}
+
+test "after a step in the heat, the water stays cold and the plant settles on the cheapest lineup" {
+  var plant = settled(each(0, 700, 4000))
+  plant.heat = each(0, 30, 300, 1400, 1950, 3300, 4500)
+  for _ in 0..7200 {
+    plant.advance(1)
+    expect plant.water.supply_temperature() == 70
+  }
+
+  cheapest = planner.cheapest_lineup(Lineup { bits: 0b1111 }, plant.heat, plant.wet_bulb)
+  expect plant.sequencer.carrying() == cheapest
+  before = plant
+  plant.advance(1)
+  expect plant.sequencer == before.sequencer and plant.water == before.water
+}
+
+test "a heat below every minimum keeps the smallest chiller at its minimum" {
+  expect settled(20).loads() == [0, 0, 0, 50]
+}
+
+test "an overload runs everything, spends the tank, and is recovered from" {
+  var plant = settled(6000)
+  expect plant.loads() == [2000, 1400, 1000, 500]
+  expect plant.water.supply_temperature() > 70
+  plant.heat = 1800
+  plant.advance(3600)
+  expect plant.water.stored() == tank_capacity and plant.loads() == [1800, 0, 0, 0]
+}
+
+test "a heat that swings back and forth never spends the tank" {
+  var plant = settled(200)
+  half_period = each(10, 45, 120, 300, 900)
+  for second in 0..4 * 3600 {
+    plant.heat = if second / half_period % 2 == 0 { 4500 } else { 200 }
+    plant.advance(1)
+    expect plant.water.stored() > 0
+  }
+}
