@@ -91,6 +91,10 @@ pub fn Chiller.range(self) -> Range {
   Range { low: @model.min_load, high: u16(@model.capacity - held_back) }
 }
 
+pub fn Chiller.pump_watts(self) -> Int {
+  1000 * Int(@model.pump_kw) * [@stage.condenser_pump, @stage.chilled_pump].count(is_on => is_on)
+}
+
 // Lets one second pass.
 pub fn Chiller.tick(edit self, order: Order) {
   claim @rest_left >= old @rest_left - 1

@@ -3,8 +3,11 @@ import ./modbus { Exception }
 import ./plant { Heat, Plant }
 import ./weather { AirTemperature, Humidity, Weather }
 
+// The most simulated seconds that one request may ask for, since other callers wait meanwhile.
+const max_advance = 3600
+
 // In the order of their addresses, from 0.
-type Register = heat | outdoor_temperature | humidity
+type Register = heat | outdoor_temperature | humidity | advance
 
 fn register_at(address: Int) -> Register fails Exception {
   Register.all.get(address) else fail Exception.illegal_address
@@ -15,6 +18,7 @@ pub fn get(plant: Plant, address: Int) -> u16 fails Exception {
     :heat => u16(plant.heat)
     :outdoor_temperature => modbus.from_signed(plant.weather.temperature)
     :humidity => u16(plant.weather.humidity)
+    :advance => 0
   }
 }
 
@@ -35,6 +39,10 @@ fn set(edit plant: Plant, register: Register, value: u16) fails Exception {
     :humidity => {
       humidity = Humidity.of(value) else fail Exception.illegal_value
       plant.set_weather(Weather { ..plant.weather, humidity })
+    }
+    :advance => {
+      if value > max_advance { fail Exception.illegal_value }
+      plant.advance(value)
     }
   }
 }

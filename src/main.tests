@@ -94,3 +94,68 @@ test "heat and weather are written together or not at all" with scenarios {
     expect [holding(0), holding(1), holding(2)] == [700, minus_five_degrees, 80]
   })
 }
+
+fn input(address: u16) -> u16 { read_register(4, address) }
+
+fn input_run(start: u16, count: u16) -> List<u16> {
+  reply = ask(pdu(4, [start, count]))
+  List.filled_by(count, i => reply.be16(2 + 2 * i) else panic("the read was refused"))
+}
+
+// Reads up to eight coils or discrete inputs. The first is the lowest bit.
+fn read_bits(function: u8, start: u16, count: u16) -> u8 { ask(pdu(function, [start, count]))[2] }
+
+fn alarms() -> u8 { read_bits(2, 0, 5) }
+
+fn advance(seconds: u16) { set_register(3, seconds) }
+
+test "the registers show a settled plant" with scenarios {
+  with_server(() => {
+    advance(3600)
+    expect input_run(0, 4) == [70, 100, 256, 179]
+    expect input_run(4, 4) == [33, 65535, 1000, 1800]
+
+    // By hand: 310 kW * (0.18 + 0.33 * 0.9 + 0.49 * 0.81) * (1 - 0.022 * 4.34) is 245.0 kW.
+    expect input_run(8, 4) == [3110, 2450, 400, 260]
+    expect input_run(12, 7) == [1800, 4900, 0b0001, 0b0001, 0b110, 0, 3600]
+    expect input_run(100, 7) == [5, 1800, 2450, 0, 0, 2000, 600]
+    expect input_run(400, 7) == [0, 0, 0, 0, 0, 500, 50]
+    expect alarms() == 0
+  })
+}
+
+test "the discrete inputs show a start in order" with scenarios {
+  with_server(() => {
+    for (seconds, switches) in [
+      (19, 0),
+      (1, 0b1),
+      (1, 0b11),
+      (5, 0b111),
+      (10, 0b1111),
+      (1, 0b11111),
+    ] {
+      advance(u16(seconds))
+      expect read_bits(2, 100, 5) == switches
+    }
+  })
+}
+
+test "an overload raises alarms as the reserve runs out" with scenarios {
+  with_server(() => {
+    set_register(0, 6000)
+    expect input_run(4, 2) == [10, 10] and alarms() == 0b00100
+    advance(1200)
+    expect alarms() == 0b01100
+    advance(60 * input(5))
+    expect input(0) == 70
+    advance(120)
+    expect input(0) > 70 and alarms() == 0b11100
+  })
+}
+
+test "a read that strays outside the map is refused" with scenarios {
+  with_server(() => {
+    for address in [u16(18), 99, 106, 500, 65535] { expect ask(pdu(4, [address, 2])) == [0x84, 2] }
+    expect ask(pdu(2, [0, 2000])) == [0x82, 2]
+  })
+}

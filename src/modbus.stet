@@ -3,6 +3,7 @@
 
 pub const header_size = 7
 const max_pdu_size = 253
+const max_bits_read = 2000
 const max_registers_read = 125
 const max_registers_written = 123
 const exception_flag: u8 = 0x80
@@ -20,7 +21,11 @@ pub table Exception | code: u8 {
 // A run of addresses.
 pub data Span { start: u16, count: u16 }
 
-pub type Request = read_holding_registers(Span) | write_registers(start: u16, values: List<u16>)
+pub type Request =
+  | read_discrete_inputs(Span)
+  | read_holding_registers(Span)
+  | read_input_registers(Span)
+  | write_registers(start: u16, values: List<u16>)
 
 // Returns none if these bytes can't begin a Modbus frame.
 pub fn parse_header(bytes: [u8]) -> Header? {
@@ -36,7 +41,9 @@ pub fn parse_header(bytes: [u8]) -> Header? {
 
 pub fn parse_request(function: u8, body: [u8]) -> Request fails Exception {
   match function {
+    2 => :read_discrete_inputs(parse_read(body, max_bits_read))
     3 => :read_holding_registers(parse_read(body, max_registers_read))
+    4 => :read_input_registers(parse_read(body, max_registers_read))
     6 => {
       (address, value) = parse_two_words(body)
       :write_registers(address, [value])
@@ -71,6 +78,17 @@ fn parse_write(body: [u8], max_count: u16, bits_each: u8) -> (Span, [u8]) fails 
   size = (Int(span.count) * bits_each).ceil_div(8)
   if body[4] != size or body.size != 5 + size { fail Exception.illegal_value }
   (span, body[5..])
+}
+
+pub fn bits_reply(function: u8, bits: [Bool]) -> List<u8> {
+  require bits.size <= max_bits_read
+
+  var packed = List.filled(bits.size.ceil_div(8), u8(0))
+  for i, is_set in bits {
+    if is_set { packed[i / 8] |= 1 << (i % 8) }
+  }
+
+  concat([[function, u8(packed.size)], packed])
 }
 
 pub fn registers_reply(function: u8, values: [u16]) -> List<u8> {

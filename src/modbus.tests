@@ -22,3 +22,9 @@ test "a request with a wrong count or size is an illegal value" {
 }
 
 expect parse_request(43, []) fails :illegal_function
+
+test "bits are packed lowest first" {
+  expect parse_request(2, [0, 0xc4, 0, 10]) == :read_discrete_inputs(Span { start: 196, count: 10 })
+  expect bits_reply(2, [0, 0, 1, 1, 0, 1, 0, 1, 1, 1].map(bit => bit == 1)) == [2, 2, 0xac, 3]
+  expect parse_request(2, [0, 0, 0x07, 0xd1]) fails :illegal_value
+}

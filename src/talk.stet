@@ -3,6 +3,7 @@ import net
 import shared_state { SharedState }
 import server/listener
 import ./holding_registers
+import ./inputs
 import ./modbus { Exception, Span }
 import ./plant { Plant }
 
@@ -29,6 +30,9 @@ pub fn handle_connection(edit connection: listener.Connection) {
 
 fn answer(function: u8, body: [u8]) -> List<u8> fails Exception {
   match modbus.parse_request(function, body) {
+    :read_discrete_inputs(span) => modbus.bits_reply(function, read_span(span, inputs.discrete))
+    :read_input_registers(span) =>
+      modbus.registers_reply(function, read_span(span, inputs.register))
     :read_holding_registers(span) =>
       modbus.registers_reply(function, read_span(span, holding_registers.get))
     :write_registers(start, values) => {

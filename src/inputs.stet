@@ -1,0 +1,116 @@
+// What callers can only read: the input registers and the discrete inputs. In both, the plant's
+// values begin at address 0, and each chiller's at 100 times its number. Each variant below lists
+// its values in the order of their addresses.
+import ./equipment { ChillerId, Lineup }
+import ./meters { Meters }
+import ./modbus { Exception }
+import ./plant { Plant }
+import ./sharing
+import ./water { tank_capacity }
+
+const block_size = 100
+
+// The minutes that are shown when nothing would draw on the tank.
+const unlimited = 65535
+
+type PlantRegister =
+  | supply_temperature
+  | return_temperature
+  | condenser_water
+  | wet_bulb
+  | reserve_minutes
+  | minutes_at_this_shortfall
+  | tank_charge
+  | cooling
+  | total_power
+  | compressor_power
+  | pump_power
+  | fan_power
+  | demand
+  | available_capacity
+  | chosen_chillers
+  | running_chillers
+  | running_towers
+  | elapsed_high
+  | elapsed_low
+
+type ChillerRegister = stage | load | compressor_power | rest_left | trip | capacity | min_load
+type Alarm = outage | trip | short_of_capacity | low_tank | empty_tank
+type ChillerSwitch = valves_open | condenser_pump | chilled_pump | proven_flow | compressor
+
+pub fn register(plant: Plant, address: Int) -> u16 fails Exception {
+  if address < block_size {
+    return plant_register(plant, field_at(PlantRegister.all, address))
+  }
+
+  chiller_register(plant, chiller_at(address), field_at(ChillerRegister.all, address))
+}
+
+pub fn discrete(plant: Plant, address: Int) -> Bool fails Exception {
+  if address < block_size { return is_raised(plant, field_at(Alarm.all, address)) }
+  chiller = plant.sequencer.chillers[chiller_at(address)]
+  match field_at(ChillerSwitch.all, address) {
+    :valves_open => chiller.are_valves_open()
+    :condenser_pump => chiller.stage.condenser_pump
+    :chilled_pump => chiller.stage.chilled_pump
+    :proven_flow => chiller.has_proven_flow()
+    :compressor => chiller.is_running()
+  }
+}
+
+fn chiller_at(address: Int) -> ChillerId fails Exception {
+  ChillerId.of(address / block_size - 1) else fail Exception.illegal_address
+}
+
+fn field_at<T: Plain>(fields: [T], address: Int) -> T fails Exception {
+  fields.get(address % block_size) else fail Exception.illegal_address
+}
+
+fn plant_register(plant: Plant, field: PlantRegister) -> u16 {
+  match field {
+    :supply_temperature => modbus.from_signed(plant.water.supply_temperature())
+    :return_temperature => modbus.from_signed(plant.water.return_temperature(plant.heat))
+    :condenser_water => modbus.from_signed(Meters(plant).condenser_water)
+    :wet_bulb => modbus.from_signed(plant.wet_bulb)
+    :reserve_minutes => u16(plant.water.minutes_left(plant.heat) else unlimited)
+    :minutes_at_this_shortfall => u16(plant.water.minutes_left(-plant.surplus()) else unlimited)
+    :tank_charge => u16(1000 * plant.water.stored() / tank_capacity)
+    :cooling => u16(sharing.total(plant.loads()))
+    :total_power => tenths_of_kw(Meters(plant).total_watts())
+    :compressor_power => tenths_of_kw(Meters(plant).compressor_watts.sum())
+    :pump_power => tenths_of_kw(Meters(plant).pump_watts)
+    :fan_power => tenths_of_kw(Meters(plant).fan_watts)
+    :demand => u16(plant.demand())
+    :available_capacity => u16(plant.sequencer.available().capacity())
+    :chosen_chillers => plant.lineup().bits
+    :running_chillers => Lineup.of(id => plant.sequencer.chillers[id].is_running()).bits
+    :running_towers => Meters(plant).towers.bits
+    :elapsed_high => u16(plant.elapsed >> 16)
+    :elapsed_low => u16.wrap(plant.elapsed)
+  }
+}
+
+fn chiller_register(plant: Plant, id: ChillerId, field: ChillerRegister) -> u16 {
+  chiller = plant.sequencer.chillers[id]
+  match field {
+    :stage => u16(Int(chiller.stage))
+    :load => plant.loads()[id]
+    :compressor_power => tenths_of_kw(Meters(plant).compressor_watts[id])
+    :rest_left => if chiller.is_running() { 0 } else { chiller.rest_left }
+    :trip => chiller.trip?.code else 0
+    :capacity => chiller.model.capacity
+    :min_load => chiller.model.min_load
+  }
+}
+
+fn is_raised(plant: Plant, alarm: Alarm) -> Bool {
+  match alarm {
+    :outage => not plant.sequencer.has_power
+    :trip => plant.sequencer.chillers.any(chiller => chiller.trip is not none)
+    :short_of_capacity => plant.sequencer.available().capacity() < plant.heat
+    :low_tank => plant.water.refill is :urgent
+    :empty_tank => plant.water.stored() == 0
+  }
+}
+
+fn tenths_of_kw(watts: Int) -> u16 { u16(watts / 100) }

@@ -1,0 +1,31 @@
+// What the plant's electrical meters and its condenser side show at one instant.
+import ./equipment { Towers }
+import ./plant { Plant }
+import ./power
+
+pub data Meters {
+  towers: Towers,
+  condenser_water: Int,         // in tenths of a degree
+  compressor_watts: List<Int>,  // for each chiller
+  pump_watts: Int,
+  fan_watts: Int,
+}
+
+pub fn Meters.new(plant: Plant) -> Meters {
+  loads = plant.loads()
+  chillers = plant.sequencer.chillers
+  towers = power.cheapest_towers(loads, plant.wet_bulb)
+  water = power.condenser_water(towers, loads, plant.wet_bulb)
+  Meters {
+    towers,
+    condenser_water: water / 100,
+    compressor_watts: List.filled_by(
+      chillers.size,
+      id => power.compressor_watts(chillers[id].model, loads[id], water),
+    ),
+    pump_watts: chillers.sum(chiller => chiller.pump_watts()),
+    fan_watts: 1000 * towers.fan_kw(),
+  }
+}
+
+pub fn Meters.total_watts(self) -> Int { @compressor_watts.sum() + @pump_watts + @fan_watts }
