@@ -1,14 +1,12 @@
-// What callers can only read: the input registers and the discrete inputs. In both, the plant's
-// values begin at address 0, and each chiller's at 100 times its number. Each variant below lists
+// What callers can only read: the input registers and the discrete inputs. Each variant below lists
 // its values in the order of their addresses.
+import ./addresses { chiller_at, field_at, is_for_plant }
 import ./equipment { ChillerId, Lineup }
 import ./meters { Meters }
 import ./modbus { Exception }
 import ./plant { Plant }
 import ./sharing
 import ./water { tank_capacity }
-
-const block_size = 100
 
 // The minutes that are shown when nothing would draw on the tank.
 const unlimited = 65535
@@ -36,10 +34,10 @@ type PlantRegister =
 
 type ChillerRegister = stage | load | compressor_power | rest_left | trip | capacity | min_load
 type Alarm = outage | trip | short_of_capacity | low_tank | empty_tank
-type ChillerSwitch = valves_open | condenser_pump | chilled_pump | proven_flow | compressor
+type ChillerStatus = valves_open | condenser_pump | chilled_pump | proven_flow | compressor
 
 pub fn register(plant: Plant, address: Int) -> u16 fails Exception {
-  if address < block_size {
+  if is_for_plant(address) {
     return plant_register(plant, field_at(PlantRegister.all, address))
   }
 
@@ -47,23 +45,15 @@ pub fn register(plant: Plant, address: Int) -> u16 fails Exception {
 }
 
 pub fn discrete(plant: Plant, address: Int) -> Bool fails Exception {
-  if address < block_size { return is_raised(plant, field_at(Alarm.all, address)) }
+  if is_for_plant(address) { return is_raised(plant, field_at(Alarm.all, address)) }
   chiller = plant.sequencer.chillers[chiller_at(address)]
-  match field_at(ChillerSwitch.all, address) {
+  match field_at(ChillerStatus.all, address) {
     :valves_open => chiller.are_valves_open()
     :condenser_pump => chiller.stage.condenser_pump
     :chilled_pump => chiller.stage.chilled_pump
     :proven_flow => chiller.has_proven_flow()
     :compressor => chiller.is_running()
   }
-}
-
-fn chiller_at(address: Int) -> ChillerId fails Exception {
-  ChillerId.of(address / block_size - 1) else fail Exception.illegal_address
-}
-
-fn field_at<T: Plain>(fields: [T], address: Int) -> T fails Exception {
-  fields.get(address % block_size) else fail Exception.illegal_address
 }
 
 fn plant_register(plant: Plant, field: PlantRegister) -> u16 {

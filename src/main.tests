@@ -159,3 +159,69 @@ test "a read that strays outside the map is refused" with scenarios {
     expect ask(pdu(2, [0, 2000])) == [0x82, 2]
   })
 }
+
+fn coil_request(address: u16, is_on: Bool) -> List<u8> {
+  pdu(5, [address, if is_on { 0xff00 } else { 0 }])
+}
+
+fn set_coil(address: u16, is_on: Bool) {
+  expect ask(coil_request(address, is_on)) == coil_request(address, is_on)
+}
+
+fn running_chillers() -> u16 { input(15) }
+
+test "the tank rides through an outage, and rested chillers restart first" with scenarios {
+  with_server(() => {
+    advance(3600)
+    set_coil(0, false)
+    expect read_bits(1, 0, 1) == 0 and alarms() == 0b101
+    expect input_run(7, 2) == [0, 0]
+    advance(300)
+    expect input_run(4, 3) == [28, 28, 850]
+
+    set_coil(0, true)
+    advance(51)
+    expect running_chillers() == 0
+    advance(1)
+    expect running_chillers() == 0b0010
+    advance(30)
+    expect running_chillers() == 0b0110 and input(103) == 900 - 382
+    advance(3600)
+    expect running_chillers() == 0b0001 and input(6) == 1000
+  })
+}
+
+test "a broken pump trips its chiller at once, and others take over" with scenarios {
+  with_server(() => {
+    advance(3600)
+    set_coil(101, true)
+    expect running_chillers() == 0 and input(104) == 1 and alarms() == 0b10
+    advance(3600)
+    expect running_chillers() == 0b0110 and read_bits(1, 100, 3) == 0b011
+
+    // One write mends the pump and resets the trip.
+    expect ask([15, 0, 100, 0, 2, 1, 0]) == [15, 0, 100, 0, 2]
+    advance(600)
+    expect running_chillers() == 0b0001 and alarms() == 0
+  })
+}
+
+test "a chiller keeps running while its replacements fail to start" with scenarios {
+  with_server(() => {
+    advance(3600)
+    set_coil(202, true)
+    set_coil(301, true)
+    set_coil(400, true)
+    set_register(0, 700)
+    advance(600)
+    expect [input(204), input(304), input(404)] == [2, 1, 3]
+    expect running_chillers() == 0b0001 and input(6) == 1000
+  })
+}
+
+test "a write that strays outside the coils changes none of them" with scenarios {
+  with_server(() => {
+    expect ask([15, 0, 0, 0, 2, 1, 0]) == [0x8f, 2]
+    expect read_bits(1, 0, 1) == 1
+  })
+}

@@ -4,8 +4,10 @@
 pub const header_size = 7
 const max_pdu_size = 253
 const max_bits_read = 2000
+const max_bits_written = 1968
 const max_registers_read = 125
 const max_registers_written = 123
+const coil_on = 0xff00
 const exception_flag: u8 = 0x80
 
 type PduSize = Int where 1 <= it <= max_pdu_size
@@ -22,9 +24,11 @@ pub table Exception | code: u8 {
 pub data Span { start: u16, count: u16 }
 
 pub type Request =
+  | read_coils(Span)
   | read_discrete_inputs(Span)
   | read_holding_registers(Span)
   | read_input_registers(Span)
+  | write_coils(start: u16, values: List<Bool>)
   | write_registers(start: u16, values: List<u16>)
 
 // Returns none if these bytes can't begin a Modbus frame.
@@ -41,12 +45,25 @@ pub fn parse_header(bytes: [u8]) -> Header? {
 
 pub fn parse_request(function: u8, body: [u8]) -> Request fails Exception {
   match function {
+    1 => :read_coils(parse_read(body, max_bits_read))
     2 => :read_discrete_inputs(parse_read(body, max_bits_read))
     3 => :read_holding_registers(parse_read(body, max_registers_read))
     4 => :read_input_registers(parse_read(body, max_registers_read))
+    5 => {
+      (address, value) = parse_two_words(body)
+      if value != coil_on and value != 0 { fail Exception.illegal_value }
+      :write_coils(address, [value == coil_on])
+    }
     6 => {
       (address, value) = parse_two_words(body)
       :write_registers(address, [value])
+    }
+    15 => {
+      (span, bytes) = parse_write(body, max_bits_written, 1)
+      :write_coils(
+        span.start,
+        List.filled_by(span.count, i => ((bytes[i / 8] >> (i % 8)) & 1) == 1),
+      )
     }
     16 => {
       (span, bytes) = parse_write(body, max_registers_written, 16)

@@ -28,3 +28,12 @@ test "bits are packed lowest first" {
   expect bits_reply(2, [0, 0, 1, 1, 0, 1, 0, 1, 1, 1].map(bit => bit == 1)) == [2, 2, 0xac, 3]
   expect parse_request(2, [0, 0, 0x07, 0xd1]) fails :illegal_value
 }
+
+test "coils are written as in the standard's examples" {
+  expect parse_request(5, [0, 0xac, 0xff, 0]) == :write_coils(172, [true])
+  expect parse_request(5, [0, 0xac, 0, 0]) == :write_coils(172, [false])
+  expect parse_request(5, [0, 0xac, 0, 1]) fails :illegal_value
+  values = [1, 0, 1, 1, 0, 0, 1, 1, 1, 0].map(bit => bit == 1)
+  expect parse_request(15, [0, 0x13, 0, 10, 2, 0xcd, 1]) == :write_coils(19, values)
+  expect parse_request(15, [0, 0x13, 0, 10, 1, 0xcd]) fails :illegal_value
+}

@@ -1,7 +1,7 @@
 // The whole simulated plant, as one plain value.
 import ./equipment { Lineup, chiller_count }
 import ./planner
-import ./sequencer { Sequencer }
+import ./sequencer { Sequencer, Switch }
 import ./sharing { Loads, Range, Ranges }
 import ./water { Water }
 import ./weather { Weather, WetBulb }
@@ -24,6 +24,10 @@ pub fn Plant.new() -> Plant { Plant {} }
 pub fn Plant.set_weather(edit self, outdoors: Weather) {
   @weather = outdoors
   @wet_bulb = outdoors.wet_bulb()
+}
+
+pub fn Plant.set_switch(edit self, switch: Switch, is_on: Bool) {
+  @sequencer.set_switch(switch, is_on)
 }
 
 // The cooling that the plant chooses its chillers for.

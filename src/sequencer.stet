@@ -8,6 +8,10 @@ const power_settling_time: Seconds = 15
 // The least time between two compressors' starts, which spreads out their inrush.
 const start_gap: Seconds = 30
 
+// What a caller can do to the machines.
+pub type Switch = mains | chiller(ChillerId, ChillerSwitch)
+pub type ChillerSwitch = tripped | pump_broken | valves_stuck
+
 pub type Sequencer {
   pub readonly chillers: [Chiller; chiller_count],
   pub readonly has_power: Bool = true,
@@ -68,7 +72,17 @@ fn Sequencer.has_taken_over(self, lineup: Lineup, heat: Int) -> Bool {
   @carrying().includes(lineup) and lineup.capacity() >= heat
 }
 
-pub fn Sequencer.set_power(edit self, is_on: Bool) {
+pub fn Sequencer.set_switch(edit self, switch: Switch, is_on: Bool) {
+  match switch {
+    :mains => @set_power(is_on)
+    :chiller(id, :tripped) if is_on => @chillers[id].trip_for(:by_caller)
+    :chiller(id, :tripped) => @chillers[id].reset()
+    :chiller(id, :pump_broken) => @chillers[id].set_pump_broken(is_on)
+    :chiller(id, :valves_stuck) => @chillers[id].set_valves_stuck(is_on)
+  }
+}
+
+fn Sequencer.set_power(edit self, is_on: Bool) {
   if not is_on {
     for edit chiller in @chillers { chiller.lose_power() }
     @settling_left = power_settling_time

@@ -2,6 +2,7 @@
 import net
 import shared_state { SharedState }
 import server/listener
+import ./coils
 import ./holding_registers
 import ./inputs
 import ./modbus { Exception, Span }
@@ -30,11 +31,16 @@ pub fn handle_connection(edit connection: listener.Connection) {
 
 fn answer(function: u8, body: [u8]) -> List<u8> fails Exception {
   match modbus.parse_request(function, body) {
+    :read_coils(span) => modbus.bits_reply(function, read_span(span, coils.get))
     :read_discrete_inputs(span) => modbus.bits_reply(function, read_span(span, inputs.discrete))
     :read_input_registers(span) =>
       modbus.registers_reply(function, read_span(span, inputs.register))
     :read_holding_registers(span) =>
       modbus.registers_reply(function, read_span(span, holding_registers.get))
+    :write_coils(start, values) => {
+      shared_state.change(Shared, (plant, _) => coils.write(edit plant, start, values))
+      modbus.write_reply(function, body)
+    }
     :write_registers(start, values) => {
       shared_state.change(Shared, (plant, _) => holding_registers.write(edit plant, start, values))
       modbus.write_reply(function, body)
