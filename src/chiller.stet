@@ -70,6 +70,8 @@ pub fn Chiller.is_starting(self) -> Bool {
 // Whether it's running or could start now, as far as a controller could tell.
 pub fn Chiller.is_available(self) -> Bool { @trip is none and (@is_running() or @rest_left == 0) }
 
+pub fn Chiller.has_fault(self) -> Bool { @is_pump_broken or @are_valves_stuck }
+
 pub fn Chiller.has_proven_flow(self) -> Bool { @flow_time == flow_proof_time }
 
 pub fn Chiller.are_valves_open(self) -> Bool { @valve_travel == valve_travel_time }

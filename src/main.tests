@@ -1,5 +1,6 @@
 // These tests run the real main on a simulated network and clock. They use the addresses and codes
 // that README.md gives, and none of the server's names for them.
+import tasks
 import server/scenarios { checkpoint, send_sigterm, write_bytes }
 
 fn with_server(scenario: fn()) {
@@ -223,5 +224,85 @@ test "a write that strays outside the coils changes none of them" with scenarios
   with_server(() => {
     expect ask([15, 0, 0, 0, 2, 1, 0]) == [0x8f, 2]
     expect read_bits(1, 0, 1) == 1
+  })
+}
+
+// Asks to take a chiller out of service, and returns whether that was accepted.
+fn withdraw(number: Int, connection: Str = "a") -> Bool {
+  request = coil_request(u16(100 * number + 3), true)
+  reply = ask(request, connection)
+  expect reply == request or reply == [0x85, 4]
+  reply == request
+}
+
+test "a chiller leaves service only if the rest can carry the heat" with scenarios {
+  with_server(() => {
+    set_register(0, 2901)
+    expect not withdraw(1) and read_bits(1, 103, 1) == 0
+    set_register(0, 2900)
+    expect withdraw(1) and read_bits(1, 103, 1) == 1
+
+    // Saying it again isn't a new request, and coming back is never refused.
+    set_register(0, 6000)
+    expect withdraw(1)
+    set_coil(103, false)
+    expect input(13) == 4900
+  })
+}
+
+test "a chiller that couldn't start doesn't count among the rest" with scenarios {
+  (coil, is_on) = each((0, false), (200, true), (201, true), (202, true), (203, true))
+  with_server(() => {
+    set_coil(u16(coil), is_on)
+    expect not withdraw(1)
+  })
+}
+
+test "a resting chiller doesn't count until its rest is over" with scenarios {
+  with_server(() => {
+    advance(3600)
+    set_coil(100, true)
+    set_coil(100, false)
+    advance(899)
+    expect not withdraw(2)
+    advance(1)
+    expect withdraw(2)
+  })
+}
+
+test "a refusal undoes the rest of the write" with scenarios {
+  with_server(() => {
+    set_register(0, 4000)
+    expect ask([15, 0, 100, 0, 4, 1, 0b1111]) == [0x8f, 4]
+    expect read_bits(1, 100, 4) == 0
+  })
+}
+
+test "a chiller that's leaving service runs on for as long as the rest fall short" with scenarios {
+  with_server(() => {
+    advance(3600)
+    expect withdraw(1)
+    set_register(0, 3000)
+    advance(3600)
+    expect running_chillers() == 0b1111 and input(6) == 1000
+    set_register(0, 2900)
+    advance(1)
+    expect running_chillers() == 0b1110
+  })
+}
+
+test "a chiller that leaves service partway through a start never runs" with scenarios {
+  with_server(() => {
+    advance(36)
+    expect read_bits(2, 100, 5) == 0b01111 and withdraw(1)
+    advance(1)
+    expect read_bits(2, 100, 5) == 0
+  })
+}
+
+test "of two callers who each count on the other's chiller, one is refused" with scenarios {
+  with_server(() => {
+    accepted = simulate(only: [], () => tasks.map_index(2, i => withdraw(i + 1, "client-{i}")))
+    expect accepted.sorted() == [false, true]
   })
 }

@@ -18,6 +18,7 @@ pub table Exception | code: u8 {
   illegal_function  | 1
   illegal_address   | 2
   illegal_value     | 3
+  device_failure    | 4
 }
 
 // A run of addresses.

@@ -1,7 +1,7 @@
 // The whole simulated plant, as one plain value.
 import ./equipment { Lineup, chiller_count }
 import ./planner
-import ./sequencer { Sequencer, Switch }
+import ./sequencer { RestCouldNotCope, Sequencer, Switch }
 import ./sharing { Loads, Range, Ranges }
 import ./water { Water }
 import ./weather { Weather, WetBulb }
@@ -26,8 +26,8 @@ pub fn Plant.set_weather(edit self, outdoors: Weather) {
   @wet_bulb = outdoors.wet_bulb()
 }
 
-pub fn Plant.set_switch(edit self, switch: Switch, is_on: Bool) {
-  @sequencer.set_switch(switch, is_on)
+pub fn Plant.set_switch(edit self, switch: Switch, is_on: Bool) fails RestCouldNotCope {
+  @sequencer.set_switch(switch, is_on, @heat)
 }
 
 // The cooling that the plant chooses its chillers for.

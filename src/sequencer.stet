@@ -10,10 +10,13 @@ const start_gap: Seconds = 30
 
 // What a caller can do to the machines.
 pub type Switch = mains | chiller(ChillerId, ChillerSwitch)
-pub type ChillerSwitch = tripped | pump_broken | valves_stuck
+pub type ChillerSwitch = tripped | pump_broken | valves_stuck | out_of_service
+
+pub data RestCouldNotCope {}
 
 pub type Sequencer {
   pub readonly chillers: [Chiller; chiller_count],
+  pub readonly is_out_of_service: [Bool; chiller_count] = [false; chiller_count],
   pub readonly has_power: Bool = true,
   settling_left: Seconds = 0,
   start_gap_left: Seconds = 0,
@@ -33,7 +36,7 @@ pub fn Sequencer.new() -> Sequencer {
 
 // The chillers that are running or could start now.
 pub fn Sequencer.available(self) -> Lineup {
-  Lineup.of(id => @has_power and @chillers[id].is_available())
+  Lineup.of(id => @has_power and not @is_out_of_service[id] and @chillers[id].is_available())
 }
 
 pub fn Sequencer.carrying(self) -> Lineup { Lineup.of(id => @chillers[id].stage is :carrying) }
@@ -62,6 +65,7 @@ pub fn Sequencer.tick(edit self, lineup: Lineup, heat: Int) {
 fn Sequencer.is_needed(self, id: ChillerId, lineup: Lineup, heat: Int) -> Bool {
   if not @has_power or @settling_left > 0 { return false }
   if @chillers[id].is_running() { return lineup.has(id) or not @has_taken_over(lineup, heat) }
+  if @is_out_of_service[id] { return false }
 
   // While the building is short, a start is seen through. Otherwise a heat that wavered between two
   // lineups would keep either from ever starting.
@@ -72,14 +76,27 @@ fn Sequencer.has_taken_over(self, lineup: Lineup, heat: Int) -> Bool {
   @carrying().includes(lineup) and lineup.capacity() >= heat
 }
 
-pub fn Sequencer.set_switch(edit self, switch: Switch, is_on: Bool) {
+pub fn Sequencer.set_switch(edit self, switch: Switch, is_on: Bool, heat: Int)
+    fails RestCouldNotCope {
   match switch {
     :mains => @set_power(is_on)
     :chiller(id, :tripped) if is_on => @chillers[id].trip_for(:by_caller)
     :chiller(id, :tripped) => @chillers[id].reset()
     :chiller(id, :pump_broken) => @chillers[id].set_pump_broken(is_on)
     :chiller(id, :valves_stuck) => @chillers[id].set_valves_stuck(is_on)
+    :chiller(id, :out_of_service) => {
+      is_leaving = is_on and not @is_out_of_service[id]
+      if is_leaving and not @could_cope_without(id, heat) { fail RestCouldNotCope {} }
+      @is_out_of_service[id] = is_on
+    }
   }
+}
+
+// A chiller with a fault doesn't count, even if no start has found the fault yet.
+fn Sequencer.could_cope_without(self, leaving: ChillerId, heat: Int) -> Bool {
+  available = @available()
+  rest = Lineup.of(id => id != leaving and available.has(id) and not @chillers[id].has_fault())
+  rest.capacity() >= heat
 }
 
 fn Sequencer.set_power(edit self, is_on: Bool) {
