@@ -1,48 +1,51 @@
 // The numbers that callers set.
 import ./modbus { Exception }
-import ./plant { Heat, Plant }
+import ./plant { Heat }
+import ./simulation { Simulation, Speed }
 import ./weather { AirTemperature, Humidity, Weather }
 
 // The most simulated seconds that one request may ask for, since other callers wait meanwhile.
 const max_advance = 3600
 
 // In the order of their addresses, from 0.
-type Register = heat | outdoor_temperature | humidity | advance
+type Register = heat | outdoor_temperature | humidity | advance | speed
 
 fn register_at(address: Int) -> Register fails Exception {
   Register.all.get(address) else fail Exception.illegal_address
 }
 
-pub fn get(plant: Plant, address: Int) -> u16 fails Exception {
+pub fn get(simulation: Simulation, address: Int) -> u16 fails Exception {
   match register_at(address) {
-    :heat => u16(plant.heat)
-    :outdoor_temperature => modbus.from_signed(plant.weather.temperature)
-    :humidity => u16(plant.weather.humidity)
+    :heat => u16(simulation.plant.heat)
+    :outdoor_temperature => modbus.from_signed(simulation.plant.weather.temperature)
+    :humidity => u16(simulation.plant.weather.humidity)
     :advance => 0
+    :speed => u16(simulation.speed)
   }
 }
 
 // A failure may leave some values written, so call this on a draft.
-pub fn write(edit plant: Plant, start: u16, values: [u16]) fails Exception {
+pub fn write(edit simulation: Simulation, start: u16, values: [u16]) fails Exception {
   // Modbus reports a bad address ahead of a bad value.
   registers = List.filled_by(values.size, i => register_at(start + i))
-  for i, register in registers { set(edit plant, register, values[i]) }
+  for i, register in registers { set(edit simulation, register, values[i]) }
 }
 
-fn set(edit plant: Plant, register: Register, value: u16) fails Exception {
+fn set(edit simulation: Simulation, register: Register, value: u16) fails Exception {
   match register {
-    :heat => plant.heat = Heat.of(value) else fail Exception.illegal_value
+    :heat => simulation.plant.heat = Heat.of(value) else fail Exception.illegal_value
     :outdoor_temperature => {
       temperature = AirTemperature.of(modbus.to_signed(value)) else fail Exception.illegal_value
-      plant.set_weather(Weather { ..plant.weather, temperature })
+      simulation.plant.set_weather(Weather { ..simulation.plant.weather, temperature })
     }
     :humidity => {
       humidity = Humidity.of(value) else fail Exception.illegal_value
-      plant.set_weather(Weather { ..plant.weather, humidity })
+      simulation.plant.set_weather(Weather { ..simulation.plant.weather, humidity })
     }
     :advance => {
       if value > max_advance { fail Exception.illegal_value }
-      plant.advance(value)
+      simulation.plant.advance(value)
     }
+    :speed => simulation.speed = Speed.of(value) else fail Exception.illegal_value
   }
 }

@@ -2,20 +2,20 @@
 
 import cli
 import net
-import shared_state
 import tasks
 import server/listener
-import ./plant { Plant }
-import ./talk { Shared }
+import ./simulation { Shared, Speed }
+import ./talk
 
 data Options is cli.Cli {
   listen: net.Address,  // where clients connect
+  speed: Speed = 1,     // simulated seconds for each real one, or 0 to begin paused
 }
 
 // The exit code is 2 for a bad option, and 1 for any other failure.
 fn main() {
-  Options { listen: address } = cli.read<Options>("chiller-plant")
-  with Shared = shared_state.new(Plant.new()) {
+  Options { listen: address, speed } = cli.read<Options>("chiller-plant")
+  with Shared = simulation.new(speed) {
     has_listened = listener.serve(
       address.host,
       address.port,
@@ -23,6 +23,7 @@ fn main() {
       port => Console.line("listening on {address.line_with_port(port)}"),
       connection => talk.handle_connection(edit connection),
       talk.send_goodbye,
+      background: simulation.keep_time,
     )
     if not has_listened { tasks.quit(1) }
   }

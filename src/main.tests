@@ -1,10 +1,10 @@
 // These tests run the real main on a simulated network and clock. They use the addresses and codes
 // that README.md gives, and none of the server's names for them.
 import tasks
-import server/scenarios { checkpoint, send_sigterm, write_bytes }
+import server/scenarios { checkpoint, send_sigterm, wait, write_bytes }
 
 fn with_server(scenario: fn()) {
-  scenarios.run(main, settings: ["--listen", "127.0.0.1:8090"], scenario)
+  scenarios.run(main, settings: ["--listen", "127.0.0.1:8090", "--speed", "0"], scenario)
 }
 
 fn pdu(function: u8, words: [u16]) -> List<u8> {
@@ -304,5 +304,25 @@ test "of two callers who each count on the other's chiller, one is refused" with
   with_server(() => {
     accepted = simulate(only: [], () => tasks.map_index(2, i => withdraw(i + 1, "client-{i}")))
     expect accepted.sorted() == [false, true]
+  })
+}
+
+test "the plant keeps real time unless it's told otherwise" with scenarios {
+  scenarios.run(main, settings: ["--listen", "127.0.0.1:8090"], () => {
+    wait(60.5s)
+    expect input(18) == 60 and holding(4) == 1 and running_chillers() == 0b0001
+  })
+}
+
+test "a caller can speed the plant up and pause it" with scenarios {
+  with_server(() => {
+    expect ask(pdu(6, [4, 3601])) == [0x86, 3]
+    wait(50ms)  // This keeps the requests from landing on a beat of the clock.
+    began = checkpoint()
+    set_register(4, 3600)
+    wait(20s - Duration.from_ms(checkpoint().at - began.at))
+    set_register(4, 0)
+    wait(10s)
+    expect input_run(17, 2) == [1, 72_000 - 65_536]
   })
 }

@@ -1,15 +1,12 @@
 // Handles one connection: it reads each frame, carries out the request, and sends the reply.
 import net
-import shared_state { SharedState }
+import shared_state
 import server/listener
 import ./coils
 import ./holding_registers
 import ./inputs
 import ./modbus { Exception, Span }
-import ./plant { Plant }
-
-// Each write runs on a draft of the plant, so one that fails partway changes nothing.
-pub shared port Shared = SharedState<Plant>
+import ./simulation { Shared, Simulation }
 
 pub const options: listener.Options = listener.Options {
   files_per_connection: 0,
@@ -31,27 +28,29 @@ pub fn handle_connection(edit connection: listener.Connection) {
 
 fn answer(function: u8, body: [u8]) -> List<u8> fails Exception {
   match modbus.parse_request(function, body) {
-    :read_coils(span) => modbus.bits_reply(function, read_span(span, coils.get))
-    :read_discrete_inputs(span) => modbus.bits_reply(function, read_span(span, inputs.discrete))
+    :read_coils(span) =>
+      modbus.bits_reply(function, read_span(span, (now, at) => coils.get(now.plant, at)))
+    :read_discrete_inputs(span) =>
+      modbus.bits_reply(function, read_span(span, (now, at) => inputs.discrete(now.plant, at)))
     :read_input_registers(span) =>
-      modbus.registers_reply(function, read_span(span, inputs.register))
+      modbus.registers_reply(function, read_span(span, (now, at) => inputs.register(now.plant, at)))
     :read_holding_registers(span) =>
       modbus.registers_reply(function, read_span(span, holding_registers.get))
     :write_coils(start, values) => {
-      shared_state.change(Shared, (plant, _) => coils.write(edit plant, start, values))
+      shared_state.change(Shared, (draft, _) => coils.write(edit draft.plant, start, values))
       modbus.write_reply(function, body)
     }
     :write_registers(start, values) => {
-      shared_state.change(Shared, (plant, _) => holding_registers.write(edit plant, start, values))
+      shared_state.change(Shared, (draft, _) => holding_registers.write(edit draft, start, values))
       modbus.write_reply(function, body)
     }
   }
 }
 
 // All the values come from the same instant.
-fn read_span<T: Plain>(span: Span, get: fn(Plant, Int) -> T fails Exception) -> List<T>
+fn read_span<T: Plain>(span: Span, get: fn(Simulation, Int) -> T fails Exception) -> List<T>
     fails Exception {
-  snapshot = shared_state.read(Shared, plant => plant)
+  snapshot = shared_state.read(Shared, now => now)
   List.filled_by(span.count, i => get(snapshot, span.start + i))
 }
 

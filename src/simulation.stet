@@ -1,0 +1,36 @@
+// The one plant that all callers share, and the clock that drives it.
+import shared_state { SharedState }
+import tasks
+import ./plant { Plant }
+
+// Simulated seconds for each real one. At 0, time passes only when a caller advances it.
+pub type Speed = Int where 0 <= it <= 3600
+
+const beats_per_second = 10
+
+// Each write runs on a draft, so one that fails partway changes nothing.
+pub shared port Shared = SharedState<Simulation>
+
+pub type Simulation {
+  pub plant: Plant = Plant.new(),
+  pub speed: Speed,
+  spare_tenths: Int = 0,  // simulated time that doesn't yet make a whole second
+} where 0 <= spare_tenths < beats_per_second
+
+pub fn new(speed: Speed) -> SharedState<Simulation> { shared_state.new(Simulation { speed }) }
+
+// Runs until it's canceled. A late beat is made up for, so the plant doesn't drift behind.
+pub fn keep_time() {
+  beat = 1s / beats_per_second
+  var next_beat = Clock.monotonic() + beat
+  while tasks.sleep(next_beat - Clock.monotonic()) is :woke {
+    shared_state.change(Shared, (simulation, _) => simulation.beat())
+    next_beat = next_beat + beat
+  }
+}
+
+fn Simulation.beat(edit self) {
+  tenths = @spare_tenths + @speed
+  @plant.advance(tenths / beats_per_second)
+  @spare_tenths = tenths % beats_per_second
+}
