@@ -23,6 +23,13 @@ pub fn cheapest_lineup(available: Lineup, demand: Int, wet_bulb: WetBulb) -> Lin
   var best = available
   var least_watts = running_watts(best, demand, wet_bulb)
   for bits in 0..lineup_count {
+    invariant least_watts == running_watts(best, demand, wet_bulb)
+    invariant every other: Lineup {
+      if other.bits < bits and available.includes(other) and other.capacity() >= demand {
+        least_watts <= running_watts(other, demand, wet_bulb)
+      }
+    }
+
     lineup = Lineup { bits }
     if not available.includes(lineup) or lineup.capacity() < demand { continue }
     watts = running_watts(lineup, demand, wet_bulb)

@@ -22,12 +22,25 @@ pub fn share(demand: Int, ranges: Ranges) -> Loads {
   // Each takes its part of what's left, so that nothing is lost to rounding.
   var unshared = demand.clamp(least, most) - least, room_left = most - least
   for id, range in ranges {
+    invariant 0 <= unshared <= room_left
+    invariant room_left == ranges[id..].sum(each => Int(each.high) - each.low)
+    invariant every done in 0..id { ranges[done].low <= loads[done] <= ranges[done].high }
+    invariant loads[..id].sum() + ranges[id..].sum(each => Int(each.low)) + unshared
+      == demand.clamp(least, most)
+
     room = Int(range.high) - range.low
-    part = if room == 0 { 0 } else { unshared * room / room_left }
+    part = proportion(unshared, room, room_left)
     loads[id] = u16(range.low + part)
     unshared -= part
     room_left -= room
   }
 
   loads
+}
+
+fn proportion(amount: Int, part: Int, whole: Int) -> Int {
+  require 0 <= amount <= whole, 0 <= part <= whole
+  claim 0 <= result <= part and 0 <= amount - result <= whole - part
+
+  if part == 0 { 0 } else { amount * part / whole }
 }
