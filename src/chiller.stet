@@ -101,6 +101,7 @@ pub fn Chiller.pump_watts(self) -> Int {
 pub fn Chiller.tick(edit self, order: Order) {
   claim @rest_left >= old @rest_left - 1
   claim if @is_running() and not (old self).is_running() { old @rest_left == 0 and order is :run }
+  claim if old @stage is :carrying and order is not :stop { @stage is :carrying }
 
   next = if order is :stop or @trip is not none {
     @stopping_stage()

@@ -1,6 +1,7 @@
 // The whole simulated plant, as one plain value.
 import ./equipment { Lineup, chiller_count }
 import ./planner
+import ./rules
 import ./sequencer { RestCouldNotCope, Sequencer, Switch }
 import ./sharing { Loads, Range, Ranges }
 import ./water { Water }
@@ -18,6 +19,8 @@ pub type Plant {
   pub readonly water: Water = Water.new(),
   pub readonly elapsed: u32 = 0,  // in simulated seconds, rolling over as its two registers do
 }
+  // The machines change in only two ways, and `tick` and `set_switch` state the rules for each.
+  claim every method except [advance, tick, set_switch] { @sequencer == old @sequencer }
 
 pub fn Plant.new() -> Plant { Plant {} }
 
@@ -27,6 +30,10 @@ pub fn Plant.set_weather(edit self, outdoors: Weather) {
 }
 
 pub fn Plant.set_switch(edit self, switch: Switch, is_on: Bool) fails RestCouldNotCope {
+  claim rules.switches_safely(old @sequencer, @sequencer, switch, is_on)
+  claim fails == rules.would_leave_short(old @sequencer, switch, is_on, @heat)
+  claim if fails { self == old self }
+
   @sequencer.set_switch(switch, is_on, @heat)
 }
 
@@ -52,6 +59,10 @@ pub fn Plant.advance(edit self, seconds: Int) {
 }
 
 fn Plant.tick(edit self) {
+  claim rules.honors_rests(old @sequencer, @sequencer)
+  claim rules.hands_over(old @sequencer, @sequencer, @heat)
+  claim rules.starts_in_stages(old @sequencer, @sequencer)
+
   @water.tick(@surplus())
   @sequencer.tick(@lineup(), @heat)
   @elapsed = @elapsed +% 1

@@ -1,6 +1,7 @@
 // Moves the chillers toward a chosen lineup, without leaving the building short on the way.
 import ./chiller { Chiller, Order }
 import ./equipment { ChillerId, Lineup, Seconds, chiller_count, model_of }
+import ./rules
 
 // How long the power has to be back before anything moves.
 const power_settling_time: Seconds = 15
@@ -19,9 +20,14 @@ pub type Sequencer {
   pub readonly is_out_of_service: [Bool; chiller_count] = [false; chiller_count],
   pub readonly has_power: Bool = true,
   settling_left: Seconds = 0,
-  start_gap_left: Seconds = 0,
+  pub readonly start_gap_left: Seconds = 0,
 }
   claim every id in 0..chiller_count { @chillers[id].model == model_of(id) }
+
+  // No pump or compressor runs in an outage, or until the power has settled.
+  claim if not @has_power or @settling_left > 0 {
+    every id in 0..chiller_count { @chillers[id].stage is :off | :closing_valves }
+  }
 
 pub fn Sequencer.new() -> Sequencer {
   Sequencer {
@@ -43,6 +49,10 @@ pub fn Sequencer.carrying(self) -> Lineup { Lineup.of(id => @chillers[id].stage 
 
 // Lets one second pass.
 pub fn Sequencer.tick(edit self, lineup: Lineup, heat: Int) {
+  claim rules.honors_rests(old self, self)
+  claim rules.hands_over(old self, self, heat)
+  claim rules.starts_in_stages(old self, self)
+
   needed = Lineup.of(id => @is_needed(id, lineup, heat))
   if @has_power and @settling_left > 0 { @settling_left -= 1 }
   if @start_gap_left > 0 { @start_gap_left -= 1 }
@@ -73,11 +83,21 @@ fn Sequencer.is_needed(self, id: ChillerId, lineup: Lineup, heat: Int) -> Bool {
 }
 
 fn Sequencer.has_taken_over(self, lineup: Lineup, heat: Int) -> Bool {
+  claim if result {
+    every id in 0..chiller_count {
+      if lineup.has(id) { @chillers[id].stage is :carrying }
+    }
+  }
+
   @carrying().includes(lineup) and lineup.capacity() >= heat
 }
 
 pub fn Sequencer.set_switch(edit self, switch: Switch, is_on: Bool, heat: Int)
     fails RestCouldNotCope {
+  claim rules.switches_safely(old self, self, switch, is_on)
+  claim fails == rules.would_leave_short(old self, switch, is_on, heat)
+  claim if fails { self == old self }
+
   match switch {
     :mains => @set_power(is_on)
     :chiller(id, :tripped) if is_on => @chillers[id].trip_for(:by_caller)
