@@ -54,6 +54,8 @@ pub type Chiller {
   // Whatever stops it, a whole rest lies ahead.
   claim if @is_running() { @rest_left == @model.rest_time }
 
+  claim if @stage is :loading { @timer <= @model.loading_time }
+
   // Only the passing of time shortens a rest or starts the compressor.
   claim every pub method except [tick] {
     @rest_left == old @rest_left and if @is_running() { (old self).is_running() }

@@ -103,4 +103,8 @@ fn is_raised(plant: Plant, alarm: Alarm) -> Bool {
   }
 }
 
-fn tenths_of_kw(watts: Int) -> u16 { u16(watts / 100) }
+fn tenths_of_kw(watts: Int) -> u16 {
+  require 0 <= watts / 100 <= 65535
+
+  u16(watts / 100)
+}

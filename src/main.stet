@@ -1,5 +1,8 @@
 // A simulated chiller plant, served over Modbus TCP.
 
+// A panic on the clock's task would end the server.
+must only panic explicitly
+
 import cli
 import net
 import tasks

@@ -1,15 +1,15 @@
 // What the plant's electrical meters and its condenser side show at one instant.
-import ./equipment { Towers }
+import ./equipment { Towers, chiller_count }
 import ./plant { Plant }
-import ./power
+import ./power { Watts }
 
 pub data Meters {
   towers: Towers,
-  condenser_water: Int,         // in tenths of a degree
-  compressor_watts: List<Int>,  // for each chiller
-  pump_watts: Int,
-  fan_watts: Int,
-}
+  condenser_water: Int,           // in tenths of a degree
+  compressor_watts: List<Watts>,  // for each chiller
+  pump_watts: Watts,
+  fan_watts: Watts,
+} where compressor_watts.size == chiller_count
 
 pub fn Meters.new(plant: Plant) -> Meters {
   loads = plant.loads()

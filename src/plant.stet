@@ -46,6 +46,14 @@ pub fn Plant.lineup(self) -> Lineup {
 
 // The cooling that each chiller is making.
 pub fn Plant.loads(self) -> Loads {
+  claim every id, chiller in @sequencer.chillers {
+    if chiller.is_running() {
+      chiller.model.min_load <= result[id] <= chiller.model.capacity
+    } else {
+      result[id] == 0
+    }
+  }
+
   var ranges: Ranges = [Range {}; chiller_count]
   for id, chiller in @sequencer.chillers { ranges[id] = chiller.range() }
   sharing.share(@heat + @water.wanted_surplus(), ranges)

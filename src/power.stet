@@ -13,7 +13,18 @@ const coldest_condenser_water = 15_000  // A bypass around the towers keeps it t
 const idle_approach = 2000
 const loaded_approach = 8000
 
-pub fn compressor_watts(model: Model, load: u16, condenser_water: Int) -> Int {
+type CondenserWater = Int where coldest_condenser_water <= it <= 65_000
+
+// No compressor, and no set of pumps or fans, draws as much as a megawatt.
+pub type Watts = Int where 0 <= it < million
+
+spec fn are_within_capacity(loads: Loads) -> Bool {
+  every id in 0..chiller_count { loads[id] <= model_of(id).capacity }
+}
+
+pub fn compressor_watts(model: Model, load: u16, condenser_water: CondenserWater) -> Watts {
+  require load <= model.capacity
+
   if load == 0 { return 0 }
   curve = model.curve
   part = Int(load) * million / model.capacity
@@ -25,7 +36,9 @@ pub fn compressor_watts(model: Model, load: u16, condenser_water: Int) -> Int {
 }
 
 // The temperature of the water that these towers send back to the chillers.
-pub fn condenser_water(towers: Towers, loads: Loads, wet_bulb: WetBulb) -> Int {
+pub fn condenser_water(towers: Towers, loads: Loads, wet_bulb: WetBulb) -> CondenserWater {
+  proved require towers.capacity() >= sharing.total(loads)
+
   capacity = towers.capacity()
   rise = if capacity == 0 { 0 } else { loaded_approach * sharing.total(loads) / capacity }
   max(100 * wet_bulb + idle_approach + rise, coldest_condenser_water)
@@ -33,6 +46,8 @@ pub fn condenser_water(towers: Towers, loads: Loads, wet_bulb: WetBulb) -> Int {
 
 // Another tower costs its fan's power, and saves some of the compressors' by making colder water.
 pub fn compressor_and_fan_watts(towers: Towers, loads: Loads, wet_bulb: WetBulb) -> Int {
+  proved require are_within_capacity(loads), towers.capacity() >= sharing.total(loads)
+
   water = condenser_water(towers, loads, wet_bulb)
   var watts = 1000 * towers.fan_kw()
   for id in 0..chiller_count { watts += compressor_watts(model_of(id), loads[id], water) }
@@ -40,11 +55,12 @@ pub fn compressor_and_fan_watts(towers: Towers, loads: Loads, wet_bulb: WetBulb)
 }
 
 pub fn cheapest_towers(loads: Loads, wet_bulb: WetBulb) -> Towers {
+  proved require are_within_capacity(loads)
+  claim result.capacity() >= sharing.total(loads)
   claim every other: Towers {
     if other.capacity() >= sharing.total(loads) {
-      result.capacity() >= sharing.total(loads)
-        and compressor_and_fan_watts(result, loads, wet_bulb)
-          <= compressor_and_fan_watts(other, loads, wet_bulb)
+      compressor_and_fan_watts(result, loads, wet_bulb)
+        <= compressor_and_fan_watts(other, loads, wet_bulb)
     }
   }
 

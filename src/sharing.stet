@@ -39,7 +39,7 @@ pub fn share(demand: Int, ranges: Ranges) -> Loads {
 }
 
 fn proportion(amount: Int, part: Int, whole: Int) -> Int {
-  require 0 <= amount <= whole, 0 <= part <= whole
+  require 0 <= amount <= whole, 0 <= part <= whole, whole <= chiller_count * 65535
   claim 0 <= result <= part and 0 <= amount - result <= whole - part
 
   if part == 0 { 0 } else { amount * part / whole }

@@ -4,6 +4,9 @@
 
 pub const tank_capacity = 3_600_000  // 1000 kWh
 
+// A flow of cooling in kW, which is never so great as to move more than the tank in a second.
+type Flow = Int where -tank_capacity <= it <= tank_capacity
+
 const supply_setpoint = 70
 const loop_kj_per_tenth = 25_000  // about 60 cubic meters of water
 const loop_kw_per_tenth = 60      // about 140 liters a second
@@ -43,7 +46,7 @@ pub fn Water.wanted_surplus(self) -> Int { min(Int(@refill.max_kw), tank_capacit
 
 // Lets one second pass, in which the chillers made `surplus` kW more than the building's heat. What
 // a full tank can't take is wasted.
-pub fn Water.tick(edit self, surplus: Int) {
+pub fn Water.tick(edit self, surplus: Flow) {
   // The tank never gains cooling that wasn't made, and makes up every shortfall until it's spent.
   claim @stored() <= max((old self).stored() + surplus, 0)
   claim if (old self).stored() > 0 {
@@ -64,7 +67,7 @@ table next_refill(refill: Refill, percent_full: Int) -> Refill {
 }
 
 // The whole minutes for which the tank could supply `draw` kW, or none if that's no draw at all.
-pub fn Water.minutes_left(self, draw: Int) -> Int? {
+pub fn Water.minutes_left(self, draw: Flow) -> Int? {
   claim (result is none) == (draw <= 0)
   claim if result is some(minutes) { 60 * minutes * draw <= @stored() < 60 * (minutes + 1) * draw }
 
