@@ -1,0 +1,143 @@
+// Mistreats the plant at random through its coils, while a watcher with its own clock checks the
+// rules against nothing but what a caller could read.
+import random
+import ./coils
+import ./weather { Weather }
+
+const capacities: [Int; 4] = [2000, 1400, 1000, 500]
+const minimums: [Int; 4] = [600, 280, 250, 50]
+const rest_times: [Int; 4] = [900, 300, 600, 180]
+
+type Watcher {
+  plant: Plant = Plant.new(),
+  now: Int = 0,
+  was_running: [Bool; 4] = [false; 4],
+  stopped_at: [Int?; 4] = [none; 4],
+  flowing_since: [Int?; 4] = [none; 4],
+  last_start: Int? = none,
+  starts: Int = 0,
+  releases: Int = 0,
+}
+
+fn block(id: Int) -> Int { 100 * (id + 1) }
+
+fn Watcher.is_running(self, id: Int) -> Bool { discrete(@plant, block(id) + 4) }
+
+// The capacity of the chillers that pass a test.
+fn capacity_where(counts: fn(Int) -> Bool) -> Int {
+  [0, 1, 2, 3].filter(counts).sum(id => capacities[id])
+}
+
+fn Watcher.set_coil(edit self, address: Int, is_on: Bool) {
+  was_on = coils.get(@plant, address)
+  is_withdrawal = address % 100 == 3 and is_on and not was_on
+  coils.write(edit @plant, u16(address), [is_on]) catch e {
+    expect is_withdrawal and e == :device_failure and not coils.get(@plant, address)
+    return
+  }
+
+  expect coils.get(@plant, address) == is_on
+  if is_withdrawal {
+    is_sound =
+      List.filled_by(4, id => not [0, 1, 2, 3].any(at => coils.get(@plant, block(id) + at)))
+    expect capacity_where(id => is_sound[id]) >= @plant.heat
+  }
+
+  @look()
+}
+
+fn Watcher.tick(edit self) {
+  @plant.advance(1)
+  @now += 1
+  for id in 0..4 {
+    if not @was_running[id] or @is_running(id) { continue }
+
+    // The building doesn't notice a release.
+    expect register(@plant, 7) >= @plant.heat
+    @releases += 1
+  }
+
+  @look()
+}
+
+fn Watcher.look(edit self) {
+  for id in 0..4 {
+    @check_flow(id)
+    @check_timing(id)
+    load = register(@plant, block(id) + 1)
+    expect if @is_running(id) { minimums[id] <= load <= capacities[id] } else { load == 0 }
+  }
+
+  if not coils.get(@plant, 0) { expect register(@plant, 8) == 0 }
+}
+
+fn Watcher.check_flow(edit self, id: Int) {
+  are_valves_open = discrete(@plant, block(id))
+  is_condenser_pump_on = discrete(@plant, block(id) + 1)
+  is_chilled_pump_on = discrete(@plant, block(id) + 2)
+  if is_condenser_pump_on { expect are_valves_open }
+  if is_chilled_pump_on { expect is_condenser_pump_on }
+
+  is_flowing = is_chilled_pump_on and not coils.get(@plant, block(id) + 1)
+  @flowing_since[id] = if is_flowing { @flowing_since[id] else @now } else { none }
+  if @is_running(id) {
+    expect @flowing_since[id] is some(since) and @now - since >= 10
+  }
+}
+
+fn Watcher.check_timing(edit self, id: Int) {
+  if @is_running(id) and not @was_running[id] {
+    if @stopped_at[id] is some(stop) { expect @now - stop >= rest_times[id] }
+    if @last_start is some(start) { expect @now - start >= 30 }
+    expect not coils.get(@plant, block(id) + 3)
+    @last_start = @now
+    @starts += 1
+  }
+
+  if @was_running[id] and not @is_running(id) { @stopped_at[id] = @now }
+  @was_running[id] = @is_running(id)
+}
+
+fn Watcher.mistreat(edit self, edit rng: random.Rng) {
+  match rng.below(10) {
+    0 | 1 => @plant.heat = rng.below(1 + rng.below(6001))
+    2 => @plant.set_weather(Weather { temperature: rng.below(951) - 400, humidity: rng.below(101) })
+    3 => @set_coil(0, rng.below(4) > 0)
+    4..=6 => @set_coil(block(rng.below(4)) + rng.below(4), rng.below(5) == 0)
+    else => {
+      for _ in 0..rng.below(1 + rng.below(300)) { @tick() }
+    }
+  }
+}
+
+test "the rules hold under mistreatment, and the plant recovers once it stops" {
+  var rng = random.new(each(0..40)), watcher = Watcher {}
+  for _ in 0..1000 { watcher.mistreat(edit rng) }
+  expect watcher.starts >= 10 and watcher.releases >= 1
+
+  watcher.set_coil(0, true)
+  for id in 0..4 {
+    for at in 0..4 { watcher.set_coil(block(id) + at, false) }
+  }
+
+  // A start that was already failing may trip yet.
+  for _ in 0..60 { watcher.tick() }
+  for id in 0..4 { watcher.set_coil(block(id), false) }
+
+  watcher.plant.heat = 1800
+  watcher.plant.set_weather(Weather {})
+  for _ in 0..3 * 3600 { watcher.tick() }
+  expect [0, 6, 15].map(address => register(watcher.plant, address)) == [70, 1000, 0b0001]
+}
+
+test "the water stays cold through an outage for the minutes of reserve that were shown" {
+  var plant = Plant.new()
+  plant.heat = each(333, 1800, 5100)
+  plant.advance(each(0, 100, 1000))
+  minutes = Int(register(plant, 4))
+  coils.write(edit plant, 0, [false])
+  plant.advance(60 * minutes)
+  expect register(plant, 0) == 70
+  plant.advance(60)
+  expect discrete(plant, 4)
+}
