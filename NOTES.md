@@ -13,3 +13,18 @@
 5. The plant chooses the cheapest combination that can carry the load.
 6. Nothing runs in an outage, and afterward the chillers start one at a time.
 7. The minutes of reserve are never overstated.
+
+## Other rules
+- "Cheapest" means the least electrical power once the chillers are loaded. A start has no price of its own.
+- Running chillers each make their minimum, and then the same fraction of the rest of their range. The split isn't optimized.
+- A chiller is "carrying load" once it has finished loading. It makes some cooling before that.
+- Chillers are chosen afresh each second, from those in service that aren't tripped or resting. If they can't meet the demand, all of them run.
+- When several chillers are ready, the largest starts first.
+- A start that's no longer wanted is dropped, unless the chillers that are carrying load fall short of the heat.
+- Tower fans follow the load at once, with no sequence or rest.
+- Running chillers top up the tank at up to 500 kW. Under 90%, chillers are chosen for 500 kW more than the heat until it's full. Under 50%, the low tank alarm is on and every available chiller runs until it's back at 90%.
+- Once the tank is spent, the supply warms by 1 °C for each 250 MJ that's missing, up to 60 °C. It's cooled again before the tank is refilled.
+- The plant doesn't know of a broken pump or stuck valves until a start fails, after 30 s in that stage. A pump that breaks once flow is proven trips its chiller at once.
+- A trip lasts until a caller resets it, even through an outage. Trips, faults and outages are never refused.
+- A running chiller that's taken out of service runs on until the rest have taken over. If the heat rises or another fails meanwhile, it runs for as long as they fall short. Only a caller can put it back in service.
+- A connection is closed after a header that isn't Modbus, or after 60 s of silence.

@@ -1,3 +1,91 @@
 # Chiller Plant Sequencer
 
-A simulated chiller plant, served over Modbus TCP.
+A simulated data center cooling plant that you can mistreat over Modbus TCP. You set the heat and the weather, cut the power and break things. The plant picks the cheapest of its four chillers and three towers, starts them in order, and draws on a cold water tank meanwhile.
+
+    stet build
+    tmp/main --listen 127.0.0.1:5020 --speed 0
+
+Then, in another terminal, watch it ride through an outage:
+
+    python3 demo/outage.py 5020
+
+`--speed` is the simulated seconds for each real one, and is 1 if you leave it out. At 0, time passes only when you write to holding register 3, so a test repeats exactly. Nothing is saved: each run begins with a full tank and every chiller off and rested. Modbus has no sign-in, so anyone who can reach the port controls the plant.
+
+## The plant
+
+| Chiller | Capacity | Minimum | Loads in | Rest | Pumps | Compressor kW at a fraction x of capacity | Per °C |
+|-|-|-|-|-|-|-|-|
+| 1, centrifugal | 2000 kW | 600 kW | 180 s | 900 s | 40 kW | 310 (0.18 + 0.33x + 0.49x²) | 2.2% |
+| 2, magnetic | 1400 kW | 280 kW | 60 s | 300 s | 30 kW | 240 (0.07 + 0.28x + 0.65x²) | 3.2% |
+| 3, screw | 1000 kW | 250 kW | 120 s | 600 s | 18 kW | 175 (0.16 + 0.54x + 0.30x²) | 2.0% |
+| 4, scroll | 500 kW | 50 kW | 30 s | 180 s | 10 kW | 105 (0.04 + 0.86x + 0.10x²) | 1.6% |
+
+The curves are for condenser water at 30 °C, and the last column is what each degree adds or saves. The towers serve 2500, 1600 and 900 kW of cooling, with fans of 30, 18 and 8 kW. Their water is 2 °C above the wet bulb when idle and 10 °C above it at full load, but never under 15 °C. The tank holds 1000 kWh, and keeps the supply at 7 °C until it's spent.
+
+A start opens the valves (20 s), runs the condenser pump (5 s), adds the chilled water pump, proves flow (10 s), and then starts the compressor. After a stop, the pumps run on for 30 s before the valves close. After an outage nothing moves for 15 s. Compressors always start at least 30 s apart.
+
+## Register map
+
+Addresses count from 0. Functions 1 to 6, 15 and 16 are served, for any unit id. N is a chiller's number, so N03 is 203 for chiller 2. Temperatures are signed, in tenths of a °C.
+
+| Holding register | | Range | At first |
+|-|-|-|-|
+| 0 | The building's heat, kW | 0 to 6000 | 1800 |
+| 1 | Outdoor temperature | -400 to 550 | 250 |
+| 2 | Relative humidity, % | 0 to 100 | 50 |
+| 3 | Write to let that many seconds pass at once. Reads as 0 | 0 to 3600 | |
+| 4 | Speed | 0 to 3600 | `--speed` |
+
+| Coil | |
+|-|-|
+| 0 | Mains power. Write 0 for an outage |
+| N00 | Tripped. Write 1 to trip the chiller, and 0 to reset it |
+| N01 | A pump is broken |
+| N02 | The valves are stuck where they are |
+| N03 | Out of service. Writing 1 is refused with exception 4 if the rest couldn't cope |
+
+| Input register | |
+|-|-|
+| 0, 1, 2, 3 | Supply, return, condenser water and wet-bulb temperatures |
+| 4 | Minutes of reserve: how long the tank alone could carry the heat. 65535 if there's no heat |
+| 5 | Minutes that the tank could cover the present shortfall. 65535 if there's none |
+| 6 | Tank charge, tenths of a percent |
+| 7 | Cooling being made, kW |
+| 8, 9, 10, 11 | Power in all, and for compressors, pumps and fans, tenths of a kW |
+| 12 | The demand that chillers are chosen for: the heat plus any refill, kW |
+| 13 | The capacity of the chillers that could be chosen now, kW |
+| 14, 15 | The chosen and the running chillers. Bit 0 is chiller 1 |
+| 16 | The running towers. Bit 0 is the largest |
+| 17, 18 | Simulated seconds, high word first |
+| N00 | Stage: 0 off, 1 opening valves, 2 starting the condenser pump, 3 proving flow or waiting its turn, 4 loading, 5 carrying load, 6 pump run-on, 7 closing valves |
+| N01 | Load, kW |
+| N02 | Compressor power, tenths of a kW |
+| N03 | Seconds of rest left |
+| N04 | Trip: 0 none, 1 no flow, 2 the valves didn't open, 3 by a caller |
+| N05, N06 | Capacity and minimum load, kW |
+
+| Discrete input | |
+|-|-|
+| 0 to 4 | Alarms: outage, a chiller is tripped, too little capacity for the heat, low tank, empty tank |
+| N00 to N04 | Valves open, condenser pump on, chilled water pump on, flow proven, compressor running |
+
+Exceptions 1, 2 and 3 are for a bad function, address and value. A request that gets any exception changes nothing, and all the values in one read come from the same instant. [NOTES.md](NOTES.md) has the finer rules.
+
+## What's proved and what's tested
+
+Proved, for every state that the plant can be in:
+- A chiller runs only while its flow is proven, which takes open valves and both pumps working. No pump runs unless its valves are fully open.
+- Every stop leaves a full rest, only passing time shortens it, and no chiller starts until it's over.
+- A chiller is released only when others that are carrying load have the capacity for the heat. Otherwise only an outage, or its own trip or broken pump, stops it.
+- A request to take a chiller out of service is refused exactly when the rest couldn't cope, and one that's out of service never starts.
+- No pump or compressor runs in an outage, and compressors start one at a time, at least 30 s apart.
+- The chosen chillers cover the demand if any available ones could, and no available combination of chillers or towers that covers it has a lower price. The prices themselves are only tested, against a separate model, and so is the demand that the choice is made for.
+- A running chiller's load is between its minimum and its capacity.
+- The tank never gains more than the surplus that it's given, and its minutes are rounded down. That the registers show those minutes is only tested.
+- No number in this project's code overflows, and every reading fits its register.
+
+Only tested: that starts finish and take the times above, that the plant settles and recovers, the temperatures and power readings, the clock, and all of Modbus, including which address means what. One test mistreats the plant at random while it checks the rules from the registers. The wet bulb's range is checked at run time, and tested for every weather.
+
+## The code
+
+`chiller` is one machine's sequence, `sequencer` coordinates the four, and `planner`, `power` and `sharing` choose and price them. `plant` joins those with `water` and `weather`, and `rules` states what's proved of it. `coils`, `holding_registers` and `inputs` are the register map, which `talk` serves in the format of `modbus`. `simulation` holds the shared plant and its clock.
