@@ -2,7 +2,7 @@
 // data. Nothing here knows about the plant.
 
 pub const header_size = 7
-const max_pdu_size = 253
+pub const max_pdu_size = 253
 const max_bits_read = 2000
 const max_bits_written = 1968
 const max_registers_read = 125
@@ -100,6 +100,7 @@ fn parse_write(body: [u8], max_count: u16, bits_each: u8) -> (Span, [u8]) fails 
 
 pub fn bits_reply(function: u8, bits: [Bool]) -> List<u8> {
   require bits.size <= max_bits_read
+  claim result.size <= max_pdu_size
 
   var packed = List.filled(bits.size.ceil_div(8), u8(0))
   for i, is_set in bits {
@@ -111,6 +112,7 @@ pub fn bits_reply(function: u8, bits: [Bool]) -> List<u8> {
 
 pub fn registers_reply(function: u8, values: [u16]) -> List<u8> {
   require values.size <= max_registers_read
+  claim result.size == 2 + 2 * values.size
 
   var pdu: List<u8> = [function, u8(2 * values.size)]
   for value in values { pdu.put_be16(value) }

@@ -27,6 +27,8 @@ pub fn handle_connection(edit connection: listener.Connection) {
 }
 
 fn answer(function: u8, body: [u8]) -> List<u8> fails Exception {
+  claim if succeeds { result.size <= modbus.max_pdu_size }
+
   match modbus.parse_request(function, body) {
     :read_coils(span) =>
       modbus.bits_reply(function, read_span(span, (now, at) => coils.get(now.plant, at)))

@@ -18,7 +18,7 @@ fn request(function: u8, address: u16, value: u16) -> List<u8> {
 // Returns the PDU of the one reply that's due.
 fn receive(client: net.Conn) -> List<u8> {
   var bytes = List<u8>()
-  while bytes.size < 6 or bytes.size < 6 + Int(bytes[5]) {
+  while bytes.size < 7 or bytes.size < 6 + Int(bytes[5]) {
     bytes.extend(client.next() else panic("the server hung up"))
   }
 
