@@ -1,7 +1,7 @@
 # Notes
 
 ## Open questions
-- **What does it take for "the rest" to cope?** Taken strictly: their capacity has to cover the present heat, without the tank. A chiller that is resting, tripped, without power or has a broken pump or valve doesn't count, so a refused request may be accepted a few minutes later.
+- **What does it take for "the rest" to cope?** Taken strictly: their capacity has to cover the present heat, without the tank. A chiller that is resting, tripped, without power or has a broken pump or valve doesn't count, and nor does one that was mended too late to finish its start. So a refused request may be accepted a few minutes later.
 - **Can a tower be taken out of service?** The spec's "machines" are read as the chillers. Towers are always available while there is power.
 - **What happens below every chiller's minimum load?** The spec doesn't let a machine go without a replacement, so the plant doesn't cycle it on the tank. One keeps running at its minimum, and wastes what the tank can't take.
 
@@ -24,7 +24,7 @@
 - Tower fans follow the load at once, with no sequence or rest.
 - Running chillers top up the tank at up to 500 kW. Under 90%, chillers are chosen for 500 kW more than the heat until it's full. Under 50%, the low tank alarm is on and every available chiller runs until it's back at 90%.
 - Once the tank is spent, the supply warms by 1 °C for each 250 MJ that's missing, up to 60 °C. It's cooled again before the tank is refilled.
-- The plant doesn't know of a broken pump or stuck valves until a start fails, after 30 s in that stage. A pump that breaks once flow is proven trips its chiller at once.
+- The plant doesn't know of a broken pump or stuck valves until a start fails, after 30 s in that stage. Mending the fault doesn't give the start more time. A pump that breaks once flow is proven trips its chiller at once.
 - A trip lasts until a caller resets it, even through an outage. Trips, faults and outages are never refused.
 - A running chiller that's taken out of service runs on until the rest have taken over. If the heat rises or another fails meanwhile, it runs for as long as they fall short. Only a caller can put it back in service.
 - A connection is closed after a header that isn't Modbus, or after 60 s of silence.

@@ -72,7 +72,16 @@ pub fn Chiller.is_starting(self) -> Bool {
 // Whether it's running or could start now, as far as a controller could tell.
 pub fn Chiller.is_available(self) -> Bool { @trip is none and (@is_running() or @rest_left == 0) }
 
-pub fn Chiller.has_fault(self) -> Bool { @is_pump_broken or @are_valves_stuck }
+pub fn Chiller.has_fault(self) -> Bool { @is_pump_broken or @are_valves_stuck or @will_time_out() }
+
+// Whether a fault has held up its start for so long that mending it can't prevent a trip.
+pub fn Chiller.will_time_out(self) -> Bool {
+  match @stage {
+    :opening_valves => @timer < valve_travel_time - @valve_travel
+    :proving_flow => @timer < flow_proof_time - @flow_time
+    else => false
+  }
+}
 
 pub fn Chiller.has_proven_flow(self) -> Bool { @flow_time == flow_proof_time }
 
@@ -104,6 +113,9 @@ pub fn Chiller.tick(edit self, order: Order) {
   claim @rest_left >= old @rest_left - 1
   claim if @is_running() and not (old self).is_running() { old @rest_left == 0 and order is :run }
   claim if old @stage is :carrying and order is not :stop { @stage is :carrying }
+
+  // A chiller with no fault never trips by itself, so the plant can count on it.
+  claim if not (old self).has_fault() { not @has_fault() and @trip == old @trip }
 
   next = if order is :stop or @trip is not none {
     @stopping_stage()

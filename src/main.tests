@@ -270,6 +270,17 @@ test "a resting chiller doesn't count until its rest is over" with scenarios {
   })
 }
 
+test "a chiller that was mended too late for its start doesn't count" with scenarios {
+  with_server(() => {
+    set_coil(101, true)
+    advance(50)
+    set_coil(101, false)
+    expect not withdraw(2)
+    advance(3600)
+    expect input(104) == 1 and input(7) == 1800
+  })
+}
+
 test "a refusal undoes the rest of the write" with scenarios {
   with_server(() => {
     set_register(0, 4000)

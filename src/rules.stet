@@ -88,5 +88,6 @@ spec fn could_run(chiller: Chiller) -> Bool {
   chiller.trip is none
     and not chiller.is_pump_broken
     and not chiller.are_valves_stuck
+    and not chiller.will_time_out()
     and (chiller.is_running() or chiller.rest_left == 0)
 }

@@ -74,3 +74,16 @@ test "nothing starts while the power flickers" {
     expect sequencer.chillers.all(chiller => chiller.stage is :off)
   }
 }
+
+test "a mended chiller counts among the rest exactly if its start goes on to succeed" {
+  fault = each(ChillerSwitch.pump_broken, :valves_stuck)
+  for mended_after in 0..60 {
+    var sequencer = Sequencer.new()
+    sequencer.set_switch(:chiller(0, fault), true, 1800)
+    sequencer.run(mended_after, 0b0001, 1800)
+    sequencer.set_switch(:chiller(0, fault), false, 1800)
+    was_counted = sequencer.could_cope_without(1, 1800)
+    sequencer.run(60, 0b0001, 1800)
+    expect was_counted == sequencer.chillers[0].is_running()
+  }
+}
