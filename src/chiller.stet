@@ -1,6 +1,7 @@
 // One chiller with its own valves and pumps: the order in which they start and stop, and the
 // interlocks that protect the compressor whatever it's told to do.
 import ./equipment { Model, Seconds }
+import ./rules
 import ./sharing { Range }
 
 const valve_travel_time: Seconds = 20
@@ -40,9 +41,10 @@ pub type Chiller {
   pub readonly rest_left: Seconds = 0,
   pub readonly is_pump_broken: Bool = false,
   pub readonly are_valves_stuck: Bool = false,
-  timer: Seconds = 0,         // the time left in this stage
-  valve_travel: Seconds = 0,  // how far the valves are from shut
-  flow_time: Seconds = 0,     // how long water has flowed without a break, until that's proof
+  pub readonly valve_travel: Seconds = 0,  // how far the valves are from shut
+  // How long water has flowed without a break, until that's proof.
+  pub readonly flow_time: Seconds = 0,
+  timer: Seconds = 0,  // the time left in this stage
 } where valve_travel <= valve_travel_time, flow_time <= flow_proof_time
   // It never runs without proven flow, and flow is never proven while water can't move.
   claim if @is_running() { @has_proven_flow() and @trip is none }
@@ -96,11 +98,14 @@ pub fn Chiller.is_ready(self) -> Bool {
   @stage is :proving_flow and @has_proven_flow() and @rest_left == 0
 }
 
+pub fn Chiller.loading_left(self) -> Int {
+  if @stage is :loading { @timer } else { 0 }
+}
+
 // The least and the most cooling that it can make just now.
 pub fn Chiller.range(self) -> Range {
   if not @is_running() { return Range {} }
-  loading_left = if @stage is :loading { Int(@timer) } else { 0 }
-  held_back = (@model.capacity - @model.min_load) * loading_left / @model.loading_time
+  held_back = (@model.capacity - @model.min_load) * @loading_left() / @model.loading_time
   Range { low: @model.min_load, high: u16(@model.capacity - held_back) }
 }
 
@@ -113,6 +118,8 @@ pub fn Chiller.tick(edit self, order: Order) {
   claim @rest_left >= old @rest_left - 1
   claim if @is_running() and not (old self).is_running() { old @rest_left == 0 and order is :run }
   claim if old @stage is :carrying and order is not :stop { @stage is :carrying }
+  claim rules.proves_flow(old self, self)
+  claim rules.loads_in_full(old self, self)
 
   // A chiller with no fault never trips by itself, so the plant can count on it.
   claim if not (old self).has_fault() { not @has_fault() and @trip == old @trip }

@@ -23,6 +23,29 @@ test "valves, pumps and compressor start in order" {
   expect chiller.time_to(:carrying, :run) == 120
 }
 
+test "each model loads and rests for as long as README.md says" {
+  (model, loading_time, rest_time) = each(
+    (Model.centrifugal, 180, 900),
+    (Model.magnetic, 60, 300),
+    (Model.screw, 120, 600),
+    (Model.scroll, 30, 180),
+  )
+  var chiller = Chiller(model)
+  _ = chiller.time_to(:loading, :run)
+  expect chiller.time_to(:carrying, :run) == loading_time
+  chiller.tick(:stop)
+  expect chiller.time_to(:loading, :run) == rest_time + 1
+}
+
+test "what a loading chiller can make grows evenly from its minimum to its capacity" {
+  var chiller = Chiller(:scroll)
+  _ = chiller.time_to(:loading, :run)
+  for second in 1..=30 {
+    expect chiller.range() == Range { low: 50, high: u16(50 + 15 * second) }
+    chiller.tick(:run)
+  }
+}
+
 test "the pumps run on after a stop, and the valves close last" {
   var chiller = carrying(:screw)
   expect chiller.time_to(:pump_run_on, :stop) == 1

@@ -67,6 +67,7 @@ pub fn Plant.advance(edit self, seconds: Int) {
 }
 
 fn Plant.tick(edit self) {
+  claim rules.starts_in_order(old @sequencer, @sequencer)
   claim rules.honors_rests(old @sequencer, @sequencer)
   claim rules.hands_over(old @sequencer, @sequencer, @heat)
   claim rules.starts_in_stages(old @sequencer, @sequencer)

@@ -12,6 +12,39 @@ spec fn has_stopped(before: Sequencer, after: Sequencer, id: ChillerId) -> Bool 
   before.chillers[id].is_running() and not after.chillers[id].is_running()
 }
 
+// No second cuts short any chiller's start.
+pub spec fn starts_in_order(before: Sequencer, after: Sequencer) -> Bool {
+  every id: ChillerId {
+    proves_flow(before.chillers[id], after.chillers[id])
+      and loads_in_full(before.chillers[id], after.chillers[id])
+  }
+}
+
+// Valves take 20 seconds to open, and a compressor needs 10 seconds of flow without a break.
+pub spec fn proves_flow(before: Chiller, after: Chiller) -> Bool {
+  most_flow_time = if has_flow(before) and has_flow(after) { before.flow_time + 1 } else { 0 }
+  after.valve_travel <= before.valve_travel + 1
+    and after.flow_time <= most_flow_time
+    and if after.is_running() or after.has_proven_flow() { after.flow_time >= 10 }
+}
+
+spec fn has_flow(chiller: Chiller) -> Bool {
+  chiller.valve_travel >= 20
+    and chiller.stage.condenser_pump
+    and chiller.stage.chilled_pump
+    and not chiller.is_pump_broken
+}
+
+// A chiller only carries load once its compressor has run for the whole of its loading time.
+pub spec fn loads_in_full(before: Chiller, after: Chiller) -> Bool {
+  time_left = if before.is_running() { before.loading_left() } else { before.model.loading_time }
+  match after.stage {
+    :loading => after.loading_left() == time_left - 1
+    :carrying => time_left == 0
+    else => not after.is_running()
+  }
+}
+
 // In a second, a rest shortens by a second at most, and only a chiller with none left starts.
 pub spec fn honors_rests(before: Sequencer, after: Sequencer) -> Bool {
   every id: ChillerId {
@@ -61,8 +94,17 @@ pub spec fn switches_safely(
   after.start_gap_left == before.start_gap_left and every id: ChillerId {
     after.chillers[id].rest_left == before.chillers[id].rest_left
       and not has_started(before, after, id)
+      and gains_no_time(before.chillers[id], after.chillers[id])
       and if has_stopped(before, after, id) { is_fault_of(id, switch, is_on) }
   }
+}
+
+spec fn gains_no_time(before: Chiller, after: Chiller) -> Bool {
+  after.valve_travel == before.valve_travel
+    and after.flow_time <= before.flow_time
+    and if after.is_running() {
+      after.stage == before.stage and after.loading_left() == before.loading_left()
+    }
 }
 
 spec fn is_fault_of(id: ChillerId, switch: Switch, is_on: Bool) -> Bool {

@@ -49,6 +49,7 @@ pub fn Sequencer.carrying(self) -> Lineup { Lineup.of(id => @chillers[id].stage 
 
 // Lets one second pass.
 pub fn Sequencer.tick(edit self, lineup: Lineup, heat: Int) {
+  claim rules.starts_in_order(old self, self)
   claim rules.honors_rests(old self, self)
   claim rules.hands_over(old self, self, heat)
   claim rules.starts_in_stages(old self, self)
