@@ -120,9 +120,7 @@ pub fn Chiller.tick(edit self, order: Order) {
   claim if old @stage is :carrying and order is not :stop { @stage is :carrying }
   claim rules.proves_flow(old self, self)
   claim rules.loads_in_full(old self, self)
-
-  // A chiller with no fault never trips by itself, so the plant can count on it.
-  claim if not (old self).has_fault() { not @has_fault() and @trip == old @trip }
+  claim rules.keeps_faults(old self, self)
 
   next = if order is :stop or @trip is not none {
     @stopping_stage()

@@ -311,6 +311,22 @@ test "a chiller that leaves service partway through a start never runs" with sce
   })
 }
 
+test "an outage mends nothing, and puts no chiller back in service" with scenarios {
+  with_server(() => {
+    expect withdraw(1)
+    for address in [u16(200), 301, 402] { set_coil(address, true) }
+    for has_power in [false, true] {
+      set_coil(0, has_power)
+      advance(20)
+      expect [u16(100), 200, 300, 400].map(at => read_bits(1, at, 4))
+        == [0b1000, 0b0001, 0b0010, 0b0100]
+    }
+
+    advance(3600)
+    expect running_chillers() == 0
+  })
+}
+
 test "of two callers who each count on the other's chiller, one is refused" with scenarios {
   with_server(() => {
     accepted = simulate(only: [], () => tasks.map_index(2, i => withdraw(i + 1, "client-{i}")))

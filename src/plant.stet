@@ -33,6 +33,8 @@ pub fn Plant.set_switch(edit self, switch: Switch, is_on: Bool) fails RestCouldN
   claim rules.switches_safely(old @sequencer, @sequencer, switch, is_on)
   claim fails == rules.would_leave_short(old @sequencer, switch, is_on, @heat)
   claim if fails { self == old self }
+  claim if succeeds { rules.sets_only(old @sequencer, @sequencer, switch, is_on) }
+  claim self == Plant { ..old self, sequencer: @sequencer }
 
   @sequencer.set_switch(switch, is_on, @heat)
 }
@@ -71,6 +73,7 @@ fn Plant.tick(edit self) {
   claim rules.honors_rests(old @sequencer, @sequencer)
   claim rules.hands_over(old @sequencer, @sequencer, @heat)
   claim rules.starts_in_stages(old @sequencer, @sequencer)
+  claim rules.keeps_switches(old @sequencer, @sequencer)
 
   @water.tick(@surplus())
   @sequencer.tick(@lineup(), @heat)

@@ -114,6 +114,56 @@ spec fn is_fault_of(id: ChillerId, switch: Switch, is_on: Bool) -> Bool {
   }
 }
 
+// A switch takes the position that's asked for, and moves no other. A broken pump may trip its own
+// chiller, and a trip lasts until it's reset.
+pub spec fn sets_only(before: Sequencer, after: Sequencer, switch: Switch, is_on: Bool) -> Bool {
+  position(after, switch) == is_on
+    and (switch is :mains or after.has_power == before.has_power)
+    and every id: ChillerId {
+      is_left_alone(before, after, :chiller(id, :pump_broken), switch)
+        and is_left_alone(before, after, :chiller(id, :valves_stuck), switch)
+        and is_left_alone(before, after, :chiller(id, :out_of_service), switch)
+        and if after.chillers[id].trip != before.chillers[id].trip {
+          switch == :chiller(id, :tripped)
+            or (switch == :chiller(id, :pump_broken) and is_on and before.chillers[id].trip is none)
+        }
+    }
+}
+
+spec fn is_left_alone(before: Sequencer, after: Sequencer, other: Switch, thrown: Switch) -> Bool {
+  other == thrown or position(after, other) == position(before, other)
+}
+
+pub spec fn position(now: Sequencer, switch: Switch) -> Bool {
+  match switch {
+    :mains => now.has_power
+    :chiller(id, :tripped) => now.chillers[id].trip is not none
+    :chiller(id, :pump_broken) => now.chillers[id].is_pump_broken
+    :chiller(id, :valves_stuck) => now.chillers[id].are_valves_stuck
+    :chiller(id, :out_of_service) => now.is_out_of_service[id]
+  }
+}
+
+// Time moves no switch, except to trip a chiller that has a fault.
+pub spec fn keeps_switches(before: Sequencer, after: Sequencer) -> Bool {
+  after.has_power == before.has_power and every id: ChillerId {
+    after.is_out_of_service[id] == before.is_out_of_service[id]
+      and keeps_faults(before.chillers[id], after.chillers[id])
+  }
+}
+
+// A chiller with no fault never trips by itself, so the plant can count on it.
+pub spec fn keeps_faults(before: Chiller, after: Chiller) -> Bool {
+  after.is_pump_broken == before.is_pump_broken
+    and after.are_valves_stuck == before.are_valves_stuck
+    and (is_sound(after) or not is_sound(before))
+    and if after.trip != before.trip { before.trip is none and not is_sound(before) }
+}
+
+spec fn is_sound(chiller: Chiller) -> Bool {
+  not chiller.is_pump_broken and not chiller.are_valves_stuck and not chiller.will_time_out()
+}
+
 // Whether this asks to take out a chiller that the rest couldn't do without.
 pub spec fn would_leave_short(now: Sequencer, switch: Switch, is_on: Bool, heat: Int) -> Bool {
   :chiller(id, :out_of_service) = switch else return false
@@ -127,9 +177,5 @@ spec fn dependable(now: Sequencer, id: ChillerId) -> Int {
 }
 
 spec fn could_run(chiller: Chiller) -> Bool {
-  chiller.trip is none
-    and not chiller.is_pump_broken
-    and not chiller.are_valves_stuck
-    and not chiller.will_time_out()
-    and (chiller.is_running() or chiller.rest_left == 0)
+  chiller.trip is none and is_sound(chiller) and (chiller.is_running() or chiller.rest_left == 0)
 }

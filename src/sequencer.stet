@@ -53,6 +53,7 @@ pub fn Sequencer.tick(edit self, lineup: Lineup, heat: Int) {
   claim rules.honors_rests(old self, self)
   claim rules.hands_over(old self, self, heat)
   claim rules.starts_in_stages(old self, self)
+  claim rules.keeps_switches(old self, self)
 
   needed = Lineup.of(id => @is_needed(id, lineup, heat))
   if @has_power and @settling_left > 0 { @settling_left -= 1 }
@@ -97,7 +98,7 @@ pub fn Sequencer.set_switch(edit self, switch: Switch, is_on: Bool, heat: Int)
     fails RestCouldNotCope {
   claim rules.switches_safely(old self, self, switch, is_on)
   claim fails == rules.would_leave_short(old self, switch, is_on, heat)
-  claim if fails { self == old self }
+  claim if fails { self == old self } else { rules.sets_only(old self, self, switch, is_on) }
 
   match switch {
     :mains => @set_power(is_on)
