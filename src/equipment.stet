@@ -54,6 +54,9 @@ pub fn Lineup.of(is_member: fn(ChillerId) -> Bool) -> Lineup {
 pub fn Lineup.has(self, id: ChillerId) -> Bool { ((@bits >> id) & 1) == 1 }
 
 pub fn Lineup.capacity(self) -> Int {
+  claim result
+    == range_list(0, chiller_count).sum(id => if @has(id) { Int(model_of(id).capacity) } else { 0 })
+
   var total = 0
   for id in 0..chiller_count {
     if @has(id) { total += model_of(id).capacity }
@@ -62,7 +65,11 @@ pub fn Lineup.capacity(self) -> Int {
   total
 }
 
-pub fn Lineup.includes(self, other: Lineup) -> Bool { (@bits & other.bits) == other.bits }
+pub fn Lineup.includes(self, other: Lineup) -> Bool {
+  claim result == every id: ChillerId { @has(id) or not other.has(id) }
+
+  (@bits & other.bits) == other.bits
+}
 
 // A combination of towers, with a bit for each.
 pub data Towers { bits: u8 = 0 } where bits <= all_tower_bits

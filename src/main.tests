@@ -125,6 +125,20 @@ test "the registers show a settled plant" with scenarios {
   })
 }
 
+test "the humidity or the temperature alone changes which chiller runs" with scenarios {
+  with_server(() => {
+    expect set_registers(0, [1100, 300, 0, 3600]) == pdu(16, [0, 4])
+    expect input_run(14, 2) == [0b0010, 0b0010]
+    set_register(2, 100)
+    expect input(3) == 300 and input_run(14, 2) == [0b0001, 0b0010]
+    advance(3600)
+    expect running_chillers() == 0b0001
+    set_register(1, 50)
+    advance(3600)
+    expect input(3) == 50 and running_chillers() == 0b0010
+  })
+}
+
 test "the discrete inputs show a start in order" with scenarios {
   with_server(() => {
     for (seconds, switches) in [

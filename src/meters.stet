@@ -2,6 +2,7 @@
 import ./equipment { Towers, chiller_count }
 import ./plant { Plant }
 import ./power { Watts }
+import ./sharing
 
 pub data Meters {
   towers: Towers,
@@ -12,6 +13,15 @@ pub data Meters {
 } where compressor_watts.size == chiller_count
 
 pub fn Meters.new(plant: Plant) -> Meters {
+  // No other towers that could serve the chillers cost less in this weather.
+  claim result.towers.capacity() >= sharing.total(plant.loads())
+  claim every other: Towers {
+    if other.capacity() >= sharing.total(plant.loads()) {
+      power.compressor_and_fan_watts(result.towers, plant.loads(), plant.wet_bulb)
+        <= power.compressor_and_fan_watts(other, plant.loads(), plant.wet_bulb)
+    }
+  }
+
   loads = plant.loads()
   chillers = plant.sequencer.chillers
   towers = power.cheapest_towers(loads, plant.wet_bulb)

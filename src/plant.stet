@@ -12,17 +12,22 @@ pub type Heat = Int where 0 <= it <= 6000
 
 pub type Plant {
   pub heat: Heat = 1800,
-  pub readonly weather: Weather = Weather {},
+  pub readonly weather: Weather,
   // This is kept because it's slow to find.
-  pub readonly wet_bulb: WetBulb = Weather {}.wet_bulb(),
+  pub readonly wet_bulb: WetBulb,
   pub readonly sequencer: Sequencer = Sequencer.new(),
   pub readonly water: Water = Water.new(),
   pub readonly elapsed: u32 = 0,  // in simulated seconds, rolling over as its two registers do
 }
+  claim @wet_bulb == @weather.wet_bulb()
+
   // The machines change in only two ways, and `tick` and `set_switch` state the rules for each.
   claim every method except [advance, tick, set_switch] { @sequencer == old @sequencer }
 
-pub fn Plant.new() -> Plant { Plant {} }
+pub fn Plant.new() -> Plant {
+  outdoors = Weather {}
+  Plant { weather: outdoors, wet_bulb: outdoors.wet_bulb() }
+}
 
 pub fn Plant.set_weather(edit self, outdoors: Weather) {
   @weather = outdoors
@@ -40,9 +45,29 @@ pub fn Plant.set_switch(edit self, switch: Switch, is_on: Bool) fails RestCouldN
 }
 
 // The cooling that the plant chooses its chillers for.
-pub fn Plant.demand(self) -> Int { @heat + @water.refill.planned_kw }
+pub fn Plant.demand(self) -> Int {
+  claim match @water.refill {
+    :top_up => result == @heat
+    :steady => result == @heat + 500
+    :urgent => every lineup: Lineup { result > lineup.capacity() }
+  }
+
+  @heat + @water.refill.planned_kw
+}
 
 pub fn Plant.lineup(self) -> Lineup {
+  spec available = @sequencer.available()
+  claim available.includes(result)
+  claim result.capacity() >= @demand() or result == available
+
+  // Nothing else that could meet the demand costs less in this weather.
+  claim every other: Lineup {
+    if available.includes(other) and other.capacity() >= @demand() {
+      planner.running_watts(result, @demand(), @wet_bulb)
+        <= planner.running_watts(other, @demand(), @wet_bulb)
+    }
+  }
+
   planner.cheapest_lineup(@sequencer.available(), @demand(), @wet_bulb)
 }
 
@@ -74,6 +99,14 @@ fn Plant.tick(edit self) {
   claim rules.hands_over(old @sequencer, @sequencer, @heat)
   claim rules.starts_in_stages(old @sequencer, @sequencer)
   claim rules.keeps_switches(old @sequencer, @sequencer)
+
+  // The machines follow the choice for the tank's new level.
+  claim rules.follows(
+    old @sequencer,
+    @sequencer,
+    Plant { ..old self, water: @water }.lineup(),
+    @heat,
+  )
 
   @water.tick(@surplus())
   @sequencer.tick(@lineup(), @heat)

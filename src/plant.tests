@@ -1,13 +1,13 @@
 import ./water { tank_capacity }
 
 fn settled(heat: Heat) -> Plant {
-  var plant = Plant { heat }
+  var plant = Plant { ..Plant.new(), heat }
   plant.advance(3600)
   plant
 }
 
 test "the tank carries the building until the chillers do, and is then refilled" {
-  var plant = Plant { heat: 1800 }
+  var plant = Plant { ..Plant.new(), heat: 1800 }
   plant.advance(30)
   expect plant.loads() == [0, 0, 0, 0]
   expect plant.water.stored() == tank_capacity - 30 * 1800

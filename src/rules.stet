@@ -1,7 +1,7 @@
 // The rules in NOTES.md, for the prover. Most compare the machines before and after a change. They
 // look at each chiller directly, and use none of the sequencer's own reasoning.
 import ./chiller { Chiller }
-import ./equipment { ChillerId }
+import ./equipment { ChillerId, Lineup }
 import ./sequencer { Sequencer, Switch }
 
 spec fn has_started(before: Sequencer, after: Sequencer, id: ChillerId) -> Bool {
@@ -172,10 +172,35 @@ pub spec fn would_leave_short(now: Sequencer, switch: Switch, is_on: Bool, heat:
 }
 
 spec fn dependable(now: Sequencer, id: ChillerId) -> Int {
-  counts = now.has_power and not now.is_out_of_service[id] and could_run(now.chillers[id])
+  counts = could_run(now, id) and is_sound(now.chillers[id])
   if counts { now.chillers[id].model.capacity } else { 0 }
 }
 
-spec fn could_run(chiller: Chiller) -> Bool {
-  chiller.trip is none and is_sound(chiller) and (chiller.is_running() or chiller.rest_left == 0)
+// Whether it's running or could start now, for all that the plant knows.
+pub spec fn could_run(now: Sequencer, id: ChillerId) -> Bool {
+  chiller = now.chillers[id]
+  now.has_power
+    and not now.is_out_of_service[id]
+    and chiller.trip is none
+    and (chiller.is_running() or chiller.rest_left == 0)
+}
+
+// An idle chiller begins its start if it's chosen, once the power has settled. A running one is
+// released when it isn't chosen, and all those that are chosen are carrying load and cover the
+// heat.
+pub spec fn follows(before: Sequencer, after: Sequencer, chosen: Lineup, heat: Int) -> Bool {
+  has_taken_over = chosen.capacity() >= heat and every id: ChillerId {
+    if chosen.has(id) { before.chillers[id].stage is :carrying }
+  }
+
+  every id: ChillerId {
+    if before.chillers[id].is_running() {
+      has_stopped(before, after, id) == (has_taken_over and not chosen.has(id))
+    } else if before.chillers[id].stage is :off and could_run(before, id) {
+      (after.chillers[id].stage is :opening_valves)
+        == (chosen.has(id) and before.settling_left == 0)
+    } else {
+      true
+    }
+  }
 }

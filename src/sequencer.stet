@@ -19,7 +19,7 @@ pub type Sequencer {
   pub readonly chillers: [Chiller; chiller_count],
   pub readonly is_out_of_service: [Bool; chiller_count] = [false; chiller_count],
   pub readonly has_power: Bool = true,
-  settling_left: Seconds = 0,
+  pub readonly settling_left: Seconds = 0,
   pub readonly start_gap_left: Seconds = 0,
 }
   claim every id in 0..chiller_count { @chillers[id].model == model_of(id) }
@@ -42,6 +42,8 @@ pub fn Sequencer.new() -> Sequencer {
 
 // The chillers that are running or could start now.
 pub fn Sequencer.available(self) -> Lineup {
+  claim every id: ChillerId { result.has(id) == rules.could_run(self, id) }
+
   Lineup.of(id => @has_power and not @is_out_of_service[id] and @chillers[id].is_available())
 }
 
@@ -54,6 +56,7 @@ pub fn Sequencer.tick(edit self, lineup: Lineup, heat: Int) {
   claim rules.hands_over(old self, self, heat)
   claim rules.starts_in_stages(old self, self)
   claim rules.keeps_switches(old self, self)
+  claim rules.follows(old self, self, lineup, heat)
 
   needed = Lineup.of(id => @is_needed(id, lineup, heat))
   if @has_power and @settling_left > 0 { @settling_left -= 1 }

@@ -12,12 +12,14 @@ const beats_per_second = 10
 pub shared port Shared = SharedState<Simulation>
 
 pub type Simulation {
-  pub plant: Plant = Plant.new(),
+  pub plant: Plant,
   pub speed: Speed,
   spare_tenths: Int = 0,  // simulated time that doesn't yet make a whole second
 } where 0 <= spare_tenths < beats_per_second
 
-pub fn new(speed: Speed) -> SharedState<Simulation> { shared_state.new(Simulation { speed }) }
+pub fn new(speed: Speed) -> SharedState<Simulation> {
+  shared_state.new(Simulation { plant: Plant.new(), speed })
+}
 
 // Runs until it's canceled. A late beat is made up for, so the plant doesn't drift behind.
 pub fn keep_time() {

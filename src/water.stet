@@ -28,6 +28,11 @@ pub type Water {
   cold: Int = tank_capacity,
   pub readonly refill: Refill = :top_up,
 } where least_cold <= cold <= tank_capacity
+  claim match @refill {
+    :top_up => 100 * @cold >= 90 * tank_capacity
+    :steady => 100 * @cold >= 50 * tank_capacity and @cold < tank_capacity
+    :urgent => 100 * @cold < 90 * tank_capacity
+  }
 
 pub fn Water.new() -> Water { Water {} }
 
@@ -54,7 +59,7 @@ pub fn Water.tick(edit self, surplus: Flow) {
   }
 
   @cold = (@cold + surplus).clamp(least_cold, tank_capacity)
-  @refill = next_refill(@refill, 100 * @stored() / tank_capacity)
+  @refill = next_refill(@refill, 100 * max(@cold, 0) / tank_capacity)
 }
 
 // Each kind of refill ends well above where it begins, so that no chiller cycles at a threshold.
