@@ -21,8 +21,11 @@ pub type Plant {
 }
   claim @wet_bulb == @weather.wet_bulb()
 
-  // The machines change in only two ways, and `tick` and `set_switch` state the rules for each.
-  claim every method except [advance, tick, set_switch] { @sequencer == old @sequencer }
+  // The machines and the tank change in only two ways. `tick` and `set_switch` state the rules for
+  // each, and `advance` claims to do nothing but tick.
+  claim every method except [advance, tick, set_switch] {
+    @sequencer == old @sequencer and @water == old @water and @elapsed == old @elapsed
+  }
 
 pub fn Plant.new() -> Plant {
   outdoors = Weather {}
@@ -30,6 +33,8 @@ pub fn Plant.new() -> Plant {
 }
 
 pub fn Plant.set_weather(edit self, outdoors: Weather) {
+  claim @weather == outdoors and @heat == old @heat
+
   @weather = outdoors
   @wet_bulb = outdoors.wet_bulb()
 }
@@ -90,7 +95,24 @@ pub fn Plant.loads(self) -> Loads {
 pub fn Plant.surplus(self) -> Int { sharing.total(@loads()) - @heat }
 
 pub fn Plant.advance(edit self, seconds: Int) {
-  for _ in 0..seconds { @tick() }
+  claim self == after_ticks(old self, seconds)
+
+  for second in 0..seconds {
+    invariant self == after_ticks(old self, second)
+
+    @tick()
+  }
+}
+
+pub spec fn after_ticks(plant: Plant, count: Int) -> Plant {
+  if count <= 0 { plant } else { after_tick(after_ticks(plant, count - 1)) }
+}
+
+// A claim can't call `tick` itself, since that edits the plant.
+fn after_tick(plant: Plant) -> Plant {
+  var next = copy plant
+  next.tick()
+  next
 }
 
 fn Plant.tick(edit self) {
@@ -99,6 +121,7 @@ fn Plant.tick(edit self) {
   claim rules.hands_over(old @sequencer, @sequencer, @heat)
   claim rules.starts_in_stages(old @sequencer, @sequencer)
   claim rules.keeps_switches(old @sequencer, @sequencer)
+  claim @heat == old @heat and @weather == old @weather and @elapsed == old @elapsed +% 1
 
   // The machines follow the choice for the tank's new level.
   claim rules.follows(

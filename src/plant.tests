@@ -53,3 +53,19 @@ test "a heat that swings back and forth never spends the tank" {
     expect plant.water.stored() > 0
   }
 }
+
+test "one long step is the same as that many seconds" {
+  var start = settled(1800)
+  start.set_switch(:mains, false)
+  start.set_switch(:mains, true)
+  var stepped = copy start
+  for seconds in 0..=3600 {
+    if seconds is 0 | 1 | 2 | 777 | 3599 | 3600 {
+      var jumped = copy start
+      jumped.advance(seconds)
+      expect jumped == stepped
+    }
+
+    stepped.tick()
+  }
+}

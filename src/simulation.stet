@@ -32,6 +32,10 @@ pub fn keep_time() {
 }
 
 fn Simulation.beat(edit self) {
+  // Ten beats make `speed` ticks, and nothing else happens to the plant.
+  claim @plant == plant.after_ticks(old @plant, (old @spare_tenths + @speed) / 10)
+  claim @spare_tenths == (old @spare_tenths + @speed) % 10 and @speed == old @speed
+
   tenths = @spare_tenths + @speed
   @plant.advance(tenths / beats_per_second)
   @spare_tenths = tenths % beats_per_second
