@@ -104,6 +104,8 @@ pub fn Chiller.loading_left(self) -> Int {
 
 // The least and the most cooling that it can make just now.
 pub fn Chiller.range(self) -> Range {
+  claim if @stage is :carrying { result.high == @model.capacity }
+
   if not @is_running() { return Range {} }
   held_back = (@model.capacity - @model.min_load) * @loading_left() / @model.loading_time
   Range { low: @model.min_load, high: u16(@model.capacity - held_back) }

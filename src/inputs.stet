@@ -37,11 +37,23 @@ type Alarm = outage | trip | short_of_capacity | low_tank | empty_tank
 type ChillerStatus = valves_open | condenser_pump | chilled_pump | proven_flow | compressor
 
 pub fn register(plant: Plant, address: Int) -> u16 fails Exception {
+  claim if address == 4 {
+    succeeds and shows_minutes(result, plant.water.stored(), plant.heat)
+  }
+
+  claim if address == 5 {
+    succeeds and shows_minutes(result, plant.water.stored(), -plant.surplus())
+  }
+
   if is_for_plant(address) {
     return plant_register(plant, field_at(PlantRegister.all, address))
   }
 
   chiller_register(plant, chiller_at(address), field_at(ChillerRegister.all, address))
+}
+
+spec fn shows_minutes(shown: Int, stored: Int, draw: Int) -> Bool {
+  if draw > 0 { 60 * shown * draw <= stored < 60 * (shown + 1) * draw } else { shown == 65535 }
 }
 
 pub fn discrete(plant: Plant, address: Int) -> Bool fails Exception {

@@ -13,6 +13,8 @@ pub data Meters {
 } where compressor_watts.size == chiller_count
 
 pub fn Meters.new(plant: Plant) -> Meters {
+  claim if not plant.sequencer.has_power { result.total_watts() == 0 and result.towers.bits == 0 }
+
   // No other towers that could serve the chillers cost less in this weather.
   claim result.towers.capacity() >= sharing.total(plant.loads())
   claim every other: Towers {
@@ -24,6 +26,10 @@ pub fn Meters.new(plant: Plant) -> Meters {
 
   loads = plant.loads()
   chillers = plant.sequencer.chillers
+  prove if not plant.sequencer.has_power {
+    every id in 0..chiller_count { loads[id] == 0 and chillers[id].pump_watts() == 0 }
+  }
+
   towers = power.cheapest_towers(loads, plant.wet_bulb)
   water = power.condenser_water(towers, loads, plant.wet_bulb)
   Meters {

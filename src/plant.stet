@@ -1,5 +1,5 @@
 // The whole simulated plant, as one plain value.
-import ./equipment { Lineup, chiller_count }
+import ./equipment { ChillerId, Lineup, chiller_count }
 import ./planner
 import ./rules
 import ./sequencer { RestCouldNotCope, Sequencer, Switch }
@@ -86,19 +86,30 @@ pub fn Plant.loads(self) -> Loads {
     }
   }
 
+  // The chillers that are carrying load meet the heat, or else make all that they can.
+  claim result.sum() >= min(@heat, rules.carrying_capacity(@sequencer))
+
   var ranges: Ranges = [Range {}; chiller_count]
   for id, chiller in @sequencer.chillers { ranges[id] = chiller.range() }
   sharing.share(@heat + @water.wanted_surplus(), ranges)
 }
 
 // How much more cooling is being made than the building needs. It's negative in a shortfall.
-pub fn Plant.surplus(self) -> Int { sharing.total(@loads()) - @heat }
+pub fn Plant.surplus(self) -> Int {
+  claim result == @loads().sum() - @heat
+
+  sharing.total(@loads()) - @heat
+}
 
 pub fn Plant.advance(edit self, seconds: Int) {
   claim self == after_ticks(old self, seconds)
+  claim rules.sits_out_rests(old @sequencer, @sequencer, max(seconds, 0))
+  claim rules.spends_at_most(old @water, @water, @heat * max(seconds, 0))
 
   for second in 0..seconds {
     invariant self == after_ticks(old self, second)
+    invariant rules.sits_out_rests(old @sequencer, @sequencer, second)
+    invariant rules.spends_at_most(old @water, @water, @heat * second)
 
     @tick()
   }
@@ -122,6 +133,13 @@ fn Plant.tick(edit self) {
   claim rules.starts_in_stages(old @sequencer, @sequencer)
   claim rules.keeps_switches(old @sequencer, @sequencer)
   claim @heat == old @heat and @weather == old @weather and @elapsed == old @elapsed +% 1
+  claim rules.spends_at_most(old @water, @water, max(-(old self).surplus(), 0))
+  claim @water.stored() <= max((old @water).stored() + (old self).surplus(), 0)
+
+  // A release never leaves the building short.
+  claim every id: ChillerId {
+    if rules.has_stopped(old @sequencer, @sequencer, id) { @surplus() >= 0 }
+  }
 
   // The machines follow the choice for the tank's new level.
   claim rules.follows(

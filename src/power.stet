@@ -47,6 +47,7 @@ pub fn condenser_water(towers: Towers, loads: Loads, wet_bulb: WetBulb) -> Conde
 // Another tower costs its fan's power, and saves some of the compressors' by making colder water.
 pub fn compressor_and_fan_watts(towers: Towers, loads: Loads, wet_bulb: WetBulb) -> Int {
   proved require are_within_capacity(loads), towers.capacity() >= sharing.total(loads)
+  claim if sharing.total(loads) == 0 { result == 1000 * towers.fan_kw() }
 
   water = condenser_water(towers, loads, wet_bulb)
   var watts = 1000 * towers.fan_kw()
@@ -57,6 +58,7 @@ pub fn compressor_and_fan_watts(towers: Towers, loads: Loads, wet_bulb: WetBulb)
 pub fn cheapest_towers(loads: Loads, wet_bulb: WetBulb) -> Towers {
   proved require are_within_capacity(loads)
   claim result.capacity() >= sharing.total(loads)
+  claim if sharing.total(loads) == 0 { result.bits == 0 }
   claim every other: Towers {
     if other.capacity() >= sharing.total(loads) {
       compressor_and_fan_watts(result, loads, wet_bulb)
@@ -67,6 +69,10 @@ pub fn cheapest_towers(loads: Loads, wet_bulb: WetBulb) -> Towers {
   var best = Towers { bits: all_tower_bits }
   var least_watts = compressor_and_fan_watts(best, loads, wet_bulb)
   for bits in 0..all_tower_bits {
+    invariant if sharing.total(loads) == 0 {
+      if bits == 0 { least_watts > 0 } else { least_watts == 0 and best.bits == 0 }
+    }
+
     towers = Towers { bits }
     if towers.capacity() < sharing.total(loads) { continue }
     watts = compressor_and_fan_watts(towers, loads, wet_bulb)

@@ -3,12 +3,13 @@
 import ./chiller { Chiller }
 import ./equipment { ChillerId, Lineup }
 import ./sequencer { Sequencer, Switch }
+import ./water { Water }
 
 spec fn has_started(before: Sequencer, after: Sequencer, id: ChillerId) -> Bool {
   after.chillers[id].is_running() and not before.chillers[id].is_running()
 }
 
-spec fn has_stopped(before: Sequencer, after: Sequencer, id: ChillerId) -> Bool {
+pub spec fn has_stopped(before: Sequencer, after: Sequencer, id: ChillerId) -> Bool {
   before.chillers[id].is_running() and not after.chillers[id].is_running()
 }
 
@@ -53,17 +54,27 @@ pub spec fn honors_rests(before: Sequencer, after: Sequencer) -> Bool {
   }
 }
 
+// A chiller with at least this many seconds of rest left is still stopped after them.
+pub spec fn sits_out_rests(before: Sequencer, after: Sequencer, seconds: Int) -> Bool {
+  every id: ChillerId {
+    if not before.chillers[id].is_running() and before.chillers[id].rest_left >= seconds {
+      not after.chillers[id].is_running()
+        and after.chillers[id].rest_left >= before.chillers[id].rest_left - seconds
+    }
+  }
+}
+
 // A chiller is only released if others that were carrying load, and still are, cover the heat.
 pub spec fn hands_over(before: Sequencer, after: Sequencer, heat: Int) -> Bool {
   every id: ChillerId {
-    if has_stopped(before, after, id) {
-      kept(before, after, 0)
-          + kept(before, after, 1)
-          + kept(before, after, 2)
-          + kept(before, after, 3)
-        >= heat
-    }
+    if has_stopped(before, after, id) { kept_capacity(before, after) >= heat }
   }
+}
+
+pub spec fn carrying_capacity(now: Sequencer) -> Int { kept_capacity(now, now) }
+
+spec fn kept_capacity(before: Sequencer, after: Sequencer) -> Int {
+  kept(before, after, 0) + kept(before, after, 1) + kept(before, after, 2) + kept(before, after, 3)
 }
 
 spec fn kept(before: Sequencer, after: Sequencer, id: ChillerId) -> Int {
@@ -203,4 +214,10 @@ pub spec fn follows(before: Sequencer, after: Sequencer, chosen: Lineup, heat: I
       true
     }
   }
+}
+
+// The tank gives up no more than `energy`, and if it held that much, the supply gets no warmer.
+pub spec fn spends_at_most(before: Water, after: Water, energy: Int) -> Bool {
+  after.stored() >= before.stored() - energy
+    and if energy <= before.stored() { after.supply_temperature() <= before.supply_temperature() }
 }

@@ -39,6 +39,8 @@ pub fn Water.new() -> Water { Water {} }
 pub fn Water.stored(self) -> Int { max(@cold, 0) }
 
 pub fn Water.supply_temperature(self) -> Int {
+  claim result >= 70 and if @stored() > 0 { result == 70 }
+
   supply_setpoint + max(-@cold, 0) / loop_kj_per_tenth
 }
 
