@@ -26,12 +26,29 @@ pub fn get(simulation: Simulation, address: Int) -> u16 fails Exception {
 
 // A failure may leave some values written, so call this on a draft.
 pub fn write(edit simulation: Simulation, start: u16, values: [u16]) fails Exception {
+  // The new heat and weather take effect, any seconds that were asked for pass, and that's all.
+  claim if succeeds {
+    simulation.plant.has_only_ticked(old simulation.plant, seconds_in(start, values))
+  }
+
   // Modbus reports a bad address ahead of a bad value.
   registers = List.filled_by(values.size, i => register_at(start + i))
-  for i, register in registers { set(edit simulation, register, values[i]) }
+  for i, register in registers {
+    invariant simulation.plant.has_only_ticked(old simulation.plant, seconds_in(start, values[..i]))
+
+    set(edit simulation, register, values[i])
+  }
 }
 
+spec fn seconds_in(start: Int, values: [u16]) -> Int { values.get(3 - start) else 0 }
+
 fn set(edit simulation: Simulation, register: Register, value: u16) fails Exception {
+  claim succeeds == is_in_range(register, value)
+  claim if succeeds and register is not :advance { get(simulation, Int(register)) == value }
+  claim every other: Register {
+    other == register or get(simulation, Int(other)) == get(old simulation, Int(other))
+  }
+
   match register {
     :heat => simulation.plant.heat = Heat.of(value) else fail Exception.illegal_value
     :outdoor_temperature => {
@@ -47,5 +64,14 @@ fn set(edit simulation: Simulation, register: Register, value: u16) fails Except
       simulation.plant.advance(value)
     }
     :speed => simulation.speed = Speed.of(value) else fail Exception.illegal_value
+  }
+}
+
+spec fn is_in_range(register: Register, value: Int) -> Bool {
+  match register {
+    :heat => value <= 6000
+    :outdoor_temperature => value <= 550 or value >= 65536 - 400
+    :humidity => value <= 100
+    :advance | :speed => value <= 3600
   }
 }

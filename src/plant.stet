@@ -119,6 +119,12 @@ pub spec fn after_ticks(plant: Plant, count: Int) -> Plant {
   if count <= 0 { plant } else { after_tick(after_ticks(plant, count - 1)) }
 }
 
+// Whether this is what `before` becomes in that many seconds, given this plant's heat and weather.
+pub spec fn Plant.has_only_ticked(self, before: Plant, seconds: Int) -> Bool {
+  self
+    == after_ticks(Plant { ..before, heat: @heat, weather: @weather, wet_bulb: @wet_bulb }, seconds)
+}
+
 // A claim can't call `tick` itself, since that edits the plant.
 fn after_tick(plant: Plant) -> Plant {
   var next = copy plant

@@ -29,6 +29,10 @@ pub fn handle_connection(edit connection: listener.Connection) {
 fn answer(function: u8, body: [u8]) -> List<u8> fails Exception {
   claim if succeeds { result.size <= modbus.max_pdu_size }
 
+  // A request sees one instant or makes one change, so nothing can come between its values.
+  claim shared_state.read.calls.size + shared_state.change.calls.size <= 1
+  claim if function <= 4 { shared_state.change never called }
+
   match modbus.parse_request(function, body) {
     :read_coils(span) =>
       modbus.bits_reply(function, read_span(span, (now, at) => coils.get(now.plant, at)))
