@@ -70,6 +70,15 @@ test "another protocol's bytes close the connection" with scenarios {
   })
 }
 
+test "a connection is closed after a minute of silence, even partway through a frame"
+    with scenarios {
+  with_server(() => {
+    _ = send("a", frame(pdu(3, [0, 1])).first_items(each(3, 9, 12)))
+    expect not write_bytes("a", [], 58s).is_closed()
+    expect write_bytes("a", [], 3s).is_closed()
+  })
+}
+
 test "a shutdown doesn't wait for an idle client" with scenarios {
   with_server(() => {
     set_register(0, 900)
@@ -81,8 +90,8 @@ test "a shutdown doesn't wait for an idle client" with scenarios {
   })
 }
 
-fn set_registers(start: u16, values: [u16]) -> List<u8> {
-  ask(pdu(16, [start, u16(values.size)]) + pdu(u8(2 * values.size), values))
+fn set_registers(start: u16, values: [u16], connection: Str = "a") -> List<u8> {
+  ask(pdu(16, [start, u16(values.size)]) + pdu(u8(2 * values.size), values), connection)
 }
 
 test "heat and weather are written together or not at all" with scenarios {
@@ -165,6 +174,17 @@ test "an overload raises alarms as the reserve runs out" with scenarios {
     expect input(0) == 70
     advance(120)
     expect input(0) > 70 and alarms() == 0b11100
+  })
+}
+
+test "with no heat, the last chiller stops and the reserve has no limit" with scenarios {
+  with_server(() => {
+    advance(3600)
+    set_register(0, 0)
+    advance(60)
+    expect input_run(4, 5) == [65535, 65535, 1000, 0, 0] and holding(3) == 0
+    set_register(0, 1)
+    expect input_run(4, 2) == [60_000, 60_000]
   })
 }
 
@@ -345,6 +365,31 @@ test "of two callers who each count on the other's chiller, one is refused" with
   with_server(() => {
     accepted = simulate(only: [], () => tasks.map_index(2, i => withdraw(i + 1, "client-{i}")))
     expect accepted.sorted() == [false, true]
+  })
+}
+
+test "a reader never sees part of another caller's write, or any of a refused one" with scenarios {
+  with_server(() => {
+    seen = simulate(only: [], () => tasks.map_index(3, i => {
+      value = u16(99 + i)  // The last is too high for a humidity.
+      reply = set_registers(0, [value, value, value], "client-{i}")
+      expect reply == if value <= 100 { pdu(16, [0, 3]) } else { [0x90, 3] }
+      ask(pdu(3, [0, 3]), "client-{i}")
+    }))
+
+    expect seen.all(
+      reply => [[1800, 250, 50], [99, 99, 99], [100, 100, 100]].any(
+        whole => reply[1..] == pdu(6, whole.map(value => u16(value)))
+      )
+    )
+  })
+}
+
+test "a refused write lets no time pass" with scenarios {
+  with_server(() => {
+    expect set_registers(3, [3600, 3601]) == [0x90, 3]
+    expect set_registers(3, [3601]) == [0x90, 3]
+    expect input(18) == 0 and input(100) == 0
   })
 }
 
