@@ -99,3 +99,38 @@ test "no pump starts behind stuck valves" {
 
   expect chiller.trip == :valves_not_open
 }
+
+test "valves get 30 seconds to open" {
+  var chiller = Chiller(:scroll)
+  chiller.set_valves_stuck(true)
+  expect chiller.time_to(:closing_valves, :run) == 1 + 30
+}
+
+test "valves that stick open stay open until they're freed" {
+  var chiller = carrying(:scroll)
+  chiller.set_valves_stuck(true)
+  _ = chiller.time_to(:off, :stop)
+  expect chiller.are_valves_open()
+  chiller.set_valves_stuck(false)
+  chiller.tick(:stop)
+  expect not chiller.are_valves_open()
+}
+
+test "a pump that breaks once flow is proven trips a chiller that's waiting its turn" {
+  var chiller = Chiller(:scroll)
+  while not chiller.is_ready() { chiller.tick(:prepare) }
+  chiller.set_pump_broken(true)
+  expect chiller.trip == :no_flow and chiller.stage == :closing_valves
+}
+
+test "the pumps run on in full after a trip, even if it's reset and wanted again" {
+  var chiller = carrying(:screw)
+  chiller.trip_for(:by_caller)
+  chiller.reset()
+  for _ in 0..30 {
+    chiller.tick(:run)
+    expect chiller.stage == :pump_run_on
+  }
+
+  expect chiller.time_to(:closing_valves, :run) == 1
+}

@@ -44,6 +44,20 @@ test "an overload runs everything, spends the tank, and is recovered from" {
   expect plant.water.stored() == tank_capacity and plant.loads() == [1800, 0, 0, 0]
 }
 
+test "the tank refills at 500 kW, or with all that the chillers have once it's been low" {
+  (percent, refill_kw) = each((95, 500), (60, 500), (1, 4900 - 700))
+  var plant = settled(700)
+  plant.water.tick(tank_capacity / 100 * (percent - 100))
+  var fastest = 0
+  for _ in 0..3600 {
+    before = plant.water.stored()
+    plant.advance(1)
+    fastest = max(fastest, plant.water.stored() - before)
+  }
+
+  expect fastest == refill_kw and plant.water.stored() == tank_capacity
+}
+
 test "a heat that swings back and forth never spends the tank" {
   var plant = settled(200)
   half_period = each(10, 45, 120, 300, 900)

@@ -46,6 +46,14 @@ test "a start that nothing needs any more is dropped" {
   expect sequencer.chillers[1] == Chiller(model_of(1))
 }
 
+test "a start that isn't chosen is seen through only if those carrying load fall short" {
+  (heat, is_seen_through) = each((2000, false), (2001, true))
+  var sequencer = settled(0b0001, 2000)
+  sequencer.run(10, 0b0011, heat)
+  sequencer.run(1, 0b1001, heat)
+  expect sequencer.chillers[1].is_starting() == is_seen_through
+}
+
 test "an outage stops everything at once, and the restart comes in stages" {
   var sequencer = settled(0b1111, 4800)
   sequencer.set_power(false)
