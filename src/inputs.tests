@@ -7,6 +7,8 @@ import ./weather { Weather }
 const capacities: [Int; 4] = [2000, 1400, 1000, 500]
 const minimums: [Int; 4] = [600, 280, 250, 50]
 const rest_times: [Int; 4] = [900, 300, 600, 180]
+const pump_tenths_of_kw: [Int; 4] = [200, 150, 90, 50]  // for each of a chiller's two pumps
+const fan_tenths_of_kw: [Int; 3] = [300, 180, 80]
 
 type Watcher {
   plant: Plant = Plant.new(),
@@ -98,6 +100,58 @@ fn Watcher.check_timing(edit self, id: Int) {
   @was_running[id] = @is_running(id)
 }
 
+fn Watcher.reading(self, address: Int) -> Int { register(@plant, address) }
+
+// Adds up one register of each chiller.
+fn Watcher.total(self, at: Int) -> Int { [0, 1, 2, 3].sum(id => @reading(block(id) + at)) }
+
+// The plant's readings and alarms have to agree with each chiller's.
+fn Watcher.check_readings(self) {
+  @check_capacity()
+  @check_power()
+  @check_tank()
+}
+
+fn Watcher.check_capacity(self) {
+  has_power = coils.get(@plant, 0)
+  is_available = List.filled_by(4, id => {
+    is_held_off = @reading(block(id) + 3) > 0 or @reading(block(id) + 4) > 0
+    has_power and not is_held_off and not coils.get(@plant, block(id) + 3)
+  })
+
+  expect @reading(13) == capacity_where(id => is_available[id])
+  expect @reading(7) == @total(1)
+  expect discrete(@plant, 0) == not has_power
+  expect discrete(@plant, 1) == (@total(4) > 0)
+  expect discrete(@plant, 2) == (@reading(13) < @plant.heat)
+}
+
+fn Watcher.check_power(self) {
+  var pumps = 0
+  for id in 0..4 {
+    for at in [1, 2] {
+      if discrete(@plant, block(id) + at) { pumps += pump_tenths_of_kw[id] }
+    }
+  }
+
+  // Each of the four compressors' readings is rounded down by itself.
+  expect 0 <= @reading(9) - @total(2) < 4
+  expect @reading(10) == pumps
+  towers = @reading(16)
+  expect @reading(11) == [0, 1, 2].sum(tower => ((towers >> tower) & 1) * fan_tenths_of_kw[tower])
+  expect @reading(8) == @reading(9) + @reading(10) + @reading(11)
+}
+
+fn Watcher.check_tank(self) {
+  charge = @reading(6)
+  refill = @reading(12) - @plant.heat
+  if discrete(@plant, 3) {
+    expect charge < 900 and @reading(12) > capacities.sum()
+  } else {
+    expect (refill == 500 and 500 <= charge < 1000) or (refill == 0 and charge >= 900)
+  }
+}
+
 fn Watcher.mistreat(edit self, edit rng: random.Rng) {
   match rng.below(10) {
     0 | 1 => @plant.heat = rng.below(1 + rng.below(6001))
@@ -112,7 +166,11 @@ fn Watcher.mistreat(edit self, edit rng: random.Rng) {
 
 test "the rules hold under mistreatment, and the plant recovers once it stops" {
   var rng = random.new(each(0..40)), watcher = Watcher {}
-  for _ in 0..1000 { watcher.mistreat(edit rng) }
+  for _ in 0..1000 {
+    watcher.mistreat(edit rng)
+    watcher.check_readings()
+  }
+
   expect watcher.starts >= 10 and watcher.releases >= 1
 
   watcher.set_coil(0, true)
@@ -140,4 +198,25 @@ test "the water stays cold through an outage for the minutes of reserve that wer
   expect register(plant, 0) == 70
   plant.advance(60)
   expect discrete(plant, 4)
+}
+
+test "the capacity and empty tank alarms are raised no sooner than they have to be" {
+  var plant = Plant.new()
+  plant.heat = 4900
+  expect not discrete(plant, 2)
+  plant.heat = 4901
+  expect discrete(plant, 2)
+
+  plant.heat = 1000
+  coils.write(edit plant, 0, [false])
+  plant.advance(3599)
+  expect not discrete(plant, 4)
+  plant.advance(1)
+  expect discrete(plant, 4)
+}
+
+test "a wet bulb below freezing reads as a signed number" {
+  var plant = Plant.new()
+  plant.set_weather(Weather { temperature: -400, humidity: 100 })
+  expect register(plant, 3) == 65536 - 400 and register(plant, 2) == 150
 }
