@@ -412,3 +412,61 @@ test "a caller can speed the plant up and pause it" with scenarios {
     expect input_run(17, 2) == [1, 72_000 - 65_536]
   })
 }
+
+// A write to one chiller's coils, which may run past the last of them.
+type UpToThree = Int where 0 <= it <= 3
+type CoilValues = List<Bool> where 1 <= it.size <= 4
+data CoilWrite { id: UpToThree, first: UpToThree, values: CoilValues }
+type Action = write(CoilWrite) | mains(Bool) | heat(UpToThree)
+type Actions = List<Action> where it.size <= 12
+
+// The switches of a plant in which no time passes, so that nothing runs or rests.
+data Panel { heat: Int = 1800, has_power: Bool = true, coils: [[Bool; 4]; 4] = [[false; 4]; 4] }
+
+// Returns the exception's code, if the write is refused.
+fn Panel.write(edit self, write: CoilWrite) -> u8? {
+  if write.first + write.values.size > 4 { return 2 }
+  var coils = @coils
+  for i, is_on in write.values { coils[write.id][write.first + i] = is_on }
+  usable = [0, 1, 2, 3].filter(id => @has_power and not coils[id].has(true))
+  is_withdrawal = coils[write.id][3] and not @coils[write.id][3]
+  if is_withdrawal and usable.sum(id => [2000, 1400, 1000, 500][id]) < @heat { return 4 }
+  @coils = coils
+  none
+}
+
+fn packed(bits: [Bool]) -> u8 {
+  var byte: u8 = 0
+  for i, is_set in bits {
+    if is_set { byte |= 1 << i }
+  }
+
+  byte
+}
+
+test "the server agrees with a plain panel of switches" (actions: Actions) with scenarios {
+  with_server(() => {
+    var panel = Panel {}
+    for action in actions {
+      match action {
+        :write(write) => {
+          echo = pdu(15, [u16(100 * (write.id + 1) + write.first), u16(write.values.size)])
+          refusal = panel.write(write)
+          expect ask(echo + [1, packed(write.values)])
+            == if refusal is some(code) { [0x8f, code] } else { echo }
+        }
+        :mains(is_on) => {
+          panel.has_power = is_on
+          set_coil(0, is_on)
+        }
+        :heat(level) => {
+          panel.heat = [0, 1500, 2900, 3900][level]
+          set_register(0, u16(panel.heat))
+        }
+      }
+
+      expect read_bits(1, 0, 1) == packed([panel.has_power]) and holding(0) == panel.heat
+      for id, coils in panel.coils { expect read_bits(1, u16(100 * (id + 1)), 4) == packed(coils) }
+    }
+  })
+}

@@ -37,3 +37,15 @@ test "coils are written as in the standard's examples" {
   expect parse_request(15, [0, 0x13, 0, 10, 2, 0xcd, 1]) == :write_coils(19, values)
   expect parse_request(15, [0, 0x13, 0, 10, 1, 0xcd]) fails :illegal_value
 }
+
+test "a write may have as many values as the standard allows, and no more" {
+  (function, most, bits_each) = each((15, 1968, 1), (16, 123, 16))
+  count = each(most, most + 1)
+  size = (count * bits_each).ceil_div(8)
+  body = concat([[0, 0], u16(count).be_bytes(), [u8(size)], List.filled(size, u8(0))])
+  if count == most {
+    expect parse_request(u8(function), body) succeeds
+  } else {
+    expect parse_request(u8(function), body) fails :illegal_value
+  }
+}
