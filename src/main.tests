@@ -444,29 +444,44 @@ fn packed(bits: [Bool]) -> u8 {
   byte
 }
 
-test "the server agrees with a plain panel of switches" (actions: Actions) with scenarios {
-  with_server(() => {
-    var panel = Panel {}
-    for action in actions {
-      match action {
-        :write(write) => {
-          echo = pdu(15, [u16(100 * (write.id + 1) + write.first), u16(write.values.size)])
-          refusal = panel.write(write)
-          expect ask(echo + [1, packed(write.values)])
-            == if refusal is some(code) { [0x8f, code] } else { echo }
-        }
-        :mains(is_on) => {
-          panel.has_power = is_on
-          set_coil(0, is_on)
-        }
-        :heat(level) => {
-          panel.heat = [0, 1500, 2900, 3900][level]
-          set_register(0, u16(panel.heat))
-        }
+fn compare_with_panel(actions: [Action]) {
+  var panel = Panel {}
+  for action in actions {
+    match action {
+      :write(write) => {
+        echo = pdu(15, [u16(100 * (write.id + 1) + write.first), u16(write.values.size)])
+        refusal = panel.write(write)
+        expect ask(echo + [1, packed(write.values)])
+          == if refusal is some(code) { [0x8f, code] } else { echo }
       }
-
-      expect read_bits(1, 0, 1) == packed([panel.has_power]) and holding(0) == panel.heat
-      for id, coils in panel.coils { expect read_bits(1, u16(100 * (id + 1)), 4) == packed(coils) }
+      :mains(is_on) => {
+        panel.has_power = is_on
+        set_coil(0, is_on)
+      }
+      :heat(level) => {
+        panel.heat = [0, 1500, 2900, 3900][level]
+        set_register(0, u16(panel.heat))
+      }
     }
-  })
+
+    expect read_bits(1, 0, 1) == packed([panel.has_power]) and holding(0) == panel.heat
+    for id, coils in panel.coils { expect read_bits(1, u16(100 * (id + 1)), 4) == packed(coils) }
+  }
+}
+
+test "the server agrees with a plain panel of switches" (actions: Actions) with scenarios {
+  with_server(() => compare_with_panel(actions))
+}
+
+test "every run of a chiller's coils can be set and cleared in one write" with scenarios {
+  var actions = List<Action>()
+  for first in 0..4 {
+    for count in 1..=4 - first {
+      for is_on in [true, false] {
+        actions.push(:write(CoilWrite { id: 2, first, values: List.filled(count, is_on) }))
+      }
+    }
+  }
+
+  with_server(() => compare_with_panel(actions))
 }
