@@ -120,6 +120,7 @@ pub fn Chiller.tick(edit self, order: Order) {
   claim @rest_left >= old @rest_left - 1
   claim if @is_running() and not (old self).is_running() { old @rest_left == 0 and order is :run }
   claim if old @stage is :carrying and order is not :stop { @stage is :carrying }
+  claim rules.obeys(old self, self, order is not :stop)
   claim rules.proves_flow(old self, self)
   claim rules.loads_in_full(old self, self)
   claim rules.keeps_faults(old self, self)

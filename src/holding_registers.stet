@@ -44,6 +44,13 @@ spec fn seconds_in(start: Int, values: [u16]) -> Int { values.get(3 - start) els
 
 fn set(edit simulation: Simulation, register: Register, value: u16) fails Exception {
   claim succeeds == is_in_range(register, value)
+  claim if succeeds {
+    simulation.plant.has_only_ticked(
+      old simulation.plant,
+      if register is :advance { value } else { 0 },
+    )
+  }
+
   claim if succeeds and register is not :advance { get(simulation, Int(register)) == value }
   claim every other: Register {
     other == register or get(simulation, Int(other)) == get(old simulation, Int(other))

@@ -107,6 +107,7 @@ pub fn Plant.advance(edit self, seconds: Int) {
   claim rules.spends_at_most(old @water, @water, @heat * max(seconds, 0))
 
   for second in 0..seconds {
+    // Each claim holds for the seconds that have passed so far.
     invariant self == after_ticks(old self, second)
     invariant rules.sits_out_rests(old @sequencer, @sequencer, second)
     invariant rules.spends_at_most(old @water, @water, @heat * second)

@@ -69,6 +69,7 @@ pub fn cheapest_towers(loads: Loads, wet_bulb: WetBulb) -> Towers {
   var best = Towers { bits: all_tower_bits }
   var least_watts = compressor_and_fan_watts(best, loads, wet_bulb)
   for bits in 0..all_tower_bits {
+    // With no load, the first combination has no towers and costs nothing, so none can beat it.
     invariant if sharing.total(loads) == 0 {
       if bits == 0 { least_watts > 0 } else { least_watts == 0 and best.bits == 0 }
     }

@@ -200,19 +200,31 @@ pub spec fn could_run(now: Sequencer, id: ChillerId) -> Bool {
 // released when it isn't chosen, and all those that are chosen are carrying load and cover the
 // heat.
 pub spec fn follows(before: Sequencer, after: Sequencer, chosen: Lineup, heat: Int) -> Bool {
-  has_taken_over = chosen.capacity() >= heat and every id: ChillerId {
-    if chosen.has(id) { before.chillers[id].stage is :carrying }
-  }
-
   every id: ChillerId {
     if before.chillers[id].is_running() {
-      has_stopped(before, after, id) == (has_taken_over and not chosen.has(id))
+      has_stopped(before, after, id) == (carries_heat(before, chosen, heat) and not chosen.has(id))
     } else if before.chillers[id].stage is :off and could_run(before, id) {
       (after.chillers[id].stage is :opening_valves)
         == (chosen.has(id) and before.settling_left == 0)
     } else {
       true
     }
+  }
+}
+
+pub spec fn carries_heat(now: Sequencer, chosen: Lineup, heat: Int) -> Bool {
+  chosen.capacity() >= heat and every id: ChillerId {
+    if chosen.has(id) { now.chillers[id].stage is :carrying }
+  }
+}
+
+// One chiller's part in that: it starts or runs on if it's needed, and otherwise it doesn't.
+pub spec fn obeys(before: Chiller, after: Chiller, is_needed: Bool) -> Bool {
+  match before.stage {
+    :off if before.trip is none => (after.stage is :opening_valves) == is_needed
+    :loading => after.is_running() == is_needed
+    :carrying => after.stage == if is_needed { :carrying } else { :pump_run_on }
+    else => true
   }
 }
 

@@ -59,6 +59,10 @@ pub fn Sequencer.tick(edit self, lineup: Lineup, heat: Int) {
   claim rules.follows(old self, self, lineup, heat)
 
   needed = Lineup.of(id => @is_needed(id, lineup, heat))
+
+  // Without this step and the one after the loop, the search for the handover's proof is unsteady.
+  prove every id: ChillerId { needed.has(id) == @is_needed(id, lineup, heat) }
+
   if @has_power and @settling_left > 0 { @settling_left -= 1 }
   if @start_gap_left > 0 { @start_gap_left -= 1 }
 
@@ -75,6 +79,11 @@ pub fn Sequencer.tick(edit self, lineup: Lineup, heat: Int) {
     if order is :run and @chillers[id].is_ready() { @start_gap_left = start_gap }
     @chillers[id].tick(order)
   }
+
+  // Each chiller did as it was told, so the handover only depends on which were needed.
+  prove every id: ChillerId {
+    rules.obeys((old self).chillers[id], @chillers[id], needed.has(id))
+  }
 }
 
 fn Sequencer.is_needed(self, id: ChillerId, lineup: Lineup, heat: Int) -> Bool {
@@ -88,11 +97,7 @@ fn Sequencer.is_needed(self, id: ChillerId, lineup: Lineup, heat: Int) -> Bool {
 }
 
 fn Sequencer.has_taken_over(self, lineup: Lineup, heat: Int) -> Bool {
-  claim if result {
-    every id in 0..chiller_count {
-      if lineup.has(id) { @chillers[id].stage is :carrying }
-    }
-  }
+  claim result == rules.carries_heat(self, lineup, heat)
 
   @carrying().includes(lineup) and lineup.capacity() >= heat
 }
