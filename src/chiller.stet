@@ -118,6 +118,7 @@ pub fn Chiller.pump_watts(self) -> Int {
 // Lets one second pass.
 pub fn Chiller.tick(edit self, order: Order) {
   claim @rest_left >= old @rest_left - 1
+  claim if (old self).is_running() { @rest_left == @model.rest_time }
   claim if @is_running() and not (old self).is_running() { old @rest_left == 0 and order is :run }
   claim if old @stage is :carrying and order is not :stop { @stage is :carrying }
   claim rules.obeys(old self, self, order is not :stop)

@@ -46,10 +46,13 @@ pub spec fn loads_in_full(before: Chiller, after: Chiller) -> Bool {
   }
 }
 
-// In a second, a rest shortens by a second at most, and only a chiller with none left starts.
+// In a second, a rest shortens by a second at most, and only a chiller with none left starts. The
+// second in which it's released is no part of its rest.
 pub spec fn honors_rests(before: Sequencer, after: Sequencer) -> Bool {
   every id: ChillerId {
     after.chillers[id].rest_left >= before.chillers[id].rest_left - 1
+      and (not has_stopped(before, after, id)
+        or after.chillers[id].rest_left == after.chillers[id].model.rest_time)
       and if has_started(before, after, id) { before.chillers[id].rest_left == 0 }
   }
 }
