@@ -22,7 +22,7 @@ Then, in another terminal, watch it ride through an outage:
 
 The curves are for condenser water at 30 °C, and the last column is what each degree adds or saves. The towers serve 2500, 1600 and 900 kW of cooling, with fans of 30, 18 and 8 kW. Their water is 2 °C above the wet bulb when idle and 10 °C above it at full load, but never under 15 °C. The tank holds 1000 kWh, and keeps the supply at 7 °C until it's spent.
 
-A start opens the valves (20 s), runs the condenser pump (5 s), adds the chilled water pump, proves flow (10 s), and then starts the compressor. After a stop, the pumps run on for 30 s before the valves close. After an outage nothing moves for 15 s. Compressors always start at least 30 s apart.
+A start opens the valves (20 s), runs the condenser pump (5 s), adds the chilled water pump, proves flow (10 s), and then starts the compressor. After a stop, the pumps run on for 30 s before the valves close. After an outage nothing starts for 15 s. Compressors always start at least 30 s apart.
 
 ## Register map
 
@@ -74,17 +74,28 @@ Exceptions 1, 2 and 3 are for a bad function, address and value. A request that 
 ## What's proved and what's tested
 
 Proved, for every state that the plant can be in:
-- A chiller runs only while its flow is proven, which takes open valves and both pumps working. No pump runs unless its valves are fully open.
-- Every stop leaves a full rest, only passing time shortens it, and no chiller starts until it's over.
-- A chiller is released only when others that are carrying load have the capacity for the heat. Otherwise only an outage, or its own trip or broken pump, stops it.
-- A request to take a chiller out of service is refused exactly when the rest couldn't cope, and one that's out of service never starts.
-- No pump or compressor runs in an outage, and compressors start one at a time, at least 30 s apart.
-- The chosen chillers cover the demand if any available ones could, and no available combination of chillers or towers that covers it has a lower price. The prices themselves are only tested, against a separate model, and so is the demand that the choice is made for.
-- A running chiller's load is between its minimum and its capacity.
-- The tank never gains more than the surplus that it's given, and its minutes are rounded down. That the registers show those minutes is only tested.
+- **Flow.** A chiller runs only after 10 s of unbroken flow, which takes fully open valves and both pumps working. Valves take at least 20 s to open from shut, and no pump runs unless they're fully open.
+- **Rest.** Every stop leaves a full rest, only passing time shortens it, and no chiller starts until it's over.
+- **Handover.** A chiller is carrying load only once it has run for its whole loading time. One is released exactly when it isn't chosen and all those that are chosen are carrying load, with the capacity for the heat. The cooling that's left then covers the heat. Otherwise only an outage, or its own trip or broken pump, stops it.
+- **Service.** A request to take a chiller out of service is refused exactly when the rest couldn't cope, and one that's out of service never starts. A chiller that counted among the rest never trips unless a caller trips or breaks it. That one which was left out for being mended too late really would trip is only tested.
+- **Switches.** Only a write to its own coil cuts or restores the power, breaks or mends something, resets a trip, or moves a chiller into or out of service.
+- **Outages.** No pump, compressor or fan runs in an outage, and compressors start one at a time, at least 30 s apart.
+- **The choice.** Chillers are chosen for the present weather, and for the heat plus the tank's refill. They cover that demand if the available ones could, and no available combination that covers it has a lower price. Nor do any other towers that could serve the load. Once the power has settled, an idle chiller that's available begins its start exactly when it's chosen. The prices are only tested, against a separate model, and the wet bulb against a chart.
+- **Loads.** A running chiller's load is between its minimum and its capacity.
+- **Reserve.** Input registers 4 and 5 show the tank's minutes, rounded down. Unless the heat rises, the supply stays at 7 °C for the minutes in register 4, whatever the chillers do. The tank never gains more than the chillers' surplus.
+- **Time and writes.** A step of any length, and each beat of the clock, is just that many single seconds. A write that's accepted does what it asks and nothing else, and every value in a holding register's range is accepted.
 - No number in this project's code overflows, and every reading fits its register.
 
-Only tested: that starts finish and take the times above, that the plant settles and recovers, the temperatures and power readings, the clock, and all of Modbus, including which address means what. One test mistreats the plant at random while it checks the rules from the registers. The wet bulb's range is checked at run time, and tested for every weather.
+The proofs stop at the functions that read and write coils and registers, and at one beat of the clock. Of the code around those, they only say that a request reads or changes the plant at most once, that a read changes nothing, and that a reply fits in a frame. They take the equipment's figures from the code's own tables. They also assume that every weather has a wet bulb in range, which is checked at run time, and tested for every weather.
+
+Only tested:
+- That the equipment's figures are those above, that starts finish and take no longer than they should, the pumps' run-on, and the 15 s after an outage.
+- That the plant settles and recovers, and how fast the tank refills.
+- The other readings, and the alarms.
+- That the clock keeps time, and catches up when it's late.
+- The rest of Modbus: frames, timeouts, which address means what, that a request reaches the right function, and that a refused write of several values is undone.
+
+One test mistreats the plant at random while it checks the rules, and that the readings agree, from the registers. Another compares the server's coils with a plain model.
 
 ## The code
 
