@@ -336,6 +336,22 @@ test "a chiller that's leaving service runs on for as long as the rest fall shor
   })
 }
 
+test "a chiller leaves service though the heat wavers between two replacements" with scenarios {
+  with_server(() => {
+    advance(3600)
+    expect withdraw(1)
+    for _ in 0..30 {
+      for (heat, chosen) in [(255, 0b1000), (270, 0b0010)] {
+        set_register(0, u16(heat))
+        advance(10)
+        if running_chillers() == 0b0001 { expect input(14) == chosen }
+      }
+    }
+
+    expect input(100) == 0 and input(6) == 1000
+  })
+}
+
 test "a chiller that leaves service partway through a start never runs" with scenarios {
   with_server(() => {
     advance(36)
