@@ -44,7 +44,7 @@ pub type Chiller {
   pub readonly valve_travel: Seconds = 0,  // how far the valves are from shut
   // How long water has flowed without a break, until that's proof.
   pub readonly flow_time: Seconds = 0,
-  timer: Seconds = 0,  // the time left in this stage
+  pub readonly timer: Seconds = 0,  // the time left in this stage
 } where valve_travel <= valve_travel_time, flow_time <= flow_proof_time
   // It never runs without proven flow, and flow is never proven while water can't move.
   claim if @is_running() { @has_proven_flow() and @trip is none }
@@ -52,6 +52,9 @@ pub type Chiller {
 
   // No pump pushes against valves that aren't fully open.
   claim if @stage.condenser_pump or @stage.chilled_pump { @are_valves_open() }
+
+  // A tripped chiller makes no part of a start.
+  claim if @is_starting() { @trip is none }
 
   // Whatever stops it, a whole rest lies ahead.
   claim if @is_running() { @rest_left == @model.rest_time }
@@ -125,6 +128,7 @@ pub fn Chiller.tick(edit self, order: Order) {
   claim rules.proves_flow(old self, self)
   claim rules.loads_in_full(old self, self)
   claim rules.keeps_faults(old self, self)
+  claim rules.gains_ground(old self, self, order)
 
   next = if order is :stop or @trip is not none {
     @stopping_stage()
@@ -173,7 +177,8 @@ fn Chiller.start_failure(self) -> Trip? {
 }
 
 fn Chiller.enter(edit self, stage: Stage) {
-  proved require if stage.compressor { @has_proven_flow() and @trip is none }
+  proved require @trip is none or stage is :pump_run_on | :closing_valves | :off
+  proved require if stage.compressor { @has_proven_flow() }
   proved require if stage.condenser_pump { @are_valves_open() }
 
   if stage == @stage { return }

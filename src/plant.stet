@@ -133,6 +133,8 @@ fn after_tick(plant: Plant) -> Plant {
   next
 }
 
+fn Plant.lineup_for(self, tank: Water) -> Lineup { Plant { ..self, water: tank }.lineup() }
+
 fn Plant.tick(edit self) {
   claim rules.starts_in_order(old @sequencer, @sequencer)
   claim rules.honors_rests(old @sequencer, @sequencer)
@@ -149,12 +151,8 @@ fn Plant.tick(edit self) {
   }
 
   // The machines follow the choice for the tank's new level.
-  claim rules.follows(
-    old @sequencer,
-    @sequencer,
-    Plant { ..old self, water: @water }.lineup(),
-    @heat,
-  )
+  claim rules.follows(old @sequencer, @sequencer, (old self).lineup_for(@water), @heat)
+  claim rules.nears_choice(old @sequencer, @sequencer, (old self).lineup_for(@water))
 
   @water.tick(@surplus())
   @sequencer.tick(@lineup(), @heat)

@@ -1,6 +1,6 @@
 // The rules in NOTES.md, for the prover. Most compare the machines before and after a change. They
 // look at each chiller directly, and use none of the sequencer's own reasoning.
-import ./chiller { Chiller }
+import ./chiller { Chiller, Order }
 import ./equipment { ChillerId, Lineup }
 import ./sequencer { Sequencer, Switch }
 import ./water { Water }
@@ -228,6 +228,59 @@ pub spec fn obeys(before: Chiller, after: Chiller, is_needed: Bool) -> Bool {
     :loading => after.is_running() == is_needed
     :carrying => after.stage == if is_needed { :carrying } else { :pump_run_on }
     else => true
+  }
+}
+
+// However the choice wavers, the plant reaches one: each second in which a chosen chiller isn't yet
+// carrying load uses up some of a wait that nothing adds to meanwhile.
+pub spec fn nears_choice(before: Sequencer, after: Sequencer, chosen: Lineup) -> Bool {
+  can_start = before.settling_left == 0 and every id: ChillerId {
+    if chosen.has(id) { could_run(before, id) }
+  }
+
+  is_waiting = any id: ChillerId {
+    chosen.has(id) and before.chillers[id].stage is not :carrying
+  }
+
+  if can_start and is_waiting { 0 <= longest_wait(after) < longest_wait(before) }
+}
+
+spec fn longest_wait(now: Sequencer) -> Int {
+  now.start_gap_left + wait_for(now, 0) + wait_for(now, 1) + wait_for(now, 2) + wait_for(now, 3)
+}
+
+spec fn wait_for(now: Sequencer, id: ChillerId) -> Int {
+  if now.is_out_of_service[id] { 0 } else { start_left(now.chillers[id]) }
+}
+
+// The most seconds that it needs to carry load or trip: what's left of this stage, and the limits
+// of those to come. Starting its compressor also holds the others up for 30.
+spec fn start_left(chiller: Chiller) -> Int {
+  if chiller.trip is not none or chiller.stage is :carrying { return 0 }
+  from_compressor = 30 + chiller.model.loading_time + 1
+  from_off = 30 + 5 + 30 + from_compressor
+  later_stages = match chiller.stage {
+    :pump_run_on => 20 + 1 + from_off
+    :closing_valves => 1 + from_off
+    :off => from_off
+    :opening_valves => 5 + 30 + from_compressor
+    :starting_condenser_pump => 30 + from_compressor
+    :proving_flow => from_compressor
+    :loading | :carrying => 0
+  }
+
+  chiller.timer + 1 + later_stages
+}
+
+// One chiller's part in that. Unless it's stopped, it only stands still to wait for its turn.
+pub spec fn gains_ground(before: Chiller, after: Chiller, order: Order) -> Bool {
+  gain = start_left(before) - start_left(after)
+  if order is :stop {
+    before.is_starting() or before.is_running() or gain >= 0
+  } else if before.stage is :proving_flow and before.has_proven_flow() {
+    if order is :run and before.rest_left == 0 { gain > 30 } else { gain >= 0 }
+  } else {
+    gain >= min(start_left(before), 1)
   }
 }
 

@@ -57,6 +57,7 @@ pub fn Sequencer.tick(edit self, lineup: Lineup, heat: Int) {
   claim rules.starts_in_stages(old self, self)
   claim rules.keeps_switches(old self, self)
   claim rules.follows(old self, self, lineup, heat)
+  claim rules.nears_choice(old self, self, lineup)
 
   needed = Lineup.of(id => @is_needed(id, lineup, heat))
 

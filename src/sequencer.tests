@@ -39,6 +39,22 @@ test "a wavering choice doesn't keep the plant from starting" {
   expect sequencer.chillers[0].is_running()
 }
 
+test "whatever is running, a choice that wavers between any two lineups reaches one of them" {
+  (running, half_period) = (u8(each(1..16)), each(1, 10, 35))
+  start = settled(running, 100)
+  for first in 1..16 {
+    for second in 1..first {
+      var sequencer = copy start
+      for now in 0..=360 {
+        lineup = Lineup { bits: u8(if now / half_period % 2 == 0 { first } else { second }) }
+        if sequencer.carrying().includes(lineup) { break }
+        expect now < 360
+        sequencer.tick(lineup, 100)
+      }
+    }
+  }
+}
+
 test "a start that nothing needs any more is dropped" {
   var sequencer = settled(0b0001, 1300)
   sequencer.run(30, 0b0010, 1280)
