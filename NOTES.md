@@ -20,7 +20,7 @@
 - A chiller is "carrying load" once it has finished loading. It makes some cooling before that.
 - Chillers are chosen afresh each second, from those in service that aren't tripped or resting. If they can't meet the demand, all of them run.
 - When several chillers are ready, the largest starts first.
-- A start that's no longer wanted is dropped, unless the chillers that are carrying load fall short of the heat.
+- A start that's no longer chosen goes on as far as proven flow, in case the choice comes back, and is dropped once the chosen chillers have taken over. Its compressor only starts meanwhile if those that are carrying load fall short of the heat.
 - Tower fans follow the load at once, with no sequence or rest.
 - Running chillers top up the tank at up to 500 kW. Under 90%, chillers are chosen for 500 kW more than the heat until it's full. Under 50%, the low tank alarm is on and every available chiller runs until it's back at 90%.
 - Once the tank is spent, the supply warms by 1 °C for each 250 MJ that's missing, up to 60 °C. It's cooled again before the tank is refilled.

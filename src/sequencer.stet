@@ -60,6 +60,7 @@ pub fn Sequencer.tick(edit self, lineup: Lineup, heat: Int) {
   claim rules.nears_choice(old self, self, lineup)
 
   needed = Lineup.of(id => @is_needed(id, lineup, heat))
+  is_short = @carrying().capacity() < heat
 
   // Without this step and the one after the loop, the search for the handover's proof is unsteady.
   prove every id: ChillerId { needed.has(id) == @is_needed(id, lineup, heat) }
@@ -71,10 +72,10 @@ pub fn Sequencer.tick(edit self, lineup: Lineup, heat: Int) {
   for id in 0..chiller_count {
     order: Order = if not needed.has(id) {
       :stop
-    } else if @start_gap_left > 0 {
-      :prepare
-    } else {
+    } else if @start_gap_left == 0 and (lineup.has(id) or is_short) {
       :run
+    } else {
+      :prepare
     }
 
     if order is :run and @chillers[id].is_ready() { @start_gap_left = start_gap }
@@ -89,12 +90,13 @@ pub fn Sequencer.tick(edit self, lineup: Lineup, heat: Int) {
 
 fn Sequencer.is_needed(self, id: ChillerId, lineup: Lineup, heat: Int) -> Bool {
   if not @has_power or @settling_left > 0 { return false }
-  if @chillers[id].is_running() { return lineup.has(id) or not @has_taken_over(lineup, heat) }
-  if @is_out_of_service[id] { return false }
+  chiller = @chillers[id]
+  if @is_out_of_service[id] and not chiller.is_running() { return false }
 
-  // While the building is short, a start is seen through. Otherwise a heat that wavered between two
-  // lineups would keep either from ever starting.
-  lineup.has(id) or (@chillers[id].is_starting() and @carrying().capacity() < heat)
+  // Nothing is given up until the lineup has taken over, not even a start. Otherwise a choice that
+  // wavered between two lineups would keep either from ever starting.
+  has_begun = chiller.is_running() or chiller.is_starting()
+  lineup.has(id) or (has_begun and not @has_taken_over(lineup, heat))
 }
 
 fn Sequencer.has_taken_over(self, lineup: Lineup, heat: Int) -> Bool {

@@ -66,8 +66,13 @@ test "a start that isn't chosen is seen through only if those carrying load fall
   (heat, is_seen_through) = each((2000, false), (2001, true))
   var sequencer = settled(0b0001, 2000)
   sequencer.run(10, 0b0011, heat)
-  sequencer.run(1, 0b1001, heat)
-  expect sequencer.chillers[1].is_starting() == is_seen_through
+  sequencer.run(40, 0b1001, heat)
+  expect sequencer.chillers[1].stage == if is_seen_through { :loading } else { :proving_flow }
+
+  // One that was only kept waiting has no rest to sit out.
+  sequencer.run(100, 0b1001, heat)
+  expect sequencer.chillers[1].stage == :off
+  expect sequencer.available().has(1) == not is_seen_through
 }
 
 test "an outage stops everything at once, and the restart comes in stages" {
