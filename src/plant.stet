@@ -153,6 +153,7 @@ fn Plant.tick(edit self) {
   // The machines follow the choice for the tank's new level.
   claim rules.follows(old @sequencer, @sequencer, (old self).lineup_for(@water), @heat)
   claim rules.nears_choice(old @sequencer, @sequencer, (old self).lineup_for(@water))
+  claim rules.starts_for_a_reason(old @sequencer, @sequencer, (old self).lineup_for(@water), @heat)
 
   @water.tick(@surplus())
   @sequencer.tick(@lineup(), @heat)

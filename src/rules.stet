@@ -221,7 +221,34 @@ pub spec fn carries_heat(now: Sequencer, chosen: Lineup, heat: Int) -> Bool {
   }
 }
 
-// One chiller's part in that: it starts or runs on if it's needed, and otherwise it doesn't.
+// Following a choice is enough for a safe handover.
+pub proof fn following_hands_over(before: Sequencer, after: Sequencer, chosen: Lineup, heat: Int) {
+  require follows(before, after, chosen, heat), starts_in_order(before, after)
+  claim hands_over(before, after, heat)
+}
+
+// A compressor only starts if it's chosen or the building is short. Someone may be working on a
+// chiller that's out of service, so not even its valves or pumps start.
+pub spec fn starts_for_a_reason(
+  before: Sequencer,
+  after: Sequencer,
+  chosen: Lineup,
+  heat: Int,
+) -> Bool {
+  every id: ChillerId {
+    not (before.is_out_of_service[id] and switches_on(before.chillers[id], after.chillers[id]))
+      and if has_started(before, after, id) { chosen.has(id) or carrying_capacity(before) < heat }
+  }
+}
+
+spec fn switches_on(before: Chiller, after: Chiller) -> Bool {
+  after.stage.valves > before.stage.valves
+    or after.stage.condenser_pump > before.stage.condenser_pump
+    or after.stage.chilled_pump > before.stage.chilled_pump
+}
+
+// One chiller's part in following a choice: it starts or runs on if it's needed, and otherwise it
+// doesn't.
 pub spec fn obeys(before: Chiller, after: Chiller, is_needed: Bool) -> Bool {
   match before.stage {
     :off if before.trip is none => (after.stage is :opening_valves) == is_needed
@@ -234,18 +261,17 @@ pub spec fn obeys(before: Chiller, after: Chiller, is_needed: Bool) -> Bool {
 // However the choice wavers, the plant reaches one: each second in which a chosen chiller isn't yet
 // carrying load uses up some of a wait that nothing adds to meanwhile.
 pub spec fn nears_choice(before: Sequencer, after: Sequencer, chosen: Lineup) -> Bool {
-  can_start = before.settling_left == 0 and every id: ChillerId {
-    if chosen.has(id) { could_run(before, id) }
-  }
-
-  is_waiting = any id: ChillerId {
-    chosen.has(id) and before.chillers[id].stage is not :carrying
-  }
-
-  if can_start and is_waiting { 0 <= longest_wait(after) < longest_wait(before) }
+  if awaits(before, chosen) { 0 <= longest_wait(after) < longest_wait(before) }
 }
 
-spec fn longest_wait(now: Sequencer) -> Int {
+// Whether the chosen chillers are free to start, and some aren't carrying load yet.
+pub spec fn awaits(now: Sequencer, chosen: Lineup) -> Bool {
+  now.settling_left == 0
+    and every id: ChillerId { could_run(now, id) or not chosen.has(id) }
+    and any id: ChillerId { chosen.has(id) and now.chillers[id].stage is not :carrying }
+}
+
+pub spec fn longest_wait(now: Sequencer) -> Int {
   now.start_gap_left + wait_for(now, 0) + wait_for(now, 1) + wait_for(now, 2) + wait_for(now, 3)
 }
 

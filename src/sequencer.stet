@@ -58,6 +58,7 @@ pub fn Sequencer.tick(edit self, lineup: Lineup, heat: Int) {
   claim rules.keeps_switches(old self, self)
   claim rules.follows(old self, self, lineup, heat)
   claim rules.nears_choice(old self, self, lineup)
+  claim rules.starts_for_a_reason(old self, self, lineup, heat)
 
   needed = Lineup.of(id => @is_needed(id, lineup, heat))
   is_short = @carrying().capacity() < heat
@@ -70,6 +71,15 @@ pub fn Sequencer.tick(edit self, lineup: Lineup, heat: Int) {
 
   // The chillers are in order of size, so the largest that's ready starts first.
   for id in 0..chiller_count {
+    // The wait never grows, and it has shrunk if the gap is running or a chosen start has moved on.
+    invariant if rules.awaits(old self, lineup) {
+      has_gained = @start_gap_left > 0 or any done in 0..id {
+        lineup.has(done) and (old self).chillers[done].stage is not :carrying
+      }
+
+      rules.longest_wait(old self) - rules.longest_wait(self) >= if has_gained { 1 } else { 0 }
+    }
+
     order: Order = if not needed.has(id) {
       :stop
     } else if @start_gap_left == 0 and (lineup.has(id) or is_short) {
@@ -86,6 +96,8 @@ pub fn Sequencer.tick(edit self, lineup: Lineup, heat: Int) {
   prove every id: ChillerId {
     rules.obeys((old self).chillers[id], @chillers[id], needed.has(id))
   }
+
+  proof rules.following_hands_over(old self, self, lineup, heat)
 }
 
 fn Sequencer.is_needed(self, id: ChillerId, lineup: Lineup, heat: Int) -> Bool {
