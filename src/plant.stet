@@ -41,6 +41,7 @@ pub fn Plant.set_weather(edit self, outdoors: Weather) {
 
 pub fn Plant.set_switch(edit self, switch: Switch, is_on: Bool) fails RestCouldNotCope {
   claim rules.switches_safely(old @sequencer, @sequencer, switch, is_on)
+  claim rules.disturbs_no_start(old @sequencer, @sequencer, switch, is_on)
   claim fails == rules.would_leave_short(old @sequencer, switch, is_on, @heat)
   claim if fails { self == old self }
   claim if succeeds { rules.sets_only(old @sequencer, @sequencer, switch, is_on) }
@@ -140,6 +141,7 @@ fn Plant.tick(edit self) {
   claim rules.honors_rests(old @sequencer, @sequencer)
   claim rules.hands_over(old @sequencer, @sequencer, @heat)
   claim rules.starts_in_stages(old @sequencer, @sequencer)
+  claim rules.lets_power_settle(old @sequencer, @sequencer)
   claim rules.keeps_switches(old @sequencer, @sequencer)
   claim @heat == old @heat and @weather == old @weather and @elapsed == old @elapsed +% 1
   claim rules.spends_at_most(old @water, @water, max(-(old self).surplus(), 0))

@@ -97,6 +97,11 @@ pub spec fn starts_in_stages(before: Sequencer, after: Sequencer) -> Bool {
   }
 }
 
+// The power has settled once it's been back for 15 seconds.
+pub spec fn lets_power_settle(before: Sequencer, after: Sequencer) -> Bool {
+  after.settling_left == if before.has_power { max(before.settling_left - 1, 0) } else { 15 }
+}
+
 // A switch starts nothing and shortens no wait. It only stops a chiller by an outage or its own
 // fault.
 pub spec fn switches_safely(
@@ -111,6 +116,26 @@ pub spec fn switches_safely(
       and gains_no_time(before.chillers[id], after.chillers[id])
       and if has_stopped(before, after, id) { is_fault_of(id, switch, is_on) }
   }
+}
+
+// A controller may write its coils on every scan, so a switch that doesn't move changes nothing.
+// One that does only holds up the chillers that it stops or breaks.
+pub spec fn disturbs_no_start(
+  before: Sequencer,
+  after: Sequencer,
+  switch: Switch,
+  is_on: Bool,
+) -> Bool {
+  if position(before, switch) == is_on { return after == before }
+  (after.settling_left == before.settling_left or not after.has_power) and every id: ChillerId {
+    is_fault_of(id, switch, is_on) or keeps_its_place(before.chillers[id], after.chillers[id])
+  }
+}
+
+spec fn keeps_its_place(before: Chiller, after: Chiller) -> Bool {
+  after.stage == before.stage
+    and after.timer == before.timer
+    and after.flow_time == before.flow_time
 }
 
 spec fn gains_no_time(before: Chiller, after: Chiller) -> Bool {

@@ -25,6 +25,7 @@ pub type Sequencer {
   claim every id in 0..chiller_count { @chillers[id].model == model_of(id) }
 
   // No pump or compressor runs in an outage, or until the power has settled.
+  claim @has_power or @settling_left == power_settling_time
   claim if not @has_power or @settling_left > 0 {
     every id in 0..chiller_count { @chillers[id].stage is :off | :closing_valves }
   }
@@ -55,6 +56,7 @@ pub fn Sequencer.tick(edit self, lineup: Lineup, heat: Int) {
   claim rules.honors_rests(old self, self)
   claim rules.hands_over(old self, self, heat)
   claim rules.starts_in_stages(old self, self)
+  claim rules.lets_power_settle(old self, self)
   claim rules.keeps_switches(old self, self)
   claim rules.follows(old self, self, lineup, heat)
   claim rules.nears_choice(old self, self, lineup)
@@ -120,6 +122,7 @@ fn Sequencer.has_taken_over(self, lineup: Lineup, heat: Int) -> Bool {
 pub fn Sequencer.set_switch(edit self, switch: Switch, is_on: Bool, heat: Int)
     fails RestCouldNotCope {
   claim rules.switches_safely(old self, self, switch, is_on)
+  claim rules.disturbs_no_start(old self, self, switch, is_on)
   claim fails == rules.would_leave_short(old self, switch, is_on, heat)
   claim if fails { self == old self } else { rules.sets_only(old self, self, switch, is_on) }
 
