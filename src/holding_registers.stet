@@ -31,12 +31,32 @@ pub fn write(edit simulation: Simulation, start: u16, values: [u16]) fails Excep
     simulation.plant.has_only_ticked(old simulation.plant, seconds_in(start, values))
   }
 
+  claim if succeeds { holds(old simulation, simulation, start, values) }
+  claim succeeds == are_valid(start, values)
+
   // Modbus reports a bad address ahead of a bad value.
   registers = List.filled_by(values.size, i => register_at(start + i))
   for i, register in registers {
     invariant simulation.plant.has_only_ticked(old simulation.plant, seconds_in(start, values[..i]))
+    invariant holds(old simulation, simulation, start, values[..i])
 
     set(edit simulation, register, values[i])
+  }
+}
+
+// Each register reads as it was written, or else as it did before.
+spec fn holds(before: Simulation, after: Simulation, start: Int, values: [u16]) -> Bool {
+  (was, now) = (before.plant, after.plant)
+  now.heat == (values.get(0 - start) else was.heat)
+    and u16.wrap(now.weather.temperature)
+      == (values.get(1 - start) else u16.wrap(was.weather.temperature))
+    and now.weather.humidity == (values.get(2 - start) else was.weather.humidity)
+    and after.speed == (values.get(4 - start) else before.speed)
+}
+
+spec fn are_valid(start: Int, values: [u16]) -> Bool {
+  every i, value in values {
+    Register.all.get(start + i) is some(register) and is_in_range(register, value)
   }
 }
 
