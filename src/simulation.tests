@@ -26,3 +26,31 @@ test "a hold-up while the plant was paused isn't made up for" with Shared = new(
 
   expect 100 <= elapsed() <= 110  // The clock moves in beats of a tenth of a second.
 }
+
+// A caller sets a speed, and then the server runs for a while and is held up for a while.
+type Milliseconds = Int where 0 <= it <= 3000
+type LowSpeed = Int where 0 <= it <= 100
+data Stint { speed: LowSpeed, running: Milliseconds, held_up: Milliseconds }
+type Stints = List<Stint> where it.size <= 8
+
+test "the plant keeps to each speed from the moment that it's set" (stints: Stints)
+    with Shared = new(0) {
+  tasks.cancel_when(() => {
+    var speed = 0, since = Clock.monotonic(), elapsed_then = 0
+    for stint in stints {
+      if stint.speed != speed {
+        speed = stint.speed
+        since = Clock.monotonic()
+        elapsed_then = elapsed()
+      }
+
+      write_speed(speed)
+      _ = tasks.sleep(Duration.from_ms(stint.running) + 10ms)
+
+      // It's right to within a beat, and the second that's lost to rounding.
+      error_ms = 1000 * (elapsed() - elapsed_then) - speed * (Clock.monotonic() - since).ms()
+      expect error_ms.abs() <= 100 * speed + 1000
+      Timer.block_core(Duration.from_ms(stint.held_up))
+    }
+  }, keep_time)
+}
