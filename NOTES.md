@@ -27,4 +27,5 @@
 - The plant doesn't know of a broken pump or stuck valves until a start fails, after 30 s in that stage. Mending the fault doesn't give the start more time. A pump that breaks once flow is proven trips its chiller at once.
 - A trip lasts until a caller resets it, even through an outage. Trips, faults and outages are never refused.
 - A running chiller that's taken out of service runs on until the rest have taken over. If the heat rises or another fails meanwhile, it runs for as long as they fall short. Only a caller can put it back in service.
+- If the server is held up, the plant makes up the time afterward, unless a caller changes the speed first.
 - A connection is closed after a header that isn't Modbus, or after 60 s of silence.

@@ -90,7 +90,7 @@ fn set(edit simulation: Simulation, register: Register, value: u16) fails Except
       if value > max_advance { fail Exception.illegal_value }
       simulation.plant.advance(value)
     }
-    :speed => simulation.speed = Speed.of(value) else fail Exception.illegal_value
+    :speed => simulation.set_speed(Speed.of(value) else fail Exception.illegal_value)
   }
 }
 

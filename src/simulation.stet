@@ -7,28 +7,37 @@ import ./plant { Plant }
 pub type Speed = Int where 0 <= it <= 3600
 
 const beats_per_second = 10
+const beat_length: Duration = 1s / beats_per_second
 
 // Each write runs on a draft, so one that fails partway changes nothing.
 pub shared port Shared = SharedState<Simulation>
 
 pub type Simulation {
   pub plant: Plant,
-  pub speed: Speed,
+  pub readonly speed: Speed,
+  next_beat: MonotonicTime,
   spare_tenths: Int = 0,  // simulated time that doesn't yet make a whole second
 } where 0 <= spare_tenths < beats_per_second
 
 pub fn new(speed: Speed) -> SharedState<Simulation> {
-  shared_state.new(Simulation { plant: Plant.new(), speed })
+  shared_state.new(Simulation {
+    plant: Plant.new(),
+    speed,
+    next_beat: Clock.monotonic() + beat_length,
+  })
 }
 
 // Runs until it's canceled. A late beat is made up for, so the plant doesn't drift behind.
 pub fn keep_time() {
-  beat = 1s / beats_per_second
-  var next_beat = Clock.monotonic() + beat
-  while tasks.sleep(next_beat - Clock.monotonic()) is :woke {
+  while tasks.sleep(shared_state.read(Shared, now => now.next_beat) - Clock.monotonic()) is :woke {
     shared_state.change(Shared, (simulation, _) => simulation.beat())
-    next_beat = next_beat + beat
   }
+}
+
+// Beats that were missed at one speed aren't made up for at another.
+pub fn Simulation.set_speed(edit self, speed: Speed) {
+  if speed != @speed { @next_beat = max(@next_beat, Clock.monotonic()) }
+  @speed = speed
 }
 
 fn Simulation.beat(edit self) {
@@ -39,4 +48,5 @@ fn Simulation.beat(edit self) {
   tenths = @spare_tenths + @speed
   @plant.advance(tenths / beats_per_second)
   @spare_tenths = tenths % beats_per_second
+  @next_beat = @next_beat + beat_length
 }
