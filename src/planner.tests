@@ -55,6 +55,23 @@ test "a plain model finds nothing cheaper, apart from rounding" {
   }
 }
 
+// A lineup that's never the cheapest of all may still be, once a chiller is unavailable.
+test "the plain model agrees on the price of every lineup" {
+  lineup = Lineup { bits: u8(each(1..16)) }
+  least = [0, 1, 2, 3].sum(id => if lineup.has(id) { [600, 280, 250, 50][id] } else { 0 })
+  for wet_bulb in -400..=550 by 50 {
+    for demand in 10..=lineup.capacity() by 10 {
+      cost = model_kw(lineup.bits, F64(demand), F64(wet_bulb) / 10.0) else panic("it's too small")
+
+      // Sharing in whole kW moves a price by up to 0.11%. Tenths of a range share out evenly,
+      // which leaves the water's last thousandth of a degree, worth 20 W, and a few whole watts.
+      is_even = 10 * (demand - least) % (lineup.capacity() - least) == 0
+      rounding = if is_even { 0.03 } else { 0.0011 * cost }
+      expect (F64(running_watts(lineup, demand, wet_bulb)) / 1000.0 - cost).abs() <= rounding
+    }
+  }
+}
+
 test "each chiller has a load for which it's the cheapest" {
   (demand, bits) = each((0, 0), (200, 0b1000), (700, 0b0010), (1800, 0b0001))
   expect cheapest_lineup(all_four, demand, 180).bits == bits
