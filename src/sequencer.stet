@@ -48,7 +48,11 @@ pub fn Sequencer.available(self) -> Lineup {
   Lineup.of(id => @has_power and not @is_out_of_service[id] and @chillers[id].is_available())
 }
 
-pub fn Sequencer.carrying(self) -> Lineup { Lineup.of(id => @chillers[id].stage is :carrying) }
+pub fn Sequencer.carrying(self) -> Lineup {
+  claim result.capacity() == rules.carrying_capacity(self)
+
+  Lineup.of(id => @chillers[id].stage is :carrying)
+}
 
 // Lets one second pass.
 pub fn Sequencer.tick(edit self, lineup: Lineup, heat: Int) {
@@ -63,34 +67,17 @@ pub fn Sequencer.tick(edit self, lineup: Lineup, heat: Int) {
   claim rules.starts_for_a_reason(old self, self, lineup, heat)
 
   needed = Lineup.of(id => @is_needed(id, lineup, heat))
-  is_short = @carrying().capacity() < heat
+  starter = @next_to_start(needed, lineup, heat)
 
   // Without this step and the one after the loop, the search for the handover's proof is unsteady.
   prove every id: ChillerId { needed.has(id) == @is_needed(id, lineup, heat) }
 
   if @has_power and @settling_left > 0 { @settling_left -= 1 }
   if @start_gap_left > 0 { @start_gap_left -= 1 }
+  if starter is not none { @start_gap_left = start_gap }
 
-  // The chillers are in order of size, so the largest that's ready starts first.
   for id in 0..chiller_count {
-    // The wait never grows, and it has shrunk if the gap is running or a chosen start has moved on.
-    invariant if rules.awaits(old self, lineup) {
-      has_gained = @start_gap_left > 0 or any done in 0..id {
-        lineup.has(done) and (old self).chillers[done].stage is not :carrying
-      }
-
-      rules.longest_wait(old self) - rules.longest_wait(self) >= if has_gained { 1 } else { 0 }
-    }
-
-    order: Order = if not needed.has(id) {
-      :stop
-    } else if @start_gap_left == 0 and (lineup.has(id) or is_short) {
-      :run
-    } else {
-      :prepare
-    }
-
-    if order is :run and @chillers[id].is_ready() { @start_gap_left = start_gap }
+    order: Order = if starter == id { :run } else if needed.has(id) { :prepare } else { :stop }
     @chillers[id].tick(order)
   }
 
@@ -111,6 +98,21 @@ fn Sequencer.is_needed(self, id: ChillerId, lineup: Lineup, heat: Int) -> Bool {
   // wavered between two lineups would keep either from ever starting.
   has_begun = chiller.is_running() or chiller.is_starting()
   lineup.has(id) or (has_begun and not @has_taken_over(lineup, heat))
+}
+
+// The chiller whose compressor starts in this second, if the gap since the last one ends with it.
+fn Sequencer.next_to_start(self, needed: Lineup, lineup: Lineup, heat: Int) -> ChillerId? {
+  claim if result is some(id) { lineup.has(id) or rules.carrying_capacity(self) < heat }
+
+  if @start_gap_left > 1 { return none }
+  is_short = @carrying().capacity() < heat
+
+  // The chillers are in order of size, so the largest that's ready starts first.
+  for id in 0..chiller_count {
+    if needed.has(id) and @chillers[id].is_ready() and (lineup.has(id) or is_short) { return id }
+  }
+
+  none
 }
 
 fn Sequencer.has_taken_over(self, lineup: Lineup, heat: Int) -> Bool {
