@@ -1,17 +1,20 @@
 # Notes
 
 ## Open questions
-- **What does it take for "the rest" to cope?** Taken strictly: their capacity has to cover the present heat, without the tank. A chiller that is resting, tripped, without power or has a broken pump or valve doesn't count, and nor does one that was mended too late to finish its start. So a refused request may be accepted a few minutes later.
+- **What does it take for "the rest" to cope?** Taken strictly: their capacity has to cover the present heat, without the tank. A chiller that is resting, tripped, without power or has a broken pump or valve doesn't count, and nor does one that was mended too late to finish its start. So a refused request may be accepted a few minutes later. Even a chiller that's carrying load with its valves stuck open is left out, though it could be counted.
+- **Should a request be refused while the tank is spent?** It isn't, since the rest need no margin. With the supply at 42 °C and 2900 kW of heat, chiller 1 may leave, and the supply then never cools. The alternative is to require the refill's 500 kW as well while the tank is low.
+- **Should a release wait for the lower heat to last?** It doesn't. One second without heat releases every chiller, and each then has to rest, which at 4800 kW takes the tank down to 11%. The alternative is a delay before each release.
+- **Should "cheapest" include how the load is split?** It only covers which machines run. The best split could save up to about 3% more.
 - **Can a tower be taken out of service?** The spec's "machines" are read as the chillers. Towers are always available while there is power.
-- **What happens below every chiller's minimum load?** The spec doesn't let a machine go without a replacement, so the plant doesn't cycle it on the tank. One keeps running at its minimum, and wastes what the tank can't take.
+- **What happens below every chiller's minimum load?** The spec doesn't let a machine go without a replacement, so the plant doesn't cycle it on the tank. One keeps running at its minimum, and wastes what the tank can't take. Only with no heat at all, and no refill due, does the last one stop without a replacement.
 
 ## Rules that must always hold
 1. No chiller runs without proven water flow.
 2. No chiller restarts before its rest time ends, whatever stopped it.
 3. A running chiller isn't released until its replacement is carrying load. Only a trip or an outage stops it sooner.
 4. A request to take a chiller out of service is refused if the rest couldn't cope, and a refused request changes nothing.
-5. The plant chooses the cheapest combination that can carry the load.
-6. Nothing runs in an outage, and afterward the chillers start one at a time.
+5. The plant chooses the cheapest combination that can carry the load, and a wavering choice can't keep it from reaching one.
+6. Nothing runs in an outage, and afterward the compressors start one at a time.
 7. The minutes of reserve are never overstated.
 
 ## Other rules
@@ -19,7 +22,7 @@
 - Running chillers each make their minimum, and then the same fraction of the rest of their range. The split isn't optimized.
 - A chiller is "carrying load" once it has finished loading. It makes some cooling before that.
 - Chillers are chosen afresh each second, from those in service that aren't tripped or resting. If they can't meet the demand, all of them run.
-- When several chillers are ready, the largest starts first.
+- The chosen chillers open their valves and start their pumps together. When several are ready, the largest starts first.
 - A start that's no longer chosen goes on as far as proven flow, in case the choice comes back, and is dropped once the chosen chillers have taken over. Its compressor only starts meanwhile if those that are carrying load fall short of the heat.
 - Tower fans follow the load at once, with no sequence or rest.
 - Running chillers top up the tank at up to 500 kW. Under 90%, chillers are chosen for 500 kW more than the heat until it's full. Under 50%, the low tank alarm is on and every available chiller runs until it's back at 90%.

@@ -77,9 +77,10 @@ Proved, for every state that the plant can be in:
 - **Flow.** A chiller runs only after 10 s of unbroken flow, which takes fully open valves and both pumps working. Valves take at least 20 s to open from shut, and no pump runs unless they're fully open.
 - **Rest.** Every stop leaves a full rest, only passing time shortens it, and no chiller starts until it's over.
 - **Handover.** A chiller is carrying load only once it has run for its whole loading time. One is released exactly when it isn't chosen and all those that are chosen are carrying load, with the capacity for the heat. The cooling that's left then covers the heat. Otherwise only an outage, or its own trip or broken pump, stops it.
-- **Service.** A request to take a chiller out of service is refused exactly when the rest couldn't cope, and one that's out of service never starts. A chiller that counted among the rest never trips unless a caller trips or breaks it. That one which was left out for being mended too late really would trip is only tested.
-- **Switches.** Only a write to its own coil cuts or restores the power, breaks or mends something, resets a trip, or moves a chiller into or out of service.
-- **Outages.** No pump, compressor or fan runs in an outage, and compressors start one at a time, at least 30 s apart.
+- **Starts finish.** However the heat and the weather waver, the plant reaches a second in which every chosen chiller is carrying load, unless callers keep moving its switches. How soon is only tested. A compressor only starts if it's chosen, or if those carrying load fall short of the heat.
+- **Service.** A request to take a chiller out of service is refused exactly when the rest, counted as NOTES.md says, have less capacity than the heat. One that's out of service never starts, and nor do its valves or pumps. A chiller that counted among the rest never trips unless a caller trips or breaks it. That one which was left out for being mended too late really would trip is only tested.
+- **Switches.** Only a write to its own coil cuts or restores the power, breaks or mends something, resets a trip, or moves a chiller into or out of service. Writing the value that a coil already has changes nothing.
+- **Outages.** No pump, compressor or fan runs in an outage, no start begins for 15 s after it, and compressors start one at a time, at least 30 s apart.
 - **The choice.** Chillers are chosen for the present weather, and for the heat plus the tank's refill. They cover that demand if the available ones could, and no available combination that covers it has a lower price. Nor do any other towers that could serve the load. Once the power has settled, an idle chiller that's available begins its start exactly when it's chosen. The prices are only tested, against a separate model, and the wet bulb against a chart.
 - **Loads.** A running chiller's load is between its minimum and its capacity.
 - **Reserve.** Input registers 4 and 5 show the tank's minutes, rounded down. Unless the heat rises, the supply stays at 7 °C for the minutes in register 4, whatever the chillers do. The tank never gains more than the chillers' surplus.
@@ -89,10 +90,10 @@ Proved, for every state that the plant can be in:
 The proofs stop at the functions that read and write coils and registers, and at one beat of the clock. Of the code around those, they only say that a request reads or changes the plant at most once, that a read changes nothing, and that a reply fits in a frame. They take the equipment's figures from the code's own tables. They also assume that every weather has a wet bulb in range, which is checked at run time, and tested for every weather.
 
 Only tested:
-- That the equipment's figures are those above, that starts finish and take no longer than they should, the pumps' run-on, and the 15 s after an outage.
+- That the equipment's figures are those above, that starts take no longer than they should, that the largest goes first, that one which isn't needed is dropped, and the pumps' run-on.
 - That the plant settles and recovers, and how fast the tank refills.
 - The other readings, and the alarms.
-- That the clock keeps time, and catches up when it's late.
+- That the clock keeps time at each speed, and catches up when it's late.
 - The rest of Modbus: frames, timeouts, which address means what, that a request reaches the right function, and that a refused write of several values is undone.
 
 One test mistreats the plant at random while it checks the rules, and that the readings agree, from the registers. Another compares the server's coils with a plain model.
