@@ -284,6 +284,28 @@ test "a chiller leaves service only if the rest can carry the heat" with scenari
   })
 }
 
+fn sit_through_outage(heat: u16, seconds: u16) {
+  set_register(0, heat)
+  set_coil(0, false)
+  advance(seconds)
+  set_coil(0, true)
+}
+
+fn overheat() {
+  sit_through_outage(heat: 2900, seconds: 3600)
+  advance(600)
+  expect input(0) == 320
+}
+
+test "an overheated building keeps the chiller that it needs to cool down" with scenarios {
+  with_server(() => {
+    overheat()
+    expect not withdraw(1) and read_bits(1, 103, 1) == 0
+    advance(3600)
+    expect input(0) == 70 and input(6) == 263
+  })
+}
+
 test "a chiller that couldn't start doesn't count among the rest" with scenarios {
   (coil, is_on) = each((0, false), (200, true), (201, true), (202, true), (203, true))
   with_server(() => {
