@@ -188,6 +188,32 @@ test "the rules hold under mistreatment, and the plant recovers once it stops" {
   expect [0, 6, 15].map(address => register(watcher.plant, address)) == [70, 1000, 0b0001]
 }
 
+test "whichever chillers may leave after an outage, the supply cools and a low tank recovers" {
+  var rng = random.new(each(0..60)), plant = Plant.new()
+
+  // The heats that matter are those that some of the chillers can only just cover.
+  plant.heat = max(capacity_where(_ => rng.below(3) > 0) - 100 * rng.below(8), 0)
+  plant.advance(rng.below(300))
+  coils.write(edit plant, 0, [false])
+  plant.advance(rng.below(3600))
+  coils.write(edit plant, 0, [true])
+  plant.advance(rng.below(900))
+
+  was_low = discrete(plant, 3)
+  for _ in 0..6 {
+    coils.write(edit plant, u16(block(rng.below(4)) + 3), [true]) catch e {
+      expect e == :device_failure
+    }
+  }
+
+  if [0, 1, 2, 3].any(id => coils.get(plant, block(id) + 3)) {
+    // At 500 kW, it takes just over 9 hours to cool the hottest supply and refill the tank.
+    plant.advance(10 * 3600)
+    expect register(plant, 0) == 70
+    if was_low { expect not discrete(plant, 3) }
+  }
+}
+
 test "the water stays cold through an outage for the minutes of reserve that were shown" {
   var plant = Plant.new()
   plant.heat = each(333, 1800, 5100)

@@ -47,6 +47,13 @@ pub fn Plant.set_switch(edit self, switch: Switch, is_on: Bool) fails RestCouldN
   claim if succeeds { rules.sets_only(old @sequencer, @sequencer, switch, is_on) }
   claim self == Plant { ..old self, sequencer: @sequencer }
 
+  // No chiller leaves a warm supply or a half-spent tank with nothing to spare for cooling it.
+  claim every id: ChillerId {
+    if rules.has_left_service(old @sequencer, @sequencer, id) and rules.is_depleted(@water) {
+      @lineup().capacity() > @heat
+    }
+  }
+
   @sequencer.set_switch(switch, is_on, @heat)
 }
 

@@ -3,7 +3,7 @@
 import ./chiller { Chiller, Order }
 import ./equipment { ChillerId, Lineup }
 import ./sequencer { Sequencer, Switch }
-import ./water { Water }
+import ./water { Water, tank_capacity }
 
 spec fn has_started(before: Sequencer, after: Sequencer, id: ChillerId) -> Bool {
   after.chillers[id].is_running() and not before.chillers[id].is_running()
@@ -213,6 +213,14 @@ pub spec fn would_leave_short(now: Sequencer, switch: Switch, is_on: Bool, heat:
 spec fn dependable(now: Sequencer, id: ChillerId) -> Int {
   counts = could_run(now, id) and is_sound(now.chillers[id])
   if counts { now.chillers[id].model.capacity } else { 0 }
+}
+
+pub spec fn has_left_service(before: Sequencer, after: Sequencer, id: ChillerId) -> Bool {
+  after.is_out_of_service[id] and not before.is_out_of_service[id]
+}
+
+pub spec fn is_depleted(water: Water) -> Bool {
+  water.supply_temperature() > 70 or 2 * water.stored() < tank_capacity
 }
 
 // Whether it's running or could start now, for all that the plant knows.
