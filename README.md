@@ -42,7 +42,7 @@ Addresses count from 0. Functions 1 to 6, 15 and 16 are served, for any unit id.
 | N00 | Tripped. Write 1 to trip the chiller, and 0 to reset it |
 | N01 | A pump is broken |
 | N02 | The valves are stuck where they are |
-| N03 | Out of service. Writing 1 is refused with exception 4 if the rest couldn't cope |
+| N03 | Out of service. Writing 1 is refused with exception 4 if the rest couldn't cover the heat, plus 500 kW while the low tank alarm is on |
 
 | Input register | |
 |-|-|
@@ -78,7 +78,7 @@ Proved, for every state that the plant can be in:
 - **Rest.** Every stop leaves a full rest, only passing time shortens it, and no chiller starts until it's over.
 - **Handover.** A chiller is carrying load only once it has run for its whole loading time. One is released exactly when it isn't chosen and all those that are chosen are carrying load, with the capacity for the heat. The cooling that's left then covers the heat. Otherwise only an outage, or its own trip or broken pump, stops it.
 - **Starts finish.** However the heat and the weather waver, the plant reaches a second in which every chosen chiller is carrying load, unless callers keep moving its switches. How soon is only tested. A compressor only starts if it's chosen, or if those carrying load fall short of the heat.
-- **Service.** A request to take a chiller out of service is refused exactly when the rest, counted as NOTES.md says, have less capacity than the heat. One that's out of service never starts, and nor do its valves or pumps. A chiller that counted among the rest never trips unless a caller trips or breaks it. That one which was left out for being mended too late really would trip is only tested.
+- **Service.** A request to take a chiller out of service is refused exactly when the rest, counted as NOTES.md says, have less capacity than the heat, plus 500 kW while the low tank alarm is on. That alarm is on whenever the tank is under 50%, and off from 90%. So if a chiller leaves while the supply is warm or the tank is under half, those that are then chosen have capacity to spare. One that's out of service never starts, and nor do its valves or pumps. A chiller that counted among the rest never trips unless a caller trips or breaks it. That one which was left out for being mended too late really would trip is only tested.
 - **Switches.** Only a write to its own coil cuts or restores the power, breaks or mends something, resets a trip, or moves a chiller into or out of service. Writing the value that a coil already has changes nothing.
 - **Outages.** No pump, compressor or fan runs in an outage, no start begins for 15 s after it, and compressors start one at a time, at least 30 s apart.
 - **The choice.** Chillers are chosen for the present weather, and for the heat plus the tank's refill. They cover that demand if the available ones could, and no available combination that covers it has a lower price. Nor do any other towers that could serve the load. Once the power has settled, an idle chiller that's available begins its start exactly when it's chosen. The prices are only tested, against a separate model, and the wet bulb against a chart.
@@ -92,7 +92,7 @@ The proofs stop at the functions that read and write coils and registers, and at
 Only tested:
 - That the equipment's figures are those above, that starts take no longer than they should, that the largest goes first, that one which isn't needed is dropped, and the pumps' run-on.
 - That the plant settles and recovers, and how fast the tank refills.
-- The other readings, and the alarms.
+- The other readings and alarms, and when the low tank alarm is on between 50% and 90%.
 - That the clock keeps time at each speed, and catches up when it's late.
 - The rest of Modbus: frames, timeouts, which address means what, that a request reaches the right function, and that a refused write of several values is undone.
 

@@ -57,6 +57,8 @@ spec fn shows_minutes(shown: Int, stored: Int, draw: Int) -> Bool {
 }
 
 pub fn discrete(plant: Plant, address: Int) -> Bool fails Exception {
+  claim if address == 3 { succeeds and result == plant.water.is_low() }
+
   if is_for_plant(address) { return is_raised(plant, field_at(Alarm.all, address)) }
   chiller = plant.sequencer.chillers[chiller_at(address)]
   match field_at(ChillerStatus.all, address) {
@@ -110,7 +112,7 @@ fn is_raised(plant: Plant, alarm: Alarm) -> Bool {
     :outage => not plant.sequencer.has_power
     :trip => plant.sequencer.chillers.any(chiller => chiller.trip is not none)
     :short_of_capacity => plant.sequencer.available().capacity() < plant.heat
-    :low_tank => plant.water.refill is :urgent
+    :low_tank => plant.water.is_low()
     :empty_tank => plant.water.stored() == 0
   }
 }

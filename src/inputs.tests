@@ -42,7 +42,8 @@ fn Watcher.set_coil(edit self, address: Int, is_on: Bool) {
   if is_withdrawal {
     is_sound =
       List.filled_by(4, id => not [0, 1, 2, 3].any(at => coils.get(@plant, block(id) + at)))
-    expect capacity_where(id => is_sound[id]) >= @plant.heat
+    margin = if discrete(@plant, 3) { 500 } else { 0 }
+    expect capacity_where(id => is_sound[id]) >= @plant.heat + margin
   }
 
   @look()

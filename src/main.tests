@@ -306,6 +306,39 @@ test "an overheated building keeps the chiller that it needs to cool down" with 
   })
 }
 
+test "while the tank is low, the rest need 500 kW more than the heat" with scenarios {
+  with_server(() => {
+    overheat()
+    set_register(0, 2401)
+    expect not withdraw(1)
+    set_register(0, 2400)
+    expect withdraw(1)
+    set_register(0, 2900)
+    expect withdraw(1)
+    set_coil(103, false)
+  })
+}
+
+fn is_tank_low() -> Bool { read_bits(2, 3, 1) == 1 }
+
+test "half a tank needs no margin, and a later alarm undoes no request" with scenarios {
+  with_server(() => {
+    sit_through_outage(heat: 2500, seconds: 720)
+    expect input(6) == 500 and not is_tank_low() and withdraw(1)
+    advance(60)
+    expect is_tank_low() and read_bits(1, 103, 1) == 1
+  })
+}
+
+test "the margin is needed for as long as the low tank alarm is on" with scenarios {
+  with_server(() => {
+    sit_through_outage(heat: 2500, seconds: 721)
+    expect input(6) == 499 and is_tank_low() and not withdraw(1)
+    advance(600)
+    expect input(6) == 729 and is_tank_low() and not withdraw(1)
+  })
+}
+
 test "a chiller that couldn't start doesn't count among the rest" with scenarios {
   (coil, is_on) = each((0, false), (200, true), (201, true), (202, true), (203, true))
   with_server(() => {

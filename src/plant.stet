@@ -10,6 +10,9 @@ import ./weather { Weather, WetBulb }
 // The building's heat, in kW.
 pub type Heat = Int where 0 <= it <= 6000
 
+// The kW beyond the heat that the rest need for a chiller to leave service while the tank is low.
+const low_tank_margin = 500
+
 pub type Plant {
   pub heat: Heat = 1800,
   pub readonly weather: Weather,
@@ -40,9 +43,10 @@ pub fn Plant.set_weather(edit self, outdoors: Weather) {
 }
 
 pub fn Plant.set_switch(edit self, switch: Switch, is_on: Bool) fails RestCouldNotCope {
+  spec needed = old @heat + if (old @water).is_low() { 500 } else { 0 }
   claim rules.switches_safely(old @sequencer, @sequencer, switch, is_on)
   claim rules.disturbs_no_start(old @sequencer, @sequencer, switch, is_on)
-  claim fails == rules.would_leave_short(old @sequencer, switch, is_on, @heat)
+  claim fails == rules.would_leave_short(old @sequencer, switch, is_on, needed)
   claim if fails { self == old self }
   claim if succeeds { rules.sets_only(old @sequencer, @sequencer, switch, is_on) }
   claim self == Plant { ..old self, sequencer: @sequencer }
@@ -54,7 +58,8 @@ pub fn Plant.set_switch(edit self, switch: Switch, is_on: Bool) fails RestCouldN
     }
   }
 
-  @sequencer.set_switch(switch, is_on, @heat)
+  margin = if @water.is_low() { low_tank_margin } else { 0 }
+  @sequencer.set_switch(switch, is_on, needed_capacity: @heat + margin)
 }
 
 // The cooling that the plant chooses its chillers for.

@@ -204,10 +204,10 @@ spec fn is_sound(chiller: Chiller) -> Bool {
 }
 
 // Whether this asks to take out a chiller that the rest couldn't do without.
-pub spec fn would_leave_short(now: Sequencer, switch: Switch, is_on: Bool, heat: Int) -> Bool {
+pub spec fn would_leave_short(now: Sequencer, switch: Switch, is_on: Bool, needed: Int) -> Bool {
   :chiller(id, :out_of_service) = switch else return false
   all_four = dependable(now, 0) + dependable(now, 1) + dependable(now, 2) + dependable(now, 3)
-  is_on and not now.is_out_of_service[id] and all_four - dependable(now, id) < heat
+  is_on and not now.is_out_of_service[id] and all_four - dependable(now, id) < needed
 }
 
 spec fn dependable(now: Sequencer, id: ChillerId) -> Int {

@@ -121,11 +121,12 @@ fn Sequencer.has_taken_over(self, lineup: Lineup, heat: Int) -> Bool {
   @carrying().includes(lineup) and lineup.capacity() >= heat
 }
 
-pub fn Sequencer.set_switch(edit self, switch: Switch, is_on: Bool, heat: Int)
+// A chiller may only leave service if the rest have `needed_capacity`.
+pub fn Sequencer.set_switch(edit self, switch: Switch, is_on: Bool, needed_capacity: Int)
     fails RestCouldNotCope {
   claim rules.switches_safely(old self, self, switch, is_on)
   claim rules.disturbs_no_start(old self, self, switch, is_on)
-  claim fails == rules.would_leave_short(old self, switch, is_on, heat)
+  claim fails == rules.would_leave_short(old self, switch, is_on, needed_capacity)
   claim if fails { self == old self } else { rules.sets_only(old self, self, switch, is_on) }
 
   match switch {
@@ -136,17 +137,17 @@ pub fn Sequencer.set_switch(edit self, switch: Switch, is_on: Bool, heat: Int)
     :chiller(id, :valves_stuck) => @chillers[id].set_valves_stuck(is_on)
     :chiller(id, :out_of_service) => {
       is_leaving = is_on and not @is_out_of_service[id]
-      if is_leaving and not @could_cope_without(id, heat) { fail RestCouldNotCope {} }
+      if is_leaving and not @could_cope_without(id, needed_capacity) { fail RestCouldNotCope {} }
       @is_out_of_service[id] = is_on
     }
   }
 }
 
 // A chiller with a fault doesn't count, even if no start has found the fault yet.
-fn Sequencer.could_cope_without(self, leaving: ChillerId, heat: Int) -> Bool {
+fn Sequencer.could_cope_without(self, leaving: ChillerId, needed_capacity: Int) -> Bool {
   available = @available()
   rest = Lineup.of(id => id != leaving and available.has(id) and not @chillers[id].has_fault())
-  rest.capacity() >= heat
+  rest.capacity() >= needed_capacity
 }
 
 fn Sequencer.set_power(edit self, is_on: Bool) {

@@ -38,6 +38,14 @@ pub fn Water.new() -> Water { Water {} }
 
 pub fn Water.stored(self) -> Int { max(@cold, 0) }
 
+// Whether the low tank alarm is on.
+pub fn Water.is_low(self) -> Bool {
+  claim if 100 * @stored() < 50 * tank_capacity { result }
+  claim if 100 * @stored() >= 90 * tank_capacity { not result }
+
+  @refill is :urgent
+}
+
 pub fn Water.supply_temperature(self) -> Int {
   claim result >= 70 and if @stored() > 0 { result == 70 }
 
