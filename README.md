@@ -22,7 +22,7 @@ Then, in another terminal, watch it ride through an outage:
 
 The curves are for condenser water at 30 °C, and the last column is what each degree adds or saves. The towers serve 2500, 1600 and 900 kW of cooling, with fans of 30, 18 and 8 kW. Their water is 2 °C above the wet bulb when idle and 10 °C above it at full load, but never under 15 °C. The tank holds 1000 kWh, and keeps the supply at 7 °C until it's spent.
 
-A start opens the valves (20 s), runs the condenser pump (5 s), adds the chilled water pump, proves flow (10 s), and then starts the compressor. After a stop, the pumps run on for 30 s before the valves close. After an outage nothing starts for 15 s. Compressors always start at least 30 s apart.
+A start opens the valves (20 s), runs the condenser pump (5 s), adds the chilled water pump, proves flow (10 s), and then starts the compressor. A chiller is released only once the chosen ones are carrying load and could cover every heat of the last 60 s, so a brief dip in the heat stops nothing. After a stop, the pumps run on for 30 s before the valves close. After an outage nothing starts for 15 s. Compressors always start at least 30 s apart.
 
 ## Register map
 
@@ -76,7 +76,7 @@ Exceptions 1, 2 and 3 are for a bad function, address and value. A request that 
 Proved, for every state that the plant can be in:
 - **Flow.** A chiller runs only after 10 s of unbroken flow, which takes fully open valves and both pumps working. Valves take at least 20 s to open from shut, and no pump runs unless they're fully open.
 - **Rest.** Every stop leaves a full rest, only passing time shortens it, and no chiller starts until it's over.
-- **Handover.** A chiller is carrying load only once it has run for its whole loading time. One is released exactly when it isn't chosen and all those that are chosen are carrying load, with the capacity for the heat. The cooling that's left then covers the heat. Otherwise only an outage, or its own trip or broken pump, stops it.
+- **Handover.** A chiller is carrying load only once it has run for its whole loading time. One is released exactly when it isn't chosen and all those that are chosen are carrying load, with the capacity for the highest heat of the last 60 simulated seconds. Those that go on carrying load could then cover every one of those heats, and the cooling that they make covers the present one. Otherwise only an outage, or its own trip or broken pump, stops it.
 - **Starts finish.** However the heat and the weather waver, the plant reaches a second in which every chosen chiller is carrying load, unless callers keep moving its switches. How soon is only tested. A compressor only starts if it's chosen, or if those carrying load fall short of the heat.
 - **Service.** A request to take a chiller out of service is refused exactly when the rest, counted as NOTES.md says, have less capacity than the heat, plus 500 kW while the low tank alarm is on. That alarm is on whenever the tank is under 50%, and off from 90%. So if a chiller leaves while the supply is warm or the tank is under half, those that are then chosen have capacity to spare. One that's out of service never starts, and nor do its valves or pumps. A chiller that counted among the rest never trips unless a caller trips or breaks it. That one which was left out for being mended too late really would trip is only tested.
 - **Switches.** Only a write to its own coil cuts or restores the power, breaks or mends something, resets a trip, or moves a chiller into or out of service. Writing the value that a coil already has changes nothing.
@@ -100,4 +100,4 @@ One test mistreats the plant at random while it checks the rules, and that the r
 
 ## The code
 
-`chiller` is one machine's sequence, `sequencer` coordinates the four, and `planner`, `power` and `sharing` choose and price them. `plant` joins those with `water` and `weather`, and `rules` states what's proved of it. `coils`, `holding_registers` and `inputs` are the register map, which `talk` serves in the format of `modbus`. `simulation` holds the shared plant and its clock.
+`chiller` is one machine's sequence, `sequencer` coordinates the four, and `planner`, `power` and `sharing` choose and price them. `plant` joins those with `water`, `weather` and `recent_heat`, and `rules` states what's proved of it. `coils`, `holding_registers` and `inputs` are the register map, which `talk` serves in the format of `modbus`. `simulation` holds the shared plant and its clock.

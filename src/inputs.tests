@@ -13,6 +13,7 @@ const fan_tenths_of_kw: [Int; 3] = [300, 180, 80]
 type Watcher {
   plant: Plant = Plant.new(),
   now: Int = 0,
+  heats: List<Int> = [],  // for every second so far
   was_running: [Bool; 4] = [false; 4],
   stopped_at: [Int?; 4] = [none; 4],
   flowing_since: [Int?; 4] = [none; 4],
@@ -52,11 +53,14 @@ fn Watcher.set_coil(edit self, address: Int, is_on: Bool) {
 fn Watcher.tick(edit self) {
   @plant.advance(1)
   @now += 1
+  @heats.push(@plant.heat)
   for id in 0..4 {
     if not @was_running[id] or @is_running(id) { continue }
 
-    // The building doesn't notice a release.
+    // The building doesn't notice a release, even if a heat of the last minute comes back.
     expect register(@plant, 7) >= @plant.heat
+    kept = capacity_where(other => register(@plant, block(other)) == 5)
+    expect @heats.last_items(60).all(heat => heat <= kept)
     @releases += 1
   }
 

@@ -181,10 +181,69 @@ test "with no heat, the last chiller stops and the reserve has no limit" with sc
   with_server(() => {
     advance(3600)
     set_register(0, 0)
+    advance(59)
+    expect running_chillers() == 0b0001
     advance(60)
     expect input_run(4, 5) == [65535, 65535, 1000, 0, 0] and holding(3) == 0
     set_register(0, 1)
     expect input_run(4, 2) == [60_000, 60_000]
+  })
+}
+
+fn hold_heat(heat: u16, seconds: u16) {
+  set_register(0, heat)
+  advance(seconds)
+}
+
+fn settle_with_all_four() {
+  for _ in 0..3 { hold_heat(4800, seconds: 3600) }
+}
+
+fn stages() -> List<u16> { [u16(100), 200, 300, 400].map(input) }
+
+fn rests() -> List<u16> { [u16(103), 203, 303, 403].map(input) }
+
+test "one second without heat releases nothing" with scenarios {
+  with_server(() => {
+    settle_with_all_four()
+    hold_heat(0, seconds: 1)
+    expect input_run(14, 2) == [0, 0b1111]
+    hold_heat(4800, seconds: 1100)
+    expect stages() == [5, 5, 5, 5] and rests() == [0, 0, 0, 0] and input(6) == 1000
+  })
+}
+
+test "chillers are released once a lower heat has lasted for 60 seconds" with scenarios {
+  with_server(() => {
+    settle_with_all_four()
+    hold_heat(0, seconds: 59)
+    expect running_chillers() == 0b1111
+    advance(1)
+    expect running_chillers() == 0 and stages() == [6, 6, 6, 6] and rests() == [900, 300, 600, 180]
+  })
+}
+
+test "a peak begins the wait again only if a second passes under it" with scenarios {
+  with_server(() => {
+    settle_with_all_four()
+    hold_heat(0, seconds: 59)
+    hold_heat(4800, seconds: 1)
+    hold_heat(0, seconds: 59)
+    expect running_chillers() == 0b1111
+    set_register(0, 4800)
+    hold_heat(0, seconds: 1)
+    expect running_chillers() == 0
+  })
+}
+
+test "starts for a brief peak wait at proven flow until it's 60 seconds old" with scenarios {
+  with_server(() => {
+    advance(3600)
+    hold_heat(4800, seconds: 1)
+    hold_heat(1800, seconds: 59)
+    expect stages() == [5, 3, 3, 3] and running_chillers() == 0b0001
+    advance(1)
+    expect stages() == [5, 7, 7, 7] and rests() == [0, 0, 0, 0]
   })
 }
 
@@ -386,6 +445,8 @@ test "a chiller that's leaving service runs on for as long as the rest fall shor
     advance(3600)
     expect running_chillers() == 0b1111 and input(6) == 1000
     set_register(0, 2900)
+    advance(59)
+    expect running_chillers() == 0b1111
     advance(1)
     expect running_chillers() == 0b1110
   })
@@ -404,6 +465,25 @@ test "a chiller leaves service though the heat wavers between two replacements" 
     }
 
     expect input(100) == 0 and input(6) == 1000
+  })
+}
+
+test "loads, reserve and service requests go by the present heat, and not a recent peak"
+    with scenarios {
+  with_server(() => {
+    settle_with_all_four()
+    hold_heat(2000, seconds: 1)
+    expect input(7) == 2000 and input(4) == 30 and withdraw(1)
+  })
+}
+
+test "a trip, a broken pump or an outage doesn't wait for a lower heat to last" with scenarios {
+  (coil, is_on, left) = each((100, true, 0b1110), (101, true, 0b1110), (0, false, 0))
+  with_server(() => {
+    settle_with_all_four()
+    hold_heat(0, seconds: 1)
+    set_coil(u16(coil), is_on)
+    expect running_chillers() == left
   })
 }
 

@@ -1,6 +1,7 @@
 // The whole simulated plant, as one plain value.
 import ./equipment { ChillerId, Lineup, chiller_count }
 import ./planner
+import ./recent_heat { RecentHeat }
 import ./rules
 import ./sequencer { RestCouldNotCope, Sequencer, Switch }
 import ./sharing { Loads, Range, Ranges }
@@ -15,6 +16,7 @@ const low_tank_margin = 500
 
 pub type Plant {
   pub heat: Heat = 1800,
+  pub readonly recent_heat: RecentHeat = RecentHeat.new(),
   pub readonly weather: Weather,
   // This is kept because it's slow to find.
   pub readonly wet_bulb: WetBulb,
@@ -24,10 +26,13 @@ pub type Plant {
 }
   claim @wet_bulb == @weather.wet_bulb()
 
-  // The machines and the tank change in only two ways. `tick` and `set_switch` state the rules for
-  // each, and `advance` claims to do nothing but tick.
+  // The machines, the tank and the recent heat change in only two ways. `tick` and `set_switch`
+  // state the rules for each, and `advance` claims to do nothing but tick.
   claim every method except [advance, tick, set_switch] {
-    @sequencer == old @sequencer and @water == old @water and @elapsed == old @elapsed
+    @sequencer == old @sequencer
+      and @water == old @water
+      and @elapsed == old @elapsed
+      and @recent_heat == old @recent_heat
   }
 
 pub fn Plant.new() -> Plant {
@@ -151,7 +156,6 @@ fn Plant.lineup_for(self, tank: Water) -> Lineup { Plant { ..self, water: tank }
 fn Plant.tick(edit self) {
   claim rules.starts_in_order(old @sequencer, @sequencer)
   claim rules.honors_rests(old @sequencer, @sequencer)
-  claim rules.hands_over(old @sequencer, @sequencer, @heat)
   claim rules.starts_in_stages(old @sequencer, @sequencer)
   claim rules.lets_power_settle(old @sequencer, @sequencer)
   claim rules.keeps_switches(old @sequencer, @sequencer)
@@ -159,17 +163,27 @@ fn Plant.tick(edit self) {
   claim rules.spends_at_most(old @water, @water, max(-(old self).surplus(), 0))
   claim @water.stored() <= max((old @water).stored() + (old self).surplus(), 0)
 
+  // A handover covers the heat of this second, and of each of the 59 before it.
+  claim rules.remembers(old @recent_heat, @recent_heat, @heat)
+  claim every heat in @recent_heat.by_age { rules.hands_over(old @sequencer, @sequencer, heat) }
+
   // A release never leaves the building short.
   claim every id: ChillerId {
     if rules.has_stopped(old @sequencer, @sequencer, id) { @surplus() >= 0 }
   }
 
   // The machines follow the choice for the tank's new level.
-  claim rules.follows(old @sequencer, @sequencer, (old self).lineup_for(@water), @heat)
+  claim rules.follows(
+    old @sequencer,
+    @sequencer,
+    (old self).lineup_for(@water),
+    @recent_heat.peak(),
+  )
   claim rules.nears_choice(old @sequencer, @sequencer, (old self).lineup_for(@water))
   claim rules.starts_for_a_reason(old @sequencer, @sequencer, (old self).lineup_for(@water), @heat)
 
   @water.tick(@surplus())
-  @sequencer.tick(@lineup(), @heat)
+  @recent_heat.tick(@heat)
+  @sequencer.tick(@lineup(), @heat, @recent_heat.peak())
   @elapsed = @elapsed +% 1
 }

@@ -68,6 +68,17 @@ test "a heat that swings back and forth never spends the tank" {
   }
 }
 
+test "the recent heat counts the seconds of an outage, and none before the program began" {
+  var plant = Plant { ..Plant.new(), heat: 100 }
+  plant.set_switch(:mains, false)
+  plant.advance(1)
+  plant.heat = 0
+  plant.advance(59)
+  expect plant.recent_heat.peak() == 100
+  plant.advance(1)
+  expect plant.recent_heat.peak() == 0
+}
+
 test "one long step is the same as that many seconds" {
   var start = settled(1800)
   start.set_switch(:mains, false)

@@ -2,6 +2,7 @@
 // look at each chiller directly, and use none of the sequencer's own reasoning.
 import ./chiller { Chiller, Order }
 import ./equipment { ChillerId, Lineup }
+import ./recent_heat { RecentHeat }
 import ./sequencer { Sequencer, Switch }
 import ./water { Water, tank_capacity }
 
@@ -65,6 +66,13 @@ pub spec fn sits_out_rests(before: Sequencer, after: Sequencer, seconds: Int) ->
         and after.chillers[id].rest_left >= before.chillers[id].rest_left - seconds
     }
   }
+}
+
+// The heat of a second is remembered for exactly 60, counting itself.
+pub spec fn remembers(before: RecentHeat, after: RecentHeat, heat: Int) -> Bool {
+  after.by_age.size == 60
+    and after.by_age[0] == heat
+    and every age in 1..60 { after.by_age[age] == before.by_age[age - 1] }
 }
 
 // A chiller is only released if others that were carrying load, and still are, cover the heat.

@@ -54,23 +54,23 @@ pub fn Sequencer.carrying(self) -> Lineup {
   Lineup.of(id => @chillers[id].stage is :carrying)
 }
 
-// Lets one second pass.
-pub fn Sequencer.tick(edit self, lineup: Lineup, heat: Int) {
+// Lets one second pass. Starts go by the present heat, and releases by its recent peak.
+pub fn Sequencer.tick(edit self, lineup: Lineup, heat: Int, peak_heat: Int) {
   claim rules.starts_in_order(old self, self)
   claim rules.honors_rests(old self, self)
-  claim rules.hands_over(old self, self, heat)
+  claim rules.hands_over(old self, self, peak_heat)
   claim rules.starts_in_stages(old self, self)
   claim rules.lets_power_settle(old self, self)
   claim rules.keeps_switches(old self, self)
-  claim rules.follows(old self, self, lineup, heat)
+  claim rules.follows(old self, self, lineup, peak_heat)
   claim rules.nears_choice(old self, self, lineup)
   claim rules.starts_for_a_reason(old self, self, lineup, heat)
 
-  needed = Lineup.of(id => @is_needed(id, lineup, heat))
+  needed = Lineup.of(id => @is_needed(id, lineup, peak_heat))
   starter = @next_to_start(needed, lineup, heat)
 
   // Without this step and the one after the loop, the search for the handover's proof is unsteady.
-  prove every id: ChillerId { needed.has(id) == @is_needed(id, lineup, heat) }
+  prove every id: ChillerId { needed.has(id) == @is_needed(id, lineup, peak_heat) }
 
   if @has_power and @settling_left > 0 { @settling_left -= 1 }
   if @start_gap_left > 0 { @start_gap_left -= 1 }
@@ -86,10 +86,10 @@ pub fn Sequencer.tick(edit self, lineup: Lineup, heat: Int) {
     rules.obeys((old self).chillers[id], @chillers[id], needed.has(id))
   }
 
-  proof rules.following_hands_over(old self, self, lineup, heat)
+  proof rules.following_hands_over(old self, self, lineup, peak_heat)
 }
 
-fn Sequencer.is_needed(self, id: ChillerId, lineup: Lineup, heat: Int) -> Bool {
+fn Sequencer.is_needed(self, id: ChillerId, lineup: Lineup, peak_heat: Int) -> Bool {
   if not @has_power or @settling_left > 0 { return false }
   chiller = @chillers[id]
   if @is_out_of_service[id] and not chiller.is_running() { return false }
@@ -97,7 +97,7 @@ fn Sequencer.is_needed(self, id: ChillerId, lineup: Lineup, heat: Int) -> Bool {
   // Nothing is given up until the lineup has taken over, not even a start. Otherwise a choice that
   // wavered between two lineups would keep either from ever starting.
   has_begun = chiller.is_running() or chiller.is_starting()
-  lineup.has(id) or (has_begun and not @has_taken_over(lineup, heat))
+  lineup.has(id) or (has_begun and not @has_taken_over(lineup, peak_heat))
 }
 
 // The chiller whose compressor starts in this second, if the gap since the last one ends with it.
@@ -115,10 +115,10 @@ fn Sequencer.next_to_start(self, needed: Lineup, lineup: Lineup, heat: Int) -> C
   none
 }
 
-fn Sequencer.has_taken_over(self, lineup: Lineup, heat: Int) -> Bool {
-  claim result == rules.carries_heat(self, lineup, heat)
+fn Sequencer.has_taken_over(self, lineup: Lineup, peak_heat: Int) -> Bool {
+  claim result == rules.carries_heat(self, lineup, peak_heat)
 
-  @carrying().includes(lineup) and lineup.capacity() >= heat
+  @carrying().includes(lineup) and lineup.capacity() >= peak_heat
 }
 
 // A chiller may only leave service if the rest have `needed_capacity`.
