@@ -77,7 +77,7 @@ Proved, for every state that the plant can be in:
 - **Flow.** A chiller runs only after 10 s of unbroken flow, which takes fully open valves and both pumps working. Valves take at least 20 s to open from shut, and no pump runs unless they're fully open.
 - **Rest.** Every stop leaves a full rest, only passing time shortens it, and no chiller starts until it's over.
 - **Handover.** A chiller is carrying load only once it has run for its whole loading time. One is released exactly when it isn't chosen and all those that are chosen are carrying load, with the capacity for the highest heat of the last 60 simulated seconds. Those that go on carrying load could then cover every one of those heats, and the cooling that they make covers the present one. Otherwise only an outage, or its own trip or broken pump, stops it.
-- **Starts finish.** However the heat and the weather waver, the plant reaches a second in which every chosen chiller is carrying load, unless callers keep moving its switches. How soon is only tested. A compressor only starts if it's chosen, or if those carrying load fall short of the heat.
+- **Starts finish.** However the heat and the weather waver, the plant reaches a second in which every chosen chiller is carrying load, unless callers keep moving its switches. A chiller that's out of service is released in the end, so long as the switches are left alone and the available chillers could cover each second's heat. How soon either happens is only tested. A compressor only starts if it's chosen, or if those carrying load fall short of the heat.
 - **Service.** A request to take a chiller out of service is refused exactly when the rest, counted as NOTES.md says, have less capacity than the heat, plus 500 kW while the low tank alarm is on. That alarm is on whenever the tank is under 50%, and off from 90%. So if a chiller leaves while the supply is warm or the tank is under half, those that are then chosen have capacity to spare. One that's out of service never starts, and nor do its valves or pumps. A chiller that counted among the rest never trips unless a caller trips or breaks it. That one which was left out for being mended too late really would trip is only tested.
 - **Switches.** Only a write to its own coil cuts or restores the power, breaks or mends something, resets a trip, or moves a chiller into or out of service. Writing the value that a coil already has changes nothing.
 - **Outages.** No pump, compressor or fan runs in an outage, no start begins for 15 s after it, and compressors start one at a time, at least 30 s apart.
@@ -91,7 +91,7 @@ The proofs stop at the functions that read and write coils and registers, and at
 
 Only tested:
 - That the equipment's figures are those above, that starts take no longer than they should, that the largest goes first, that one which isn't needed is dropped, and the pumps' run-on.
-- That the plant settles and recovers, and how fast the tank refills.
+- That the plant settles and recovers, even after chillers have left service, and how fast the tank refills.
 - The other readings and alarms, and when the low tank alarm is on between 50% and 90%.
 - That the clock keeps time at each speed, and catches up when it's late.
 - The rest of Modbus: frames, timeouts, which address means what, that a request reaches the right function, and that a refused write of several values is undone.

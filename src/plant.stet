@@ -181,6 +181,7 @@ fn Plant.tick(edit self) {
   )
   claim rules.nears_choice(old @sequencer, @sequencer, (old self).lineup_for(@water))
   claim rules.starts_for_a_reason(old @sequencer, @sequencer, (old self).lineup_for(@water), @heat)
+  claim rules.nears_release(old self, self)
 
   @water.tick(@surplus())
   @recent_heat.tick(@heat)

@@ -68,6 +68,28 @@ test "a heat that swings back and forth never spends the tank" {
   }
 }
 
+test "a chiller leaves service under any wavering heat whose peaks the rest could cover" {
+  (leaving, rest_capacity, first_heat) =
+    each((0, 2900, 1800), (1, 3500, 700), (2, 3900, 3800), (3, 4400, 100))
+  var start = settled(first_heat)
+  expect start.sequencer.chillers[leaving].is_running()
+  start.set_switch(:chiller(leaving, :out_of_service), true)
+
+  // The dips fall on both sides of the 60 seconds for which a peak is remembered.
+  (peak_time, dip_time) = (each(1, 45), each(1, 29, 58, 59, 60, 61))
+  for peak in [500, 1400, 2400, rest_capacity] {
+    for dip in [0, 255, peak / 2] {
+      var plant = copy start, second = 0
+      while plant.sequencer.chillers[leaving].is_running() {
+        expect second < 600
+        plant.heat = if second % (peak_time + dip_time) < peak_time { peak } else { dip }
+        plant.advance(1)
+        second += 1
+      }
+    }
+  }
+}
+
 test "the recent heat counts the seconds of an outage, and none before the program began" {
   var plant = Plant { ..Plant.new(), heat: 100 }
   plant.set_switch(:mains, false)

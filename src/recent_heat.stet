@@ -14,6 +14,7 @@ pub fn RecentHeat.new() -> RecentHeat { RecentHeat {} }
 // Lets one second pass.
 pub fn RecentHeat.tick(edit self, heat: Heat) {
   claim rules.remembers(old self, self, heat)
+  claim if heat < @peak() { 0 <= rules.peak_left(self) < rules.peak_left(old self) }
 
   @by_age.copy_items(from: 0, to: 1, n: seconds_kept - 1)
   @by_age[0] = heat

@@ -2,6 +2,7 @@
 // look at each chiller directly, and use none of the sequencer's own reasoning.
 import ./chiller { Chiller, Order }
 import ./equipment { ChillerId, Lineup }
+import ./plant { Plant }
 import ./recent_heat { RecentHeat }
 import ./sequencer { Sequencer, Switch }
 import ./water { Water, tank_capacity }
@@ -349,6 +350,36 @@ pub spec fn gains_ground(before: Chiller, after: Chiller, order: Order) -> Bool 
   } else {
     gain >= min(start_left(before), 1)
   }
+}
+
+// The wait for a choice doesn't grow while the chosen chillers are too small for a recent peak.
+pub spec fn loses_no_ground(
+  before: Sequencer,
+  after: Sequencer,
+  chosen: Lineup,
+  peak_heat: Int,
+) -> Bool {
+  if before.settling_left == 0 and chosen.capacity() < peak_heat {
+    longest_wait(after) <= longest_wait(before)
+  }
+}
+
+// So a chiller that's out of service can't run for ever while the rest could cover the heat. Each
+// second that it runs on shortens the wait, or leaves it alone and wears down the peak.
+pub spec fn nears_release(before: Plant, after: Plant) -> Bool {
+  (was, now) = (before.sequencer, after.sequencer)
+  runs_on = any id: ChillerId { now.is_out_of_service[id] and now.chillers[id].is_running() }
+  if runs_on and was.available().capacity() >= before.heat {
+    0 <= longest_wait(now) < longest_wait(was)
+      or (longest_wait(now) == longest_wait(was)
+        and 0 <= peak_left(after.recent_heat) < peak_left(before.recent_heat))
+  }
+}
+
+// This falls whenever the peak gets older, or gives way to a lower one.
+pub spec fn peak_left(recent: RecentHeat) -> Int {
+  age = recent.by_age.find(recent.peak()) else 0
+  60 * (recent.peak() + 1) - age
 }
 
 // The tank gives up no more than `energy`, and if it held that much, the supply gets no warmer.

@@ -64,6 +64,7 @@ pub fn Sequencer.tick(edit self, lineup: Lineup, heat: Int, peak_heat: Int) {
   claim rules.keeps_switches(old self, self)
   claim rules.follows(old self, self, lineup, peak_heat)
   claim rules.nears_choice(old self, self, lineup)
+  claim rules.loses_no_ground(old self, self, lineup, peak_heat)
   claim rules.starts_for_a_reason(old self, self, lineup, heat)
 
   needed = Lineup.of(id => @is_needed(id, lineup, peak_heat))
