@@ -31,7 +31,7 @@ pub table Trip    | code: u16 {
 }
 
 // `prepare` gets the water flowing, and only `run` lets the compressor start.
-pub type Order = stop | prepare | run
+pub type Command = stop | prepare | run
 
 pub type Chiller {
   pub readonly model: Model,
@@ -96,7 +96,7 @@ fn Chiller.is_water_moving(self) -> Bool {
   @are_valves_open() and @stage.condenser_pump and @stage.chilled_pump and not @is_pump_broken
 }
 
-// Whether all that its compressor is waiting for is the order to run.
+// Whether all that its compressor is waiting for is the command to run.
 pub fn Chiller.is_ready(self) -> Bool {
   @stage is :proving_flow and @has_proven_flow() and @rest_left == 0
 }
@@ -119,21 +119,21 @@ pub fn Chiller.pump_watts(self) -> Int {
 }
 
 // Lets one second pass.
-pub fn Chiller.tick(edit self, order: Order) {
+pub fn Chiller.tick(edit self, command: Command) {
   claim @rest_left >= old @rest_left - 1
   claim if (old self).is_running() { @rest_left == @model.rest_time }
-  claim if @is_running() and not (old self).is_running() { old @rest_left == 0 and order is :run }
-  claim if old @stage is :carrying and order is not :stop { @stage is :carrying }
-  claim rules.obeys(old self, self, order is not :stop)
+  claim if @is_running() and not (old self).is_running() { old @rest_left == 0 and command is :run }
+  claim if old @stage is :carrying and command is not :stop { @stage is :carrying }
+  claim rules.obeys(old self, self, command is not :stop)
   claim rules.proves_flow(old self, self)
   claim rules.loads_in_full(old self, self)
   claim rules.keeps_faults(old self, self)
-  claim rules.gains_ground(old self, self, order)
+  claim rules.gains_ground(old self, self, command)
 
-  next = if order is :stop or @trip is not none {
+  next = if command is :stop or @trip is not none {
     @stopping_stage()
   } else {
-    @starting_stage(order)
+    @starting_stage(command)
   }
 
   trip = @trip else @start_failure()
@@ -146,12 +146,12 @@ pub fn Chiller.tick(edit self, order: Order) {
   if trip is some(cause) { @trip_for(cause) }
 }
 
-fn Chiller.starting_stage(self, order: Order) -> Stage {
+fn Chiller.starting_stage(self, command: Command) -> Stage {
   match @stage {
     :off => :opening_valves
     :opening_valves if @are_valves_open() => :starting_condenser_pump
     :starting_condenser_pump if @timer == 0 => :proving_flow
-    :proving_flow if order is :run and @is_ready() => :loading
+    :proving_flow if command is :run and @is_ready() => :loading
     :loading if @timer == 0 => :carrying
     :pump_run_on | :closing_valves => @stopping_stage()  // A stop that has begun is finished first.
     else => @stage

@@ -1,8 +1,8 @@
 // Returns the seconds until the chiller is in this stage.
-fn Chiller.time_to(edit self, stage: Stage, order: Order) -> Int {
+fn Chiller.time_to(edit self, stage: Stage, command: Command) -> Int {
   for second in 0..2000 {
     if @stage == stage { return second }
-    @tick(order)
+    @tick(command)
   }
 
   panic("it never reached that stage")
@@ -54,7 +54,7 @@ test "the pumps run on after a stop, and the valves close last" {
   expect chiller.valve_travel == 0
 }
 
-test "a prepared chiller waits for its order for as long as it takes" {
+test "a prepared chiller waits for its command for as long as it takes" {
   var chiller = Chiller(:screw)
   for _ in 0..500 { chiller.tick(:prepare) }
   expect chiller.time_to(:loading, :run) == 1

@@ -1,6 +1,6 @@
 // The rules in NOTES.md, for the prover. Most compare the machines before and after a change. They
 // look at each chiller directly, and use none of the sequencer's own reasoning.
-import ./chiller { Chiller, Order }
+import ./chiller { Chiller, Command }
 import ./equipment { ChillerId, Lineup }
 import ./plant { Plant }
 import ./recent_heat { RecentHeat }
@@ -341,12 +341,12 @@ spec fn start_left(chiller: Chiller) -> Int {
 }
 
 // One chiller's part in that. Unless it's stopped, it only stands still to wait for its turn.
-pub spec fn gains_ground(before: Chiller, after: Chiller, order: Order) -> Bool {
+pub spec fn gains_ground(before: Chiller, after: Chiller, command: Command) -> Bool {
   gain = start_left(before) - start_left(after)
-  if order is :stop {
+  if command is :stop {
     before.is_starting() or before.is_running() or gain >= 0
   } else if before.stage is :proving_flow and before.has_proven_flow() {
-    if order is :run and before.rest_left == 0 { gain > 30 } else { gain >= 0 }
+    if command is :run and before.rest_left == 0 { gain > 30 } else { gain >= 0 }
   } else {
     gain >= min(start_left(before), 1)
   }

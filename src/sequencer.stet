@@ -1,5 +1,5 @@
 // Moves the chillers toward a chosen lineup, without leaving the building short on the way.
-import ./chiller { Chiller, Order }
+import ./chiller { Chiller, Command }
 import ./equipment { ChillerId, Lineup, Seconds, chiller_count, model_of }
 import ./rules
 
@@ -78,8 +78,8 @@ pub fn Sequencer.tick(edit self, lineup: Lineup, heat: Int, peak_heat: Int) {
   if starter is not none { @start_gap_left = start_gap }
 
   for id in 0..chiller_count {
-    order: Order = if starter == id { :run } else if needed.has(id) { :prepare } else { :stop }
-    @chillers[id].tick(order)
+    command: Command = if starter == id { :run } else if needed.has(id) { :prepare } else { :stop }
+    @chillers[id].tick(command)
   }
 
   // Each chiller did as it was told, so the handover only depends on which were needed.
