@@ -1,4 +1,5 @@
 // The numbers that callers set.
+import ./equipment { Lineup, lineup_count }
 import ./modbus { Exception }
 import ./plant { Heat }
 import ./simulation { Simulation, Speed }
@@ -8,7 +9,7 @@ import ./weather { AirTemperature, Humidity, Weather }
 const max_advance = 3600
 
 // In the order of their addresses, from 0.
-type Register = heat | outdoor_temperature | humidity | advance | speed
+type Register = heat | outdoor_temperature | humidity | advance | speed | order | order_time
 
 fn register_at(address: Int) -> Register fails Exception {
   Register.all.get(address) else fail Exception.illegal_address
@@ -21,12 +22,15 @@ pub fn get(simulation: Simulation, address: Int) -> u16 fails Exception {
     :humidity => u16(simulation.plant.weather.humidity)
     :advance => 0
     :speed => u16(simulation.speed)
+    :order => simulation.plant.order.chillers.bits
+    :order_time => simulation.plant.order.time_left
   }
 }
 
 // A failure may leave some values written, so call this on a draft.
 pub fn write(edit simulation: Simulation, start: u16, values: [u16]) fails Exception {
-  // The new heat and weather take effect, any seconds that were asked for pass, and that's all.
+  // The new heat and weather take effect, any seconds that were asked for pass, the new order takes
+  // effect, and that's all.
   claim if succeeds {
     simulation.plant.has_only_ticked(old simulation.plant, seconds_in(start, values))
   }
@@ -44,7 +48,8 @@ pub fn write(edit simulation: Simulation, start: u16, values: [u16]) fails Excep
   }
 }
 
-// Each register reads as it was written, or else as it did before.
+// Each register reads as it was written, or else as it did before, less the order's time that
+// passed.
 spec fn holds(before: Simulation, after: Simulation, start: Int, values: [u16]) -> Bool {
   (was, now) = (before.plant, after.plant)
   now.heat == (values.get(0 - start) else was.heat)
@@ -52,6 +57,9 @@ spec fn holds(before: Simulation, after: Simulation, start: Int, values: [u16]) 
       == (values.get(1 - start) else u16.wrap(was.weather.temperature))
     and now.weather.humidity == (values.get(2 - start) else was.weather.humidity)
     and after.speed == (values.get(4 - start) else before.speed)
+    and now.order.chillers.bits == (values.get(5 - start) else was.order.chillers.bits)
+    and now.order.time_left
+      == (values.get(6 - start) else max(was.order.time_left - seconds_in(start, values), 0))
 }
 
 spec fn are_valid(start: Int, values: [u16]) -> Bool {
@@ -63,17 +71,18 @@ spec fn are_valid(start: Int, values: [u16]) -> Bool {
 spec fn seconds_in(start: Int, values: [u16]) -> Int { values.get(3 - start) else 0 }
 
 fn set(edit simulation: Simulation, register: Register, value: u16) fails Exception {
+  spec seconds = if register is :advance { Int(value) } else { 0 }
   claim succeeds == is_in_range(register, value)
   claim if succeeds {
-    simulation.plant.has_only_ticked(
-      old simulation.plant,
-      if register is :advance { value } else { 0 },
-    )
+    simulation.plant.has_only_ticked(old simulation.plant, seconds)
   }
 
   claim if succeeds and register is not :advance { get(simulation, Int(register)) == value }
   claim every other: Register {
-    other == register or get(simulation, Int(other)) == get(old simulation, Int(other))
+    was = get(old simulation, Int(other))
+    other == register
+      or get(simulation, Int(other))
+        == if succeeds and other is :order_time { max(was - seconds, 0) } else { was }
   }
 
   match register {
@@ -91,6 +100,11 @@ fn set(edit simulation: Simulation, register: Register, value: u16) fails Except
       simulation.plant.advance(value)
     }
     :speed => simulation.set_speed(Speed.of(value) else fail Exception.illegal_value)
+    :order => {
+      if value >= lineup_count { fail Exception.illegal_value }
+      simulation.plant.order.chillers = Lineup { bits: u8(value) }
+    }
+    :order_time => simulation.plant.order.time_left = value
   }
 }
 
@@ -100,5 +114,7 @@ spec fn is_in_range(register: Register, value: Int) -> Bool {
     :outdoor_temperature => value <= 550 or value >= 65536 - 400
     :humidity => value <= 100
     :advance | :speed => value <= 3600
+    :order => value <= 15
+    :order_time => true
   }
 }

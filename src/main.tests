@@ -100,7 +100,7 @@ test "heat and weather are written together or not at all" with scenarios {
     expect set_registers(0, [700, minus_five_degrees, 80]) == pdu(16, [0, 3])
     expect set_registers(0, [900, 300, 101]) == [0x90, 3]
     expect set_registers(0, [900, 551, 10]) == [0x90, 3]
-    expect set_registers(0, [9999, 0, 0, 0, 0, 0]) == [0x90, 2]
+    expect set_registers(0, [9999, 0, 0, 0, 0, 0, 0, 0]) == [0x90, 2]
     expect [holding(0), holding(1), holding(2)] == [700, minus_five_degrees, 80]
   })
 }
@@ -561,6 +561,37 @@ test "a caller can speed the plant up and pause it" with scenarios {
     set_register(4, 0)
     wait(10s)
     expect input_run(17, 2) == [1, 72_000 - 65_536]
+  })
+}
+
+fn set_order(chillers: u16) { set_register(5, chillers) }
+
+fn set_order_time(seconds: u16) { set_register(6, seconds) }
+
+fn order_and_time() -> List<u16> { [holding(5), holding(6)] }
+
+test "the order and its time are set apart, and only the time runs out" with scenarios {
+  with_server(() => {
+    expect order_and_time() == [0, 0]
+    set_order_time(65535)
+    set_order(15)
+    expect ask(pdu(6, [5, each(16, 256, 65535)])) == [0x86, 3]
+    expect order_and_time() == [15, 65535]
+    set_order_time(100)
+    set_coil(0, false)
+    advance(99)
+    expect order_and_time() == [15, 1]
+    advance(2)
+    expect order_and_time() == [15, 0]
+  })
+}
+
+test "a refused write changes neither the order nor its time" with scenarios {
+  with_server(() => {
+    expect set_registers(5, [6, 600]) == pdu(16, [5, 2])
+    expect set_registers(3, [100, 0, 16, 50]) == [0x90, 3]
+    expect set_registers(5, [1, 50, 0]) == [0x90, 2]
+    expect order_and_time() == [6, 600] and input(18) == 0
   })
 }
 

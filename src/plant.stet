@@ -1,5 +1,6 @@
 // The whole simulated plant, as one plain value.
 import ./equipment { ChillerId, Lineup, chiller_count }
+import ./order { Order }
 import ./planner
 import ./recent_heat { RecentHeat }
 import ./rules
@@ -16,6 +17,7 @@ const low_tank_margin = 500
 
 pub type Plant {
   pub heat: Heat = 1800,
+  pub order: Order = Order {},
   pub readonly recent_heat: RecentHeat = RecentHeat.new(),
   pub readonly weather: Weather,
   // This is kept because it's slow to find.
@@ -41,7 +43,7 @@ pub fn Plant.new() -> Plant {
 }
 
 pub fn Plant.set_weather(edit self, outdoors: Weather) {
-  claim @weather == outdoors and @heat == old @heat
+  claim @weather == outdoors and @heat == old @heat and @order == old @order
 
   @weather = outdoors
   @wet_bulb = outdoors.wet_bulb()
@@ -123,12 +125,14 @@ pub fn Plant.advance(edit self, seconds: Int) {
   claim self == after_ticks(old self, seconds)
   claim rules.sits_out_rests(old @sequencer, @sequencer, max(seconds, 0))
   claim rules.spends_at_most(old @water, @water, @heat * max(seconds, 0))
+  claim rules.counts_down(old @order, @order, max(seconds, 0))
 
   for second in 0..seconds {
     // Each claim holds for the seconds that have passed so far.
     invariant self == after_ticks(old self, second)
     invariant rules.sits_out_rests(old @sequencer, @sequencer, second)
     invariant rules.spends_at_most(old @water, @water, @heat * second)
+    invariant rules.counts_down(old @order, @order, second)
 
     @tick()
   }
@@ -138,10 +142,11 @@ pub spec fn after_ticks(plant: Plant, count: Int) -> Plant {
   if count <= 0 { plant } else { after_tick(after_ticks(plant, count - 1)) }
 }
 
-// Whether this is what `before` becomes in that many seconds, given this plant's heat and weather.
+// Whether this is what `before` becomes in that many seconds, given this plant's heat and weather,
+// apart from an order that was given afterward.
 pub spec fn Plant.has_only_ticked(self, before: Plant, seconds: Int) -> Bool {
-  self
-    == after_ticks(Plant { ..before, heat: @heat, weather: @weather, wet_bulb: @wet_bulb }, seconds)
+  start = Plant { ..before, heat: @heat, weather: @weather, wet_bulb: @wet_bulb }
+  self == Plant { ..after_ticks(start, seconds), order: @order }
 }
 
 // A claim can't call `tick` itself, since that edits the plant.
@@ -160,6 +165,7 @@ fn Plant.tick(edit self) {
   claim rules.lets_power_settle(old @sequencer, @sequencer)
   claim rules.keeps_switches(old @sequencer, @sequencer)
   claim @heat == old @heat and @weather == old @weather and @elapsed == old @elapsed +% 1
+  claim rules.counts_down(old @order, @order, 1)
   claim rules.spends_at_most(old @water, @water, max(-(old self).surplus(), 0))
   claim @water.stored() <= max((old @water).stored() + (old self).surplus(), 0)
 
@@ -186,5 +192,6 @@ fn Plant.tick(edit self) {
   @water.tick(@surplus())
   @recent_heat.tick(@heat)
   @sequencer.tick(@lineup(), @heat, @recent_heat.peak())
+  @order.tick()
   @elapsed = @elapsed +% 1
 }

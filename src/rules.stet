@@ -2,6 +2,7 @@
 // look at each chiller directly, and use none of the sequencer's own reasoning.
 import ./chiller { Chiller, Command }
 import ./equipment { ChillerId, Lineup }
+import ./order { Order }
 import ./plant { Plant }
 import ./recent_heat { RecentHeat }
 import ./sequencer { Sequencer, Switch }
@@ -386,4 +387,9 @@ pub spec fn peak_left(recent: RecentHeat) -> Int {
 pub spec fn spends_at_most(before: Water, after: Water, energy: Int) -> Bool {
   after.stored() >= before.stored() - energy
     and if energy <= before.stored() { after.supply_temperature() <= before.supply_temperature() }
+}
+
+// Time only uses up an order's time, and the order is kept when that has run out.
+pub spec fn counts_down(before: Order, after: Order, seconds: Int) -> Bool {
+  after.chillers == before.chillers and after.time_left == max(before.time_left - seconds, 0)
 }
