@@ -24,6 +24,16 @@ The curves are for condenser water at 30 °C, and the last column is what each d
 
 A start opens the valves (20 s), runs the condenser pump (5 s), adds the chilled water pump, proves flow (10 s), and then starts the compressor. A chiller is released only once the chosen ones are carrying load and could cover every heat of the last 60 s, so a brief dip in the heat stops nothing. After a stop, the pumps run on for 30 s before the valves close. After an outage nothing starts for 15 s. Compressors always start at least 30 s apart.
 
+## Ordering chillers
+
+Your own controller can choose the chillers, by writing an order and a time to holding registers 5 and 6. While time is left, the chosen chillers are exactly the ordered ones that are available: they have power, are in service, and aren't tripped or resting. They needn't be the cheapest, or cover the heat, and they start and stop by the usual rules. If the controller dies, the time runs out and the plant chooses again. A time of 0 hands control back at once.
+
+An order is *short* when its available chillers have less capacity than the present heat. The plant overrules an order, and chooses for itself:
+- while the low tank alarm is on;
+- while a chiller that's out of service is still running and the order is short.
+
+An overruled order is kept, its time runs on, and it's followed again as soon as neither reason holds.
+
 ## Register map
 
 Addresses count from 0. Functions 1 to 6, 15 and 16 are served, for any unit id. N is a chiller's number, so N03 is 203 for chiller 2. Temperatures are signed, in tenths of a °C.
@@ -54,11 +64,13 @@ Addresses count from 0. Functions 1 to 6, 15 and 16 are served, for any unit id.
 | 6 | Tank charge, tenths of a percent |
 | 7 | Cooling being made, kW |
 | 8, 9, 10, 11 | Power in all, and for compressors, pumps and fans, tenths of a kW |
-| 12 | The demand that chillers are chosen for: the heat plus any refill, kW |
+| 12 | The demand that the plant's own choice is for: the heat plus any refill, kW |
 | 13 | The capacity of the chillers that could be chosen now, kW |
 | 14, 15 | The chosen and the running chillers. Bit 0 is chiller 1 |
 | 16 | The running towers. Bit 0 is the largest |
 | 17, 18 | Simulated seconds, high word first |
+| 19 | Who's choosing: 0 the order has no time left, 1 it's followed, 2 it's overruled for the low tank, 3 it's overruled for service alone |
+| 20 | The chillers that the plant would choose for itself |
 | N00 | Stage: 0 off, 1 opening valves, 2 starting the condenser pump, 3 proving flow or waiting its turn, 4 loading, 5 carrying load, 6 pump run-on, 7 closing valves |
 | N01 | Load, kW |
 | N02 | Compressor power, tenths of a kW |
@@ -69,6 +81,7 @@ Addresses count from 0. Functions 1 to 6, 15 and 16 are served, for any unit id.
 | Discrete input | |
 |-|-|
 | 0 to 4 | Alarms: outage, a chiller is tripped, too little capacity for the heat, low tank, empty tank |
+| 5 | Alarm: the order has time left and is short, whether or not it's overruled |
 | N00 to N04 | Valves open, condenser pump on, chilled water pump on, flow proven, compressor running |
 
 Exceptions 1, 2 and 3 are for a bad function, address and value. A request that gets any exception changes nothing, and all the values in one read come from the same instant. [NOTES.md](NOTES.md) has the finer rules.

@@ -5,6 +5,7 @@ import ./equipment { ChillerId, Lineup }
 import ./meters { Meters }
 import ./modbus { Exception }
 import ./plant { Plant }
+import ./rules
 import ./sharing
 import ./water { tank_capacity }
 
@@ -31,9 +32,11 @@ type PlantRegister =
   | running_towers
   | elapsed_high
   | elapsed_low
+  | order_status
+  | own_choice
 
 type ChillerRegister = stage | load | compressor_power | rest_left | trip | capacity | min_load
-type Alarm = outage | trip | short_of_capacity | low_tank | empty_tank
+type Alarm = outage | trip | short_of_capacity | low_tank | empty_tank | short_order
 type ChillerStatus = valves_open | condenser_pump | chilled_pump | proven_flow | compressor
 
 pub fn register(plant: Plant, address: Int) -> u16 fails Exception {
@@ -44,6 +47,10 @@ pub fn register(plant: Plant, address: Int) -> u16 fails Exception {
   claim if address == 5 {
     succeeds and shows_minutes(result, plant.water.stored(), -plant.surplus())
   }
+
+  claim if address == 14 { succeeds and result == plant.lineup().bits }
+  claim if address == 19 { succeeds and result == rules.who_chooses(plant) }
+  claim if address == 20 { succeeds and result == plant.own_lineup().bits }
 
   if is_for_plant(address) {
     return plant_register(plant, field_at(PlantRegister.all, address))
@@ -58,6 +65,9 @@ spec fn shows_minutes(shown: Int, stored: Int, draw: Int) -> Bool {
 
 pub fn discrete(plant: Plant, address: Int) -> Bool fails Exception {
   claim if address == 3 { succeeds and result == plant.water.is_low() }
+  claim if address == 5 {
+    succeeds and result == (plant.order.time_left > 0 and rules.is_order_short(plant))
+  }
 
   if is_for_plant(address) { return is_raised(plant, field_at(Alarm.all, address)) }
   chiller = plant.sequencer.chillers[chiller_at(address)]
@@ -91,6 +101,8 @@ fn plant_register(plant: Plant, field: PlantRegister) -> u16 {
     :running_towers => Meters(plant).towers.bits
     :elapsed_high => u16(plant.elapsed >> 16)
     :elapsed_low => u16.wrap(plant.elapsed)
+    :order_status => u16(Int(plant.order_status()))
+    :own_choice => plant.own_lineup().bits
   }
 }
 
@@ -114,6 +126,7 @@ fn is_raised(plant: Plant, alarm: Alarm) -> Bool {
     :short_of_capacity => plant.sequencer.available().capacity() < plant.heat
     :low_tank => plant.water.is_low()
     :empty_tank => plant.water.stored() == 0
+    :short_order => plant.order.time_left > 0 and plant.is_order_short()
   }
 }
 

@@ -249,7 +249,7 @@ test "starts for a brief peak wait at proven flow until it's 60 seconds old" wit
 
 test "a read that strays outside the map is refused" with scenarios {
   with_server(() => {
-    for address in [u16(18), 99, 106, 500, 65535] { expect ask(pdu(4, [address, 2])) == [0x84, 2] }
+    for address in [u16(20), 99, 106, 500, 65535] { expect ask(pdu(4, [address, 2])) == [0x84, 2] }
     expect ask(pdu(2, [0, 2000])) == [0x82, 2]
   })
 }
@@ -592,6 +592,177 @@ test "a refused write changes neither the order nor its time" with scenarios {
     expect set_registers(3, [100, 0, 16, 50]) == [0x90, 3]
     expect set_registers(5, [1, 50, 0]) == [0x90, 2]
     expect order_and_time() == [6, 600] and input(18) == 0
+  })
+}
+
+fn give_order(chillers: u16, seconds: u16) {
+  set_order(chillers)
+  set_order_time(seconds)
+}
+
+fn inputs(addresses: [u16]) -> List<u16> { addresses.map(input) }
+
+fn is_order_short() -> Bool { read_bits(2, 5, 1) == 1 }
+
+test "an order is followed for exactly its time" with scenarios {
+  with_server(() => {
+    set_order(6)
+    expect inputs([19, 14]) == [0, 1]
+    set_order_time(600)
+    expect inputs([19, 14, 20]) == [1, 6, 1]
+    expect ask(pdu(6, [5, 16])) == [0x86, 3]
+    advance(599)
+    expect holding(6) == 1 and inputs([19, 15]) == [1, 6]
+    advance(1)
+    expect order_and_time() == [6, 0] and inputs([19, 14, 100]) == [0, 1, 0]
+    advance(1)
+    expect input(100) == 1
+    advance(299)
+    expect running_chillers() == 1
+  })
+}
+
+test "chillers that are ordered ahead of a load spare the tank" with scenarios {
+  with_server(() => {
+    advance(3600)
+    give_order(15, seconds: 3600)
+    advance(600)
+    expect inputs([15, 20]) == [15, 1]
+    set_register(0, 4800)
+    for _ in 0..600 {
+      advance(1)
+      expect input(6) == 1000
+    }
+  })
+}
+
+test "an order that's too small releases nothing, and a resting chiller joins later"
+    with scenarios {
+  with_server(() => {
+    advance(3600)
+    give_order(8, seconds: 3600)
+    advance(600)
+    expect inputs([14, 15]) == [8, 9] and is_order_short()
+    set_order(6)
+    expect not is_order_short()
+    advance(187)
+    expect running_chillers() == 15
+    advance(1)
+    expect running_chillers() == 6
+    set_order(1)
+    expect input(14) == 0 and is_order_short()
+    advance(899)
+    expect inputs([14, 15]) == [0, 6]
+    advance(1)
+    expect input(14) == 1 and not is_order_short()
+  })
+}
+
+test "an order is overruled while the tank is low, and then followed again" with scenarios {
+  with_server(() => {
+    set_order_time(65535)
+    advance(1000)
+    expect inputs([6, 15, 19]) == [500, 0, 1]
+    advance(1)
+    expect is_tank_low() and inputs([19, 14]) == [2, 15] and stages() == [1, 1, 1, 1]
+    advance(1500)
+    expect inputs([6, 19, 14, 15]) == [1000, 1, 0, 15] and holding(6) == 63034 and is_order_short()
+  })
+}
+
+test "a short order is overruled until a chiller that's out of service has stopped" with scenarios {
+  with_server(() => {
+    give_order(1, seconds: 65535)
+    advance(3600)
+    expect withdraw(1) and inputs([19, 14]) == [3, 6] and is_order_short()
+    advance(600)
+    expect inputs([19, 14, 15, 103]) == [1, 0, 6, 488]
+  })
+}
+
+test "an order that covers the heat may replace a chiller that's out of service" with scenarios {
+  with_server(() => {
+    give_order(1, seconds: 65535)
+    advance(3600)
+    set_order(7)
+    expect withdraw(1) and inputs([19, 14]) == [1, 6] and not is_order_short()
+    advance(600)
+    expect inputs([19, 14, 15]) == [1, 6, 6]
+  })
+}
+
+test "an order outlasts an outage, and nothing outside it restarts" with scenarios {
+  with_server(() => {
+    give_order(1, seconds: 3600)
+    advance(600)
+    sit_through_outage(heat: 1800, seconds: 15)
+    advance(100)
+    expect holding(6) == 2885 and inputs([19, 14, 20, 6]) == [1, 0, 6, 920]
+    expect stages() == [0, 0, 0, 0]
+    set_order(6)
+    advance(300)
+    expect running_chillers() == 6
+    set_order_time(0)
+    expect input(19) == 0
+  })
+}
+
+test "a low tank is shown ahead of service, and a short order only while it has time"
+    with scenarios {
+  with_server(() => {
+    sit_through_outage(heat: 1800, seconds: 1500)
+    advance(100)
+    expect withdraw(1) and running_chillers() == 0b0011 and not is_order_short()
+    set_order_time(1)
+    expect input(19) == 2 and is_order_short()
+    advance(1)
+    expect input(19) == 0 and not is_order_short()
+  })
+}
+
+test "an order that exactly covers the heat isn't short" with scenarios {
+  with_server(() => {
+    advance(3600)
+    give_order(0b1010, seconds: 600)
+    set_register(0, 1900)
+    expect withdraw(1) and input(19) == 1 and not is_order_short()
+    set_register(0, 1901)
+    expect input(19) == 3 and is_order_short()
+  })
+}
+
+test "the seconds of a write pass before its order takes effect" with scenarios {
+  with_server(() => {
+    give_order(0b0110, seconds: 1000)
+    expect set_registers(0, [1500, 250, 50, 600, 0, 0b0001, 700]) == pdu(16, [0, 7])
+    expect order_and_time() == [0b0001, 700] and stages() == [0, 5, 5, 0]
+    expect set_registers(3, [600, 0, 0b1000]) == pdu(16, [3, 3])
+    expect order_and_time() == [0b1000, 100] and stages() == [5, 0, 0, 0]
+  })
+}
+
+test "a start that began before an order is seen through only if the building is short"
+    with scenarios {
+  (heat, stage) = each((1800, 3), (2001, 5))
+  with_server(() => {
+    advance(3600)
+    give_order(0b0010, seconds: 3600)
+    hold_heat(u16(heat), seconds: 1)
+    set_order(0)
+    advance(300)
+    expect stages() == [5, u16(stage), 0, 0]
+  })
+}
+
+test "of two controllers who order at once, one's order stands with its own time" with scenarios {
+  with_server(() => {
+    seen = simulate(only: [], () => tasks.map_index(2, i => {
+      expect set_registers(5, [u16(i + 1), u16(100 * (i + 1))], "client-{i}") == pdu(16, [5, 2])
+      ask(pdu(3, [5, 2]), "client-{i}")
+    }))
+
+    expect seen.all(reply => reply[1..] == pdu(4, [1, 100]) or reply[1..] == pdu(4, [2, 200]))
+    expect input(14) == holding(5)
   })
 }
 

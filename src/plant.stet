@@ -1,6 +1,6 @@
 // The whole simulated plant, as one plain value.
 import ./equipment { ChillerId, Lineup, chiller_count }
-import ./order { Order }
+import ./order { Order, Status }
 import ./planner
 import ./recent_heat { RecentHeat }
 import ./rules
@@ -69,7 +69,7 @@ pub fn Plant.set_switch(edit self, switch: Switch, is_on: Bool) fails RestCouldN
   @sequencer.set_switch(switch, is_on, needed_capacity: @heat + margin)
 }
 
-// The cooling that the plant chooses its chillers for.
+// The cooling that the plant's own choice of chillers is for.
 pub fn Plant.demand(self) -> Int {
   claim match @water.refill {
     :top_up => result == @heat
@@ -80,7 +80,39 @@ pub fn Plant.demand(self) -> Int {
   @heat + @water.refill.planned_kw
 }
 
+// The chillers that are chosen, whoever is choosing.
 pub fn Plant.lineup(self) -> Lineup {
+  claim rules.is_chosen(self, result)
+  claim @sequencer.available().includes(result)
+
+  if @order_status() is :followed { @ordered_lineup() } else { @own_lineup() }
+}
+
+pub fn Plant.order_status(self) -> Status {
+  claim Int(result) == rules.who_chooses(self)
+
+  if @order.time_left == 0 { return :no_time_left }
+  if @water.is_low() { return :overruled_for_tank }
+  if @sequencer.runs_one_out_of_service() and @is_order_short() { return :overruled_for_service }
+  :followed
+}
+
+pub fn Plant.is_order_short(self) -> Bool {
+  claim result == rules.is_order_short(self)
+
+  @ordered_lineup().capacity() < @heat
+}
+
+// The ordered chillers that are available.
+fn Plant.ordered_lineup(self) -> Lineup {
+  claim every id: ChillerId { result.has(id) == rules.could_obey(self, id) }
+
+  available = @sequencer.available()
+  Lineup.of(id => @order.chillers.has(id) and available.has(id))
+}
+
+// The chillers that the plant would choose for itself.
+pub fn Plant.own_lineup(self) -> Lineup {
   spec available = @sequencer.available()
   claim available.includes(result)
   claim result.capacity() >= @demand() or result == available
@@ -178,7 +210,7 @@ fn Plant.tick(edit self) {
     if rules.has_stopped(old @sequencer, @sequencer, id) { @surplus() >= 0 }
   }
 
-  // The machines follow the choice for the tank's new level.
+  // The machines follow the choice for the tank's new level, and the order's old time.
   claim rules.follows(
     old @sequencer,
     @sequencer,
@@ -192,6 +224,6 @@ fn Plant.tick(edit self) {
   @water.tick(@surplus())
   @recent_heat.tick(@heat)
   @sequencer.tick(@lineup(), @heat, @recent_heat.peak())
-  @order.tick()
+  @order.tick()  // This comes after the choice, so that an order's last second is followed too.
   @elapsed = @elapsed +% 1
 }

@@ -54,6 +54,10 @@ pub fn Sequencer.carrying(self) -> Lineup {
   Lineup.of(id => @chillers[id].stage is :carrying)
 }
 
+pub fn Sequencer.runs_one_out_of_service(self) -> Bool {
+  Lineup.of(id => @is_out_of_service[id] and @chillers[id].is_running()).bits != 0
+}
+
 // Lets one second pass. Starts go by the present heat, and releases by its recent peak.
 pub fn Sequencer.tick(edit self, lineup: Lineup, heat: Int, peak_heat: Int) {
   claim rules.starts_in_order(old self, self)
