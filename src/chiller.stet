@@ -45,6 +45,7 @@ pub type Chiller {
   // How long water has flowed without a break, until that's proof.
   pub readonly flow_time: Seconds = 0,
   pub readonly timer: Seconds = 0,  // the time left in this stage
+  pub readonly starts: u16 = 0,     // of the compressor, rolling over as its register does
 } where valve_travel <= valve_travel_time, flow_time <= flow_proof_time
   // It never runs without proven flow, and flow is never proven while water can't move.
   claim if @is_running() { @has_proven_flow() and @trip is none }
@@ -63,7 +64,9 @@ pub type Chiller {
 
   // Only the passing of time shortens a rest or starts the compressor.
   claim every pub method except [tick] {
-    @rest_left == old @rest_left and if @is_running() { (old self).is_running() }
+    @rest_left == old @rest_left
+      and @starts == old @starts
+      and if @is_running() { (old self).is_running() }
   }
 
 pub fn Chiller.new(model: Model) -> Chiller { Chiller { model } }
@@ -129,6 +132,7 @@ pub fn Chiller.tick(edit self, command: Command) {
   claim rules.loads_in_full(old self, self)
   claim rules.keeps_faults(old self, self)
   claim rules.gains_ground(old self, self, command)
+  claim rules.counts_start(old self, self)
 
   next = if command is :stop or @trip is not none {
     @stopping_stage()
@@ -194,6 +198,7 @@ fn Chiller.enter(edit self, stage: Stage) {
 
   if not stage.chilled_pump { @flow_time = 0 }
   if stage.compressor { @rest_left = @model.rest_time }
+  if stage is :loading { @starts = @starts +% 1 }
 }
 
 fn Chiller.move_valves(edit self) {

@@ -134,3 +134,9 @@ test "the pumps run on in full after a trip, even if it's reset and wanted again
 
   expect chiller.time_to(:closing_valves, :run) == 1
 }
+
+test "the count of starts rolls over" {
+  var chiller = Chiller { model: :scroll, starts: 65535 }
+  _ = chiller.time_to(:carrying, :run)
+  expect chiller.starts == 0
+}

@@ -35,7 +35,16 @@ type PlantRegister =
   | order_status
   | own_choice
 
-type ChillerRegister = stage | load | compressor_power | rest_left | trip | capacity | min_load
+type ChillerRegister =
+  | stage
+  | load
+  | compressor_power
+  | rest_left
+  | trip
+  | capacity
+  | min_load
+  | starts
+
 type Alarm = outage | trip | short_of_capacity | low_tank | empty_tank | short_order
 type ChillerStatus = valves_open | condenser_pump | chilled_pump | proven_flow | compressor
 
@@ -51,6 +60,9 @@ pub fn register(plant: Plant, address: Int) -> u16 fails Exception {
   claim if address == 14 { succeeds and result == plant.lineup().bits }
   claim if address == 19 { succeeds and result == rules.who_chooses(plant) }
   claim if address == 20 { succeeds and result == plant.own_lineup().bits }
+  claim every id: ChillerId {
+    if address == 100 * (id + 1) + 7 { succeeds and result == plant.sequencer.chillers[id].starts }
+  }
 
   if is_for_plant(address) {
     return plant_register(plant, field_at(PlantRegister.all, address))
@@ -116,6 +128,7 @@ fn chiller_register(plant: Plant, id: ChillerId, field: ChillerRegister) -> u16 
     :trip => chiller.trip?.code else 0
     :capacity => chiller.model.capacity
     :min_load => chiller.model.min_load
+    :starts => chiller.starts
   }
 }
 

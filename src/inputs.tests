@@ -18,7 +18,7 @@ type Watcher {
   stopped_at: [Int?; 4] = [none; 4],
   flowing_since: [Int?; 4] = [none; 4],
   last_start: Int? = none,
-  starts: Int = 0,
+  starts: [Int; 4] = [0; 4],
   releases: Int = 0,
 }
 
@@ -98,9 +98,10 @@ fn Watcher.check_timing(edit self, id: Int) {
     if @last_start is some(start) { expect @now - start >= 30 }
     expect not coils.get(@plant, block(id) + 3)
     @last_start = @now
-    @starts += 1
+    @starts[id] += 1
   }
 
+  expect register(@plant, block(id) + 7) == @starts[id]
   if @was_running[id] and not @is_running(id) { @stopped_at[id] = @now }
   @was_running[id] = @is_running(id)
 }
@@ -176,7 +177,7 @@ test "the rules hold under mistreatment, and the plant recovers once it stops" {
     watcher.check_readings()
   }
 
-  expect watcher.starts >= 10 and watcher.releases >= 1
+  expect watcher.starts.sum() >= 10 and watcher.releases >= 1
 
   watcher.set_coil(0, true)
   for id in 0..4 {

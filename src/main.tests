@@ -249,7 +249,7 @@ test "starts for a brief peak wait at proven flow until it's 60 seconds old" wit
 
 test "a read that strays outside the map is refused" with scenarios {
   with_server(() => {
-    for address in [u16(20), 99, 106, 500, 65535] { expect ask(pdu(4, [address, 2])) == [0x84, 2] }
+    for address in [u16(20), 99, 107, 500, 65535] { expect ask(pdu(4, [address, 2])) == [0x84, 2] }
     expect ask(pdu(2, [0, 2000])) == [0x82, 2]
   })
 }
@@ -602,6 +602,8 @@ fn give_order(chillers: u16, seconds: u16) {
 
 fn inputs(addresses: [u16]) -> List<u16> { addresses.map(input) }
 
+fn starts() -> List<u16> { inputs([107, 207, 307, 407]) }
+
 fn is_order_short() -> Bool { read_bits(2, 5, 1) == 1 }
 
 test "an order is followed for exactly its time" with scenarios {
@@ -633,6 +635,8 @@ test "chillers that are ordered ahead of a load spare the tank" with scenarios {
       advance(1)
       expect input(6) == 1000
     }
+
+    expect starts() == [1, 1, 1, 1]
   })
 }
 
@@ -763,6 +767,30 @@ test "of two controllers who order at once, one's order stands with its own time
 
     expect seen.all(reply => reply[1..] == pdu(4, [1, 100]) or reply[1..] == pdu(4, [2, 200]))
     expect input(14) == holding(5)
+  })
+}
+
+test "only a start that reaches the compressor is counted, and nothing resets the count"
+    with scenarios {
+  with_server(() => {
+    advance(36)
+    expect starts() == [0, 0, 0, 0]
+    advance(1)
+    expect starts() == [1, 0, 0, 0]
+
+    // One of these starts fails, and the others are dropped at proven flow.
+    advance(3600)
+    set_coil(201, true)
+    hold_heat(4800, seconds: 1)
+    hold_heat(1800, seconds: 600)
+    expect input(204) == 1 and starts() == [1, 0, 0, 0]
+
+    give_order(0b0001, seconds: 3600)
+    set_coil(100, true)
+    set_coil(100, false)
+    sit_through_outage(heat: 1000, seconds: 900)
+    advance(300)
+    expect starts() == [2, 0, 0, 0]
   })
 }
 

@@ -52,6 +52,7 @@ pub fn Plant.set_weather(edit self, outdoors: Weather) {
 pub fn Plant.set_switch(edit self, switch: Switch, is_on: Bool) fails RestCouldNotCope {
   spec needed = old @heat + if (old @water).is_low() { 500 } else { 0 }
   claim rules.switches_safely(old @sequencer, @sequencer, switch, is_on)
+  claim rules.counts_starts(old @sequencer, @sequencer)
   claim rules.disturbs_no_start(old @sequencer, @sequencer, switch, is_on)
   claim fails == rules.would_leave_short(old @sequencer, switch, is_on, needed)
   claim if fails { self == old self }
@@ -194,6 +195,7 @@ fn Plant.tick(edit self) {
   claim rules.starts_in_order(old @sequencer, @sequencer)
   claim rules.honors_rests(old @sequencer, @sequencer)
   claim rules.starts_in_stages(old @sequencer, @sequencer)
+  claim rules.counts_starts(old @sequencer, @sequencer)
   claim rules.lets_power_settle(old @sequencer, @sequencer)
   claim rules.keeps_switches(old @sequencer, @sequencer)
   claim @heat == old @heat and @weather == old @weather and @elapsed == old @elapsed +% 1

@@ -107,6 +107,16 @@ pub spec fn starts_in_stages(before: Sequencer, after: Sequencer) -> Bool {
   }
 }
 
+// A chiller's count of starts goes up exactly when its compressor starts.
+pub spec fn counts_starts(before: Sequencer, after: Sequencer) -> Bool {
+  every id: ChillerId { counts_start(before.chillers[id], after.chillers[id]) }
+}
+
+pub spec fn counts_start(before: Chiller, after: Chiller) -> Bool {
+  is_start = after.is_running() and not before.is_running()
+  after.starts == if is_start { before.starts +% 1 } else { before.starts }
+}
+
 // The power has settled once it's been back for 15 seconds.
 pub spec fn lets_power_settle(before: Sequencer, after: Sequencer) -> Bool {
   after.settling_left == if before.has_power { max(before.settling_left - 1, 0) } else { 15 }

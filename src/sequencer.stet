@@ -64,6 +64,7 @@ pub fn Sequencer.tick(edit self, lineup: Lineup, heat: Int, peak_heat: Int) {
   claim rules.honors_rests(old self, self)
   claim rules.hands_over(old self, self, peak_heat)
   claim rules.starts_in_stages(old self, self)
+  claim rules.counts_starts(old self, self)
   claim rules.lets_power_settle(old self, self)
   claim rules.keeps_switches(old self, self)
   claim rules.follows(old self, self, lineup, peak_heat)
@@ -130,6 +131,7 @@ fn Sequencer.has_taken_over(self, lineup: Lineup, peak_heat: Int) -> Bool {
 pub fn Sequencer.set_switch(edit self, switch: Switch, is_on: Bool, needed_capacity: Int)
     fails RestCouldNotCope {
   claim rules.switches_safely(old self, self, switch, is_on)
+  claim rules.counts_starts(old self, self)
   claim rules.disturbs_no_start(old self, self, switch, is_on)
   claim fails == rules.would_leave_short(old self, switch, is_on, needed_capacity)
   claim if fails { self == old self } else { rules.sets_only(old self, self, switch, is_on) }
