@@ -71,6 +71,7 @@ Addresses count from 0. Functions 1 to 6, 15 and 16 are served, for any unit id.
 | 17, 18 | Simulated seconds, high word first |
 | 19 | Who's choosing: 0 the order has no time left, 1 it's followed, 2 it's overruled for the low tank, 3 it's overruled for service alone |
 | 20 | The chillers that the plant would choose for itself |
+| 21, 22 | Electricity used since the program began, tenths of a kWh, high word first, rolling over to 0 |
 | N00 | Stage: 0 off, 1 opening valves, 2 starting the condenser pump, 3 proving flow or waiting its turn, 4 loading, 5 carrying load, 6 pump run-on, 7 closing valves |
 | N01 | Load, kW |
 | N02 | Compressor power, tenths of a kW |

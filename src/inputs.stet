@@ -2,7 +2,7 @@
 // its values in the order of their addresses.
 import ./addresses { chiller_at, field_at, is_for_plant }
 import ./equipment { ChillerId, Lineup }
-import ./meters { Meters }
+import ./meters { Meters, tenths_of_kw }
 import ./modbus { Exception }
 import ./plant { Plant }
 import ./rules
@@ -34,6 +34,8 @@ type PlantRegister =
   | elapsed_low
   | order_status
   | own_choice
+  | energy_high
+  | energy_low
 
 type ChillerRegister =
   | stage
@@ -57,9 +59,12 @@ pub fn register(plant: Plant, address: Int) -> u16 fails Exception {
     succeeds and shows_minutes(result, plant.water.stored(), -plant.surplus())
   }
 
+  claim if address == 8 { succeeds and result == rules.shown_power(plant) }
   claim if address == 14 { succeeds and result == plant.lineup().bits }
   claim if address == 19 { succeeds and result == rules.who_chooses(plant) }
   claim if address == 20 { succeeds and result == plant.own_lineup().bits }
+  claim if address == 21 { succeeds and result == plant.energy.used / 3600 / 65536 }
+  claim if address == 22 { succeeds and result == plant.energy.used / 3600 % 65536 }
   claim every id: ChillerId {
     if address == 100 * (id + 1) + 7 { succeeds and result == plant.sequencer.chillers[id].starts }
   }
@@ -115,6 +120,8 @@ fn plant_register(plant: Plant, field: PlantRegister) -> u16 {
     :elapsed_low => u16.wrap(plant.elapsed)
     :order_status => u16(Int(plant.order_status()))
     :own_choice => plant.own_lineup().bits
+    :energy_high => u16(plant.energy.tenths_of_kwh() >> 16)
+    :energy_low => u16.wrap(plant.energy.tenths_of_kwh())
   }
 }
 
@@ -141,10 +148,4 @@ fn is_raised(plant: Plant, alarm: Alarm) -> Bool {
     :empty_tank => plant.water.stored() == 0
     :short_order => plant.order.time_left > 0 and plant.is_order_short()
   }
-}
-
-fn tenths_of_kw(watts: Int) -> u16 {
-  require 0 <= watts / 100 <= 65535
-
-  u16(watts / 100)
 }

@@ -20,6 +20,7 @@ type Watcher {
   last_start: Int? = none,
   starts: [Int; 4] = [0; 4],
   releases: Int = 0,
+  power_sum: Int = 0,  // of input register 8, as each second began
 }
 
 fn block(id: Int) -> Int { 100 * (id + 1) }
@@ -51,6 +52,7 @@ fn Watcher.set_coil(edit self, address: Int, is_on: Bool) {
 }
 
 fn Watcher.tick(edit self) {
+  @power_sum += @reading(8)
   @plant.advance(1)
   @now += 1
   @heats.push(@plant.heat)
@@ -146,6 +148,7 @@ fn Watcher.check_power(self) {
   towers = @reading(16)
   expect @reading(11) == [0, 1, 2].sum(tower => ((towers >> tower) & 1) * fan_tenths_of_kw[tower])
   expect @reading(8) == @reading(9) + @reading(10) + @reading(11)
+  expect 65536 * @reading(21) + @reading(22) == @power_sum / 3600
 }
 
 fn Watcher.check_tank(self) {

@@ -249,7 +249,7 @@ test "starts for a brief peak wait at proven flow until it's 60 seconds old" wit
 
 test "a read that strays outside the map is refused" with scenarios {
   with_server(() => {
-    for address in [u16(20), 99, 107, 500, 65535] { expect ask(pdu(4, [address, 2])) == [0x84, 2] }
+    for address in [u16(22), 99, 107, 500, 65535] { expect ask(pdu(4, [address, 2])) == [0x84, 2] }
     expect ask(pdu(2, [0, 2000])) == [0x82, 2]
   })
 }
@@ -791,6 +791,18 @@ test "only a start that reaches the compressor is counted, and nothing resets th
     sit_through_outage(heat: 1000, seconds: 900)
     advance(300)
     expect starts() == [2, 0, 0, 0]
+  })
+}
+
+test "the meters count with no order, and the map ends after them" with scenarios {
+  with_server(() => {
+    advance(3600)
+    expect inputs([21, 22, 107, 207]) == [0, 3126, 1, 0]
+    for _ in 0..7 { hold_heat(4800, seconds: 3600) }
+    expect input_run(21, 2) == [1, 1691]
+    for (function, address) in [(4, 23), (4, 108), (3, 7), (2, 6)] {
+      expect ask(pdu(u8(function), [u16(address), 1])) == [u8(0x80 + function), 2]
+    }
   })
 }
 

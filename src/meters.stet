@@ -45,3 +45,9 @@ pub fn Meters.new(plant: Plant) -> Meters {
 }
 
 pub fn Meters.total_watts(self) -> Int { @compressor_watts.sum() + @pump_watts + @fan_watts }
+
+pub fn tenths_of_kw(watts: Int) -> u16 {
+  require 0 <= watts / 100 <= 65535
+
+  u16(watts / 100)
+}

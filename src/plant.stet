@@ -1,5 +1,7 @@
 // The whole simulated plant, as one plain value.
+import ./energy { EnergyMeter }
 import ./equipment { ChillerId, Lineup, chiller_count }
+import ./meters { Meters, tenths_of_kw }
 import ./order { Order, Status }
 import ./planner
 import ./recent_heat { RecentHeat }
@@ -24,15 +26,17 @@ pub type Plant {
   pub readonly wet_bulb: WetBulb,
   pub readonly sequencer: Sequencer = Sequencer.new(),
   pub readonly water: Water = Water.new(),
+  pub readonly energy: EnergyMeter = EnergyMeter.new(),
   pub readonly elapsed: u32 = 0,  // in simulated seconds, rolling over as its two registers do
 }
   claim @wet_bulb == @weather.wet_bulb()
 
-  // The machines, the tank and the recent heat change in only two ways. `tick` and `set_switch`
-  // state the rules for each, and `advance` claims to do nothing but tick.
+  // The machines, the tank, the energy and the recent heat change in only two ways. `tick` and
+  // `set_switch` state the rules for each, and `advance` claims to do nothing but tick.
   claim every method except [advance, tick, set_switch] {
     @sequencer == old @sequencer
       and @water == old @water
+      and @energy == old @energy
       and @elapsed == old @elapsed
       and @recent_heat == old @recent_heat
   }
@@ -200,6 +204,7 @@ fn Plant.tick(edit self) {
   claim rules.keeps_switches(old @sequencer, @sequencer)
   claim @heat == old @heat and @weather == old @weather and @elapsed == old @elapsed +% 1
   claim rules.counts_down(old @order, @order, 1)
+  claim rules.adds_energy(old @energy, @energy, rules.shown_power(old self))
   claim rules.spends_at_most(old @water, @water, max(-(old self).surplus(), 0))
   claim @water.stored() <= max((old @water).stored() + (old self).surplus(), 0)
 
@@ -223,6 +228,7 @@ fn Plant.tick(edit self) {
   claim rules.starts_for_a_reason(old @sequencer, @sequencer, (old self).lineup_for(@water), @heat)
   claim rules.nears_release(old self, self)
 
+  @energy.tick(tenths_of_kw(Meters(self).total_watts()))
   @water.tick(@surplus())
   @recent_heat.tick(@heat)
   @sequencer.tick(@lineup(), @heat, @recent_heat.peak())

@@ -1,7 +1,9 @@
 // The rules in NOTES.md, for the prover. Most compare the machines before and after a change. They
 // look at each chiller directly, and use none of the sequencer's own reasoning.
 import ./chiller { Chiller, Command }
+import ./energy { EnergyMeter }
 import ./equipment { ChillerId, Lineup }
+import ./meters { Meters }
 import ./order { Order }
 import ./plant { Plant }
 import ./recent_heat { RecentHeat }
@@ -430,4 +432,12 @@ pub spec fn is_order_short(now: Plant) -> Bool {
 
 spec fn ordered(now: Plant, id: ChillerId) -> Int {
   if could_obey(now, id) { now.sequencer.chillers[id].model.capacity } else { 0 }
+}
+
+// What input register 8 should read.
+pub spec fn shown_power(now: Plant) -> Int { Meters(now).total_watts() / 100 }
+
+// A second adds all of its power, and the meter only falls as a reading of 32 bits rolls over.
+pub spec fn adds_energy(before: EnergyMeter, after: EnergyMeter, tenths_of_kw: Int) -> Bool {
+  after.used == (before.used + tenths_of_kw) % (3600 * 65536 * 65536)
 }
