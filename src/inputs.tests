@@ -1,7 +1,8 @@
-// Mistreats the plant at random through its coils, while a watcher with its own clock checks the
-// rules against nothing but what a caller could read.
+// Mistreats the plant at random through its coils and orders, while a watcher with its own clock
+// checks the rules against nothing but what a caller could read.
 import random
 import ./coils
+import ./order { Order }
 import ./weather { Weather }
 
 const capacities: [Int; 4] = [2000, 1400, 1000, 500]
@@ -20,6 +21,8 @@ type Watcher {
   last_start: Int? = none,
   starts: [Int; 4] = [0; 4],
   releases: Int = 0,
+  ordered: u8 = 0,
+  order_ends_at: Int = 0,
   power_sum: Int = 0,  // of input register 8, as each second began
 }
 
@@ -51,12 +54,27 @@ fn Watcher.set_coil(edit self, address: Int, is_on: Bool) {
   @look()
 }
 
+fn Watcher.give_order(edit self, bits: u8, seconds: u16) {
+  @ordered = bits
+  @order_ends_at = @now + seconds
+  @plant.order = Order { chillers: Lineup { bits }, time_left: seconds }
+}
+
+fn has_bit(bits: Int, id: Int) -> Bool { ((bits >> id) & 1) == 1 }
+
 fn Watcher.tick(edit self) {
+  was_followed = @reading(19) == 1
+  was_off = List.filled_by(4, id => @reading(block(id)) == 0)
   @power_sum += @reading(8)
   @plant.advance(1)
   @now += 1
   @heats.push(@plant.heat)
   for id in 0..4 {
+    // The plant takes over in the very second that raises the low tank alarm.
+    if was_followed and not discrete(@plant, 3) and was_off[id] and not has_bit(@ordered, id) {
+      expect @reading(block(id)) == 0
+    }
+
     if not @was_running[id] or @is_running(id) { continue }
 
     // The building doesn't notice a release, even if a heat of the last minute comes back.
@@ -118,18 +136,18 @@ fn Watcher.check_readings(self) {
   @check_capacity()
   @check_power()
   @check_tank()
+  @check_order()
+}
+
+fn Watcher.is_available(self, id: Int) -> Bool {
+  is_held_off = @reading(block(id) + 3) > 0 or @reading(block(id) + 4) > 0
+  coils.get(@plant, 0) and not is_held_off and not coils.get(@plant, block(id) + 3)
 }
 
 fn Watcher.check_capacity(self) {
-  has_power = coils.get(@plant, 0)
-  is_available = List.filled_by(4, id => {
-    is_held_off = @reading(block(id) + 3) > 0 or @reading(block(id) + 4) > 0
-    has_power and not is_held_off and not coils.get(@plant, block(id) + 3)
-  })
-
-  expect @reading(13) == capacity_where(id => is_available[id])
+  expect @reading(13) == capacity_where(id => @is_available(id))
   expect @reading(7) == @total(1)
-  expect discrete(@plant, 0) == not has_power
+  expect discrete(@plant, 0) == not coils.get(@plant, 0)
   expect discrete(@plant, 1) == (@total(4) > 0)
   expect discrete(@plant, 2) == (@reading(13) < @plant.heat)
 }
@@ -161,6 +179,22 @@ fn Watcher.check_tank(self) {
   }
 }
 
+fn Watcher.check_order(self) {
+  has_time = @now < @order_ends_at
+  usable = [0, 1, 2, 3].filter(id => has_bit(@ordered, id) and @is_available(id))
+  is_short = usable.sum(id => capacities[id]) < @plant.heat
+  is_leaving = [0, 1, 2, 3].any(id => @is_running(id) and coils.get(@plant, block(id) + 3))
+  status = match (has_time, discrete(@plant, 3), is_leaving and is_short) {
+    (false, _, _) => 0
+    (true, true, _) => 2
+    (true, false, true) => 3
+    (true, false, false) => 1
+  }
+
+  expect @reading(19) == status and discrete(@plant, 5) == (has_time and is_short)
+  expect @reading(14) == if status == 1 { usable.sum(id => 1 << id) } else { @reading(20) }
+}
+
 fn Watcher.mistreat(edit self, edit rng: random.Rng) {
   match rng.below(10) {
     0 | 1 => @plant.heat = rng.below(1 + rng.below(6001))
@@ -173,6 +207,22 @@ fn Watcher.mistreat(edit self, edit rng: random.Rng) {
   }
 }
 
+fn Watcher.expect_recovery(edit self) {
+  @set_coil(0, true)
+  for id in 0..4 {
+    for at in 0..4 { @set_coil(block(id) + at, false) }
+  }
+
+  // A start that was already failing may trip yet.
+  for _ in 0..60 { @tick() }
+  for id in 0..4 { @set_coil(block(id), false) }
+
+  @plant.heat = 1800
+  @plant.set_weather(Weather {})
+  for _ in 0..3 * 3600 { @tick() }
+  expect [0, 6, 15].map(address => register(@plant, address)) == [70, 1000, 0b0001]
+}
+
 test "the rules hold under mistreatment, and the plant recovers once it stops" {
   var rng = random.new(each(0..40)), watcher = Watcher {}
   for _ in 0..1000 {
@@ -181,20 +231,20 @@ test "the rules hold under mistreatment, and the plant recovers once it stops" {
   }
 
   expect watcher.starts.sum() >= 10 and watcher.releases >= 1
+  watcher.expect_recovery()
+}
 
-  watcher.set_coil(0, true)
-  for id in 0..4 {
-    for at in 0..4 { watcher.set_coil(block(id) + at, false) }
+test "the rules hold under any orders too, and the plant recovers once its controller dies" {
+  var rng = random.new(each(0..20)), watcher = Watcher {}, statuses = Set<Int>()
+  for _ in 0..1000 {
+    if rng.below(8) == 0 { watcher.give_order(u8(rng.below(16)), u16(rng.below(900))) }
+    watcher.mistreat(edit rng)
+    watcher.check_readings()
+    statuses.add(watcher.reading(19))
   }
 
-  // A start that was already failing may trip yet.
-  for _ in 0..60 { watcher.tick() }
-  for id in 0..4 { watcher.set_coil(block(id), false) }
-
-  watcher.plant.heat = 1800
-  watcher.plant.set_weather(Weather {})
-  for _ in 0..3 * 3600 { watcher.tick() }
-  expect [0, 6, 15].map(address => register(watcher.plant, address)) == [70, 1000, 0b0001]
+  expect statuses.has(1) and statuses.size >= 3
+  watcher.expect_recovery()
 }
 
 test "whichever chillers may leave after an outage, the supply cools and a low tank recovers" {

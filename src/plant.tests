@@ -90,6 +90,46 @@ test "a chiller leaves service under any wavering heat whose peaks the rest coul
   }
 }
 
+test "a chiller leaves service under any order, even if the order and the heat both waver" {
+  (leaving, rest_capacity, first_heat) =
+    each((0, 2900, 1800), (1, 3500, 700), (2, 3900, 3800), (3, 4400, 100))
+  var start = settled(first_heat)
+  start.set_switch(:chiller(leaving, :out_of_service), true)
+
+  // Many of these orders are short only in the one second of each peak.
+  (dip, dip_time) = (each(0, 400), each(0, 1, 29, 59, 60))
+  for bits in 0..16 {
+    for step in [0, 1, 7] {
+      var plant = copy start, second = 0
+      while plant.sequencer.chillers[leaving].is_running() {
+        expect second < 600
+        chillers = Lineup { bits: u8((bits + step * second) % 16) }
+        plant.order = Order { chillers, time_left: 65535 }
+        plant.heat = if second % (1 + dip_time) == 0 { rest_capacity } else { dip }
+        plant.advance(1)
+        second += 1
+      }
+    }
+  }
+}
+
+test "whatever is ordered, the plant takes over before a heat that returns can spend the tank" {
+  var start = settled(each(300, 1400, 2900, 4400))
+  for bits in 0..16 {
+    var plant = copy start
+    plant.order = Order { chillers: Lineup { bits: u8(bits) }, time_left: 65535 }
+
+    // A spell without heat leaves only the order's chillers running.
+    heat = replace(edit plant.heat, 0)
+    plant.advance(1200)
+    plant.heat = heat
+    for _ in 0..3600 {
+      plant.advance(1)
+      expect plant.water.stored() > 0
+    }
+  }
+}
+
 test "the recent heat counts the seconds of an outage, and none before the program began" {
   var plant = Plant { ..Plant.new(), heat: 100 }
   plant.set_switch(:mains, false)
