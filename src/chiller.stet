@@ -132,6 +132,7 @@ pub fn Chiller.tick(edit self, command: Command) {
   claim rules.loads_in_full(old self, self)
   claim rules.keeps_faults(old self, self)
   claim rules.gains_ground(old self, self, command)
+  claim if command is :stop { not rules.has_begun(old self, self) }
   claim rules.counts_start(old self, self)
 
   next = if command is :stop or @trip is not none {

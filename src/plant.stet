@@ -195,6 +195,10 @@ fn after_tick(plant: Plant) -> Plant {
 
 fn Plant.lineup_for(self, tank: Water) -> Lineup { Plant { ..self, water: tank }.lineup() }
 
+spec fn Plant.own_lineup_for(self, tank: Water) -> Lineup {
+  Plant { ..self, water: tank }.own_lineup()
+}
+
 fn Plant.tick(edit self) {
   claim rules.starts_in_order(old @sequencer, @sequencer)
   claim rules.honors_rests(old @sequencer, @sequencer)
@@ -227,6 +231,21 @@ fn Plant.tick(edit self) {
   claim rules.nears_choice(old @sequencer, @sequencer, (old self).lineup_for(@water))
   claim rules.starts_for_a_reason(old @sequencer, @sequencer, (old self).lineup_for(@water), @heat)
   claim rules.nears_release(old self, self)
+
+  // An order counts for nothing once its time has run out, or if the tank is low.
+  claim if old @order.time_left == 0 or @water.is_low() or rules.is_depleted(@water) {
+    rules.follows(
+      old @sequencer,
+      @sequencer,
+      (old self).own_lineup_for(@water),
+      @recent_heat.peak(),
+    )
+  }
+
+  // While it's followed, no chiller outside it begins a start.
+  claim if (old self).order_status() is :followed and not @water.is_low() {
+    rules.begins_only(old @sequencer, @sequencer, @order.chillers)
+  }
 
   @energy.tick(tenths_of_kw(Meters(self).total_watts()))
   @water.tick(@surplus())

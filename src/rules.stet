@@ -296,6 +296,19 @@ pub spec fn starts_for_a_reason(
   }
 }
 
+// No chiller outside these begins a start.
+pub spec fn begins_only(before: Sequencer, after: Sequencer, allowed: Lineup) -> Bool {
+  every id: ChillerId {
+    allowed.has(id) or not has_begun(before.chillers[id], after.chillers[id])
+  }
+}
+
+pub spec fn has_begun(before: Chiller, after: Chiller) -> Bool {
+  is_idle(before) and not is_idle(after)
+}
+
+spec fn is_idle(chiller: Chiller) -> Bool { chiller.stage is :off | :pump_run_on | :closing_valves }
+
 spec fn switches_on(before: Chiller, after: Chiller) -> Bool {
   after.stage.valves > before.stage.valves
     or after.stage.condenser_pump > before.stage.condenser_pump

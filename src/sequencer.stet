@@ -71,6 +71,7 @@ pub fn Sequencer.tick(edit self, lineup: Lineup, heat: Int, peak_heat: Int) {
   claim rules.nears_choice(old self, self, lineup)
   claim rules.loses_no_ground(old self, self, lineup, peak_heat)
   claim rules.starts_for_a_reason(old self, self, lineup, heat)
+  claim rules.begins_only(old self, self, lineup)
 
   needed = Lineup.of(id => @is_needed(id, lineup, peak_heat))
   starter = @next_to_start(needed, lineup, heat)
