@@ -23,7 +23,7 @@ These hold whatever a controller orders.
 - Left to choose for itself below every minimum load, the plant keeps one chiller running at its minimum, and wastes what the tank can't take. Only after 60 s with no heat at all, and with no refill due, does the last one stop without a replacement.
 - A chiller is "carrying load" once it has finished loading. It makes some cooling before that.
 - Chillers are chosen afresh each second, from those in service that aren't tripped or resting. If they can't meet the demand, all of them run, unless an order is followed.
-- An order changes only which chillers are chosen. So one that's too small releases nothing, and the tank makes up any shortfall.
+- An order changes only which chillers are chosen. So one that's too small releases nothing and drops no start, and the tank makes up any shortfall.
 - Who chooses in a second goes by the order's time as that second begins, and by the low tank alarm as it ends. So the plant takes over in the very second that raises the alarm.
 - The chosen chillers open their valves and start their pumps together. When several are ready, the largest starts first.
 - The chosen chillers have "taken over" when all of them are carrying load and their capacity is at least the highest heat of the last 60 simulated seconds, counting the one that's passing. Until then no chiller is released, even one that's out of service.
