@@ -47,6 +47,7 @@ Addresses count from 0. Functions 1 to 6, 15 and 16 are served, for any unit id.
 | 4 | Speed | 0 to 3600 | `--speed` |
 | 5 | The order: the chillers that your controller wants. Bit 0 is chiller 1 | 0 to 15 | 0 |
 | 6 | The order's time left, in simulated seconds. It counts down to 0, even in an outage | 0 to 65535 | 0 |
+| 7 | The least run time, in simulated seconds, for compressors that start from now on | 0 to 3600 | 0 |
 
 | Coil | |
 |-|-|

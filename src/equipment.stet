@@ -8,6 +8,9 @@ pub type ChillerId = Int where 0 <= it < chiller_count
 
 pub type Seconds = u16
 
+// How long a compressor is kept running once it has started.
+pub type LeastRunTime = Seconds where it <= 3600
+
 // After its compressor starts, what a chiller can make grows from `min_load` to `capacity` over
 // `loading_time`. It has two pumps, and each draws `pump_kw`.
 pub table Model | capacity: u16 | min_load: u16 | loading_time: Seconds | rest_time: Seconds

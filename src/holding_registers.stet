@@ -1,5 +1,5 @@
 // The numbers that callers set.
-import ./equipment { Lineup, lineup_count }
+import ./equipment { LeastRunTime, Lineup, lineup_count }
 import ./modbus { Exception }
 import ./plant { Heat }
 import ./simulation { Simulation, Speed }
@@ -9,7 +9,15 @@ import ./weather { AirTemperature, Humidity, Weather }
 const max_advance = 3600
 
 // In the order of their addresses, from 0.
-type Register = heat | outdoor_temperature | humidity | advance | speed | order | order_time
+type Register =
+  | heat
+  | outdoor_temperature
+  | humidity
+  | advance
+  | speed
+  | order
+  | order_time
+  | least_run_time
 
 fn register_at(address: Int) -> Register fails Exception {
   Register.all.get(address) else fail Exception.illegal_address
@@ -24,13 +32,14 @@ pub fn get(simulation: Simulation, address: Int) -> u16 fails Exception {
     :speed => u16(simulation.speed)
     :order => simulation.plant.order.chillers.bits
     :order_time => simulation.plant.order.time_left
+    :least_run_time => simulation.plant.least_run_time
   }
 }
 
 // A failure may leave some values written, so call this on a draft.
 pub fn write(edit simulation: Simulation, start: u16, values: [u16]) fails Exception {
-  // The new heat and weather take effect, any seconds that were asked for pass, the new order takes
-  // effect, and that's all.
+  // The new heat and weather take effect, any seconds that were asked for pass, the new order and
+  // least run time take effect, and that's all.
   claim if succeeds {
     simulation.plant.has_only_ticked(old simulation.plant, seconds_in(start, values))
   }
@@ -60,6 +69,7 @@ spec fn holds(before: Simulation, after: Simulation, start: Int, values: [u16]) 
     and now.order.chillers.bits == (values.get(5 - start) else was.order.chillers.bits)
     and now.order.time_left
       == (values.get(6 - start) else max(was.order.time_left - seconds_in(start, values), 0))
+    and now.least_run_time == (values.get(7 - start) else was.least_run_time)
 }
 
 spec fn are_valid(start: Int, values: [u16]) -> Bool {
@@ -105,6 +115,8 @@ fn set(edit simulation: Simulation, register: Register, value: u16) fails Except
       simulation.plant.order.chillers = Lineup { bits: u8(value) }
     }
     :order_time => simulation.plant.order.time_left = value
+    :least_run_time =>
+      simulation.plant.least_run_time = LeastRunTime.of(value) else fail Exception.illegal_value
   }
 }
 
@@ -113,7 +125,7 @@ spec fn is_in_range(register: Register, value: Int) -> Bool {
     :heat => value <= 6000
     :outdoor_temperature => value <= 550 or value >= 65536 - 400
     :humidity => value <= 100
-    :advance | :speed => value <= 3600
+    :advance | :speed | :least_run_time => value <= 3600
     :order => value <= 15
     :order_time => true
   }

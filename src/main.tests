@@ -100,7 +100,7 @@ test "heat and weather are written together or not at all" with scenarios {
     expect set_registers(0, [700, minus_five_degrees, 80]) == pdu(16, [0, 3])
     expect set_registers(0, [900, 300, 101]) == [0x90, 3]
     expect set_registers(0, [900, 551, 10]) == [0x90, 3]
-    expect set_registers(0, [9999, 0, 0, 0, 0, 0, 0, 0]) == [0x90, 2]
+    expect set_registers(0, [9999, 0, 0, 0, 0, 0, 0, 0, 0]) == [0x90, 2]
     expect [holding(0), holding(1), holding(2)] == [700, minus_five_degrees, 80]
   })
 }
@@ -590,7 +590,7 @@ test "a refused write changes neither the order nor its time" with scenarios {
   with_server(() => {
     expect set_registers(5, [6, 600]) == pdu(16, [5, 2])
     expect set_registers(3, [100, 0, 16, 50]) == [0x90, 3]
-    expect set_registers(5, [1, 50, 0]) == [0x90, 2]
+    expect set_registers(5, [1, 50, 0, 0]) == [0x90, 2]
     expect order_and_time() == [6, 600] and input(18) == 0
   })
 }
@@ -800,9 +800,22 @@ test "the meters count with no order, and the map ends after them" with scenario
     expect inputs([21, 22, 107, 207]) == [0, 3126, 1, 0]
     for _ in 0..7 { hold_heat(4800, seconds: 3600) }
     expect input_run(21, 2) == [1, 1691]
-    for (function, address) in [(4, 23), (4, 108), (3, 7), (2, 6)] {
+    for (function, address) in [(4, 23), (4, 108), (3, 8), (2, 6)] {
       expect ask(pdu(u8(function), [u16(address), 1])) == [u8(0x80 + function), 2]
     }
+  })
+}
+
+fn set_least_run_time(seconds: u16) { set_register(7, seconds) }
+
+test "the least run time begins at 0, and may be up to an hour" with scenarios {
+  with_server(() => {
+    expect holding(7) == 0
+    set_least_run_time(3600)
+    expect ask(pdu(6, [7, each(3601, 65535)])) == [0x86, 3]
+    expect set_registers(5, [6, 600, 3601]) == [0x90, 3]
+    advance(100)
+    expect holding(7) == 3600 and order_and_time() == [0, 0]
   })
 }
 

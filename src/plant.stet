@@ -1,6 +1,6 @@
 // The whole simulated plant, as one plain value.
 import ./energy { EnergyMeter }
-import ./equipment { ChillerId, Lineup, chiller_count }
+import ./equipment { ChillerId, LeastRunTime, Lineup, chiller_count }
 import ./meters { Meters, tenths_of_kw }
 import ./order { Order, Status }
 import ./planner
@@ -20,6 +20,7 @@ const low_tank_margin = 500
 pub type Plant {
   pub heat: Heat = 1800,
   pub order: Order = Order {},
+  pub least_run_time: LeastRunTime = 0,  // for the compressors that start from now on
   pub readonly recent_heat: RecentHeat = RecentHeat.new(),
   pub readonly weather: Weather,
   // This is kept because it's slow to find.
@@ -48,6 +49,7 @@ pub fn Plant.new() -> Plant {
 
 pub fn Plant.set_weather(edit self, outdoors: Weather) {
   claim @weather == outdoors and @heat == old @heat and @order == old @order
+  claim @least_run_time == old @least_run_time
 
   @weather = outdoors
   @wet_bulb = outdoors.wet_bulb()
@@ -163,6 +165,7 @@ pub fn Plant.advance(edit self, seconds: Int) {
   claim rules.sits_out_rests(old @sequencer, @sequencer, max(seconds, 0))
   claim rules.spends_at_most(old @water, @water, @heat * max(seconds, 0))
   claim rules.counts_down(old @order, @order, max(seconds, 0))
+  claim @least_run_time == old @least_run_time
 
   for second in 0..seconds {
     // Each claim holds for the seconds that have passed so far.
@@ -180,10 +183,10 @@ pub spec fn after_ticks(plant: Plant, count: Int) -> Plant {
 }
 
 // Whether this is what `before` becomes in that many seconds, given this plant's heat and weather,
-// apart from an order that was given afterward.
+// apart from an order or a least run time that was given afterward.
 pub spec fn Plant.has_only_ticked(self, before: Plant, seconds: Int) -> Bool {
   start = Plant { ..before, heat: @heat, weather: @weather, wet_bulb: @wet_bulb }
-  self == Plant { ..after_ticks(start, seconds), order: @order }
+  self == Plant { ..after_ticks(start, seconds), order: @order, least_run_time: @least_run_time }
 }
 
 // A claim can't call `tick` itself, since that edits the plant.
@@ -207,6 +210,7 @@ fn Plant.tick(edit self) {
   claim rules.lets_power_settle(old @sequencer, @sequencer)
   claim rules.keeps_switches(old @sequencer, @sequencer)
   claim @heat == old @heat and @weather == old @weather and @elapsed == old @elapsed +% 1
+  claim @least_run_time == old @least_run_time
   claim rules.counts_down(old @order, @order, 1)
   claim rules.adds_energy(old @energy, @energy, rules.shown_power(old self))
   claim rules.spends_at_most(old @water, @water, max(-(old self).surplus(), 0))
