@@ -80,6 +80,7 @@ Addresses count from 0. Functions 1 to 6, 15 and 16 are served, for any unit id.
 | N04 | Trip: 0 none, 1 no flow, 2 the valves didn't open, 3 by a caller |
 | N05, N06 | Capacity and minimum load, kW |
 | N07 | Starts of the compressor since the program began, rolling over to 0 |
+| N08 | Seconds of the least run time left. 0 while the compressor isn't running |
 
 | Discrete input | |
 |-|-|

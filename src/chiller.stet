@@ -1,6 +1,6 @@
 // One chiller with its own valves and pumps: the order in which they start and stop, and the
 // interlocks that protect the compressor whatever it's told to do.
-import ./equipment { Model, Seconds }
+import ./equipment { LeastRunTime, Model, Seconds }
 import ./rules
 import ./sharing { Range }
 
@@ -39,6 +39,7 @@ pub type Chiller {
   pub readonly trip: Trip? = none,
   // This is full while it runs, and counts down once it stops.
   pub readonly rest_left: Seconds = 0,
+  pub readonly least_run_left: LeastRunTime = 0,
   pub readonly is_pump_broken: Bool = false,
   pub readonly are_valves_stuck: Bool = false,
   pub readonly valve_travel: Seconds = 0,  // how far the valves are from shut
@@ -59,6 +60,9 @@ pub type Chiller {
 
   // Whatever stops it, a whole rest lies ahead.
   claim if @is_running() { @rest_left == @model.rest_time }
+
+  // Whatever stops it ends its least run time.
+  claim @is_running() or @least_run_left == 0
 
   claim if @stage is :loading { @timer <= @model.loading_time }
 
@@ -121,8 +125,8 @@ pub fn Chiller.pump_watts(self) -> Int {
   1000 * Int(@model.pump_kw) * [@stage.condenser_pump, @stage.chilled_pump].count(is_on => is_on)
 }
 
-// Lets one second pass.
-pub fn Chiller.tick(edit self, command: Command) {
+// Lets one second pass. If the compressor starts in it, it takes `least_run_time`.
+pub fn Chiller.tick(edit self, command: Command, least_run_time: LeastRunTime) {
   claim @rest_left >= old @rest_left - 1
   claim if (old self).is_running() { @rest_left == @model.rest_time }
   claim if @is_running() and not (old self).is_running() { old @rest_left == 0 and command is :run }
@@ -141,11 +145,14 @@ pub fn Chiller.tick(edit self, command: Command) {
     @starting_stage(command)
   }
 
+  is_start = next.compressor and not @is_running()
   trip = @trip else @start_failure()
 
   if @is_water_moving() and not @has_proven_flow() { @flow_time += 1 }
   if not @is_running() and @rest_left > 0 { @rest_left -= 1 }
+  if @least_run_left > 0 { @least_run_left -= 1 }
   @enter(next)
+  if is_start { @least_run_left = least_run_time }
   if @timer > 0 { @timer -= 1 }
   @move_valves()
   if trip is some(cause) { @trip_for(cause) }
@@ -198,7 +205,7 @@ fn Chiller.enter(edit self, stage: Stage) {
   }
 
   if not stage.chilled_pump { @flow_time = 0 }
-  if stage.compressor { @rest_left = @model.rest_time }
+  if stage.compressor { @rest_left = @model.rest_time } else { @least_run_left = 0 }
   if stage is :loading { @starts = @starts +% 1 }
 }
 

@@ -2,7 +2,7 @@
 fn Chiller.time_to(edit self, stage: Stage, command: Command) -> Int {
   for second in 0..2000 {
     if @stage == stage { return second }
-    @tick(command)
+    @tick(command, least_run_time: 0)
   }
 
   panic("it never reached that stage")
@@ -33,7 +33,7 @@ test "each model loads and rests for as long as README.md says" {
   var chiller = Chiller(model)
   _ = chiller.time_to(:loading, :run)
   expect chiller.time_to(:carrying, :run) == loading_time
-  chiller.tick(:stop)
+  chiller.tick(:stop, least_run_time: 0)
   expect chiller.time_to(:loading, :run) == rest_time + 1
 }
 
@@ -42,7 +42,7 @@ test "what a loading chiller can make grows evenly from its minimum to its capac
   _ = chiller.time_to(:loading, :run)
   for second in 1..=30 {
     expect chiller.range() == Range { low: 50, high: u16(50 + 15 * second) }
-    chiller.tick(:run)
+    chiller.tick(:run, least_run_time: 0)
   }
 }
 
@@ -56,14 +56,14 @@ test "the pumps run on after a stop, and the valves close last" {
 
 test "a prepared chiller waits for its command for as long as it takes" {
   var chiller = Chiller(:screw)
-  for _ in 0..500 { chiller.tick(:prepare) }
+  for _ in 0..500 { chiller.tick(:prepare, least_run_time: 0) }
   expect chiller.time_to(:loading, :run) == 1
 }
 
 test "it rests in full whatever stopped it" {
   var chiller = carrying(each(Model.all))
   match each(0..4) {
-    0 => chiller.tick(:stop)
+    0 => chiller.tick(:stop, least_run_time: 0)
     1 => chiller.lose_power()
     2 => chiller.trip_for(:by_caller)
     else => chiller.set_pump_broken(true)
@@ -82,7 +82,7 @@ test "a start without flow trips, and stays locked out until it's reset" {
   expect chiller.trip == :no_flow
 
   chiller.set_pump_broken(false)
-  for _ in 0..100 { chiller.tick(:run) }
+  for _ in 0..100 { chiller.tick(:run, least_run_time: 0) }
   expect chiller.stage == :off
   chiller.reset()
   expect chiller.time_to(:loading, :run) == 37
@@ -90,10 +90,10 @@ test "a start without flow trips, and stays locked out until it's reset" {
 
 test "no pump starts behind stuck valves" {
   var chiller = Chiller(:scroll)
-  for _ in 0..each(0, 19) { chiller.tick(:run) }
+  for _ in 0..each(0, 19) { chiller.tick(:run, least_run_time: 0) }
   chiller.set_valves_stuck(true)
   for _ in 0..100 {
-    chiller.tick(:run)
+    chiller.tick(:run, least_run_time: 0)
     expect not chiller.stage.condenser_pump
   }
 
@@ -112,13 +112,13 @@ test "valves that stick open stay open until they're freed" {
   _ = chiller.time_to(:off, :stop)
   expect chiller.are_valves_open()
   chiller.set_valves_stuck(false)
-  chiller.tick(:stop)
+  chiller.tick(:stop, least_run_time: 0)
   expect not chiller.are_valves_open()
 }
 
 test "a pump that breaks once flow is proven trips a chiller that's waiting its turn" {
   var chiller = Chiller(:scroll)
-  while not chiller.is_ready() { chiller.tick(:prepare) }
+  while not chiller.is_ready() { chiller.tick(:prepare, least_run_time: 0) }
   chiller.set_pump_broken(true)
   expect chiller.trip == :no_flow and chiller.stage == :closing_valves
 }
@@ -128,7 +128,7 @@ test "the pumps run on in full after a trip, even if it's reset and wanted again
   chiller.trip_for(:by_caller)
   chiller.reset()
   for _ in 0..30 {
-    chiller.tick(:run)
+    chiller.tick(:run, least_run_time: 0)
     expect chiller.stage == :pump_run_on
   }
 

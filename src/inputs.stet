@@ -46,6 +46,7 @@ type ChillerRegister =
   | capacity
   | min_load
   | starts
+  | least_run_left
 
 type Alarm = outage | trip | short_of_capacity | low_tank | empty_tank | short_order
 type ChillerStatus = valves_open | condenser_pump | chilled_pump | proven_flow | compressor
@@ -136,6 +137,7 @@ fn chiller_register(plant: Plant, id: ChillerId, field: ChillerRegister) -> u16 
     :capacity => chiller.model.capacity
     :min_load => chiller.model.min_load
     :starts => chiller.starts
+    :least_run_left => chiller.least_run_left
   }
 }
 

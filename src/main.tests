@@ -249,7 +249,7 @@ test "starts for a brief peak wait at proven flow until it's 60 seconds old" wit
 
 test "a read that strays outside the map is refused" with scenarios {
   with_server(() => {
-    for address in [u16(22), 99, 107, 500, 65535] { expect ask(pdu(4, [address, 2])) == [0x84, 2] }
+    for address in [u16(22), 99, 108, 500, 65535] { expect ask(pdu(4, [address, 2])) == [0x84, 2] }
     expect ask(pdu(2, [0, 2000])) == [0x82, 2]
   })
 }
@@ -800,7 +800,7 @@ test "the meters count with no order, and the map ends after them" with scenario
     expect inputs([21, 22, 107, 207]) == [0, 3126, 1, 0]
     for _ in 0..7 { hold_heat(4800, seconds: 3600) }
     expect input_run(21, 2) == [1, 1691]
-    for (function, address) in [(4, 23), (4, 108), (3, 8), (2, 6)] {
+    for (function, address) in [(4, 23), (4, 109), (3, 8), (2, 6)] {
       expect ask(pdu(u8(function), [u16(address), 1])) == [u8(0x80 + function), 2]
     }
   })
@@ -816,6 +816,63 @@ test "the least run time begins at 0, and may be up to an hour" with scenarios {
     expect set_registers(5, [6, 600, 3601]) == [0x90, 3]
     advance(100)
     expect holding(7) == 3600 and order_and_time() == [0, 0]
+  })
+}
+
+test "the least run time counts down from the compressor's start" with scenarios {
+  with_server(() => {
+    set_least_run_time(600)
+    advance(36)
+    expect inputs([100, 108]) == [3, 0]
+    advance(1)
+    expect inputs([100, 108]) == [4, 600]
+    advance(599)
+    expect input(108) == 1
+    for _ in 0..2 {
+      advance(1)
+      expect inputs([108, 15]) == [0, 1]
+    }
+  })
+}
+
+// Leaves chiller 1 in the second that its compressor started.
+fn start_for_600_seconds() {
+  set_least_run_time(600)
+  advance(37)
+}
+
+test "a trip, a broken pump or an outage ends the least run time, and a restart takes a new one"
+    with scenarios {
+  (coil, is_on) = each((100, true), (101, true), (0, false))
+  with_server(() => {
+    start_for_600_seconds()
+    set_coil(u16(coil), is_on)
+    expect inputs([15, 108, 103]) == [0, 0, 900]
+
+    set_coil(u16(coil), not is_on)
+    set_coil(100, false)
+    set_least_run_time(50)
+    advance(900 + 37)
+    expect inputs([107, 108]) == [2, 50]
+  })
+}
+
+test "the seconds of a write pass before its least run time takes effect" with scenarios {
+  with_server(() => {
+    set_least_run_time(600)
+    expect set_registers(3, [47, 0, 0, 0, 3600]) == pdu(16, [3, 5])
+    expect holding(7) == 3600 and input(108) == 590
+  })
+}
+
+test "a compressor takes the least run time as it starts, and not as its valves open"
+    with scenarios {
+  with_server(() => {
+    set_least_run_time(600)
+    advance(36)
+    set_least_run_time(3600)
+    advance(1)
+    expect input(108) == 3600
   })
 }
 

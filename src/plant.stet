@@ -254,7 +254,7 @@ fn Plant.tick(edit self) {
   @energy.tick(tenths_of_kw(Meters(self).total_watts()))
   @water.tick(@surplus())
   @recent_heat.tick(@heat)
-  @sequencer.tick(@lineup(), @heat, @recent_heat.peak())
+  @sequencer.tick(@lineup(), @heat, @recent_heat.peak(), @least_run_time)
   @order.tick()  // This comes after the choice, so that an order's last second is followed too.
   @elapsed = @elapsed +% 1
 }

@@ -1,6 +1,6 @@
 // Moves the chillers toward a chosen lineup, without leaving the building short on the way.
 import ./chiller { Chiller, Command }
-import ./equipment { ChillerId, Lineup, Seconds, chiller_count, model_of }
+import ./equipment { ChillerId, LeastRunTime, Lineup, Seconds, chiller_count, model_of }
 import ./rules
 
 // How long the power has to be back before anything moves.
@@ -59,7 +59,13 @@ pub fn Sequencer.runs_one_out_of_service(self) -> Bool {
 }
 
 // Lets one second pass. Starts go by the present heat, and releases by its recent peak.
-pub fn Sequencer.tick(edit self, lineup: Lineup, heat: Int, peak_heat: Int) {
+pub fn Sequencer.tick(
+  edit self,
+  lineup: Lineup,
+  heat: Int,
+  peak_heat: Int,
+  least_run_time: LeastRunTime,
+) {
   claim rules.starts_in_order(old self, self)
   claim rules.honors_rests(old self, self)
   claim rules.hands_over(old self, self, peak_heat)
@@ -85,7 +91,7 @@ pub fn Sequencer.tick(edit self, lineup: Lineup, heat: Int, peak_heat: Int) {
 
   for id in 0..chiller_count {
     command: Command = if starter == id { :run } else if needed.has(id) { :prepare } else { :stop }
-    @chillers[id].tick(command)
+    @chillers[id].tick(command, least_run_time)
   }
 
   // Each chiller did as it was told, so the handover only depends on which were needed.
