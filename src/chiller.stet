@@ -108,6 +108,9 @@ pub fn Chiller.is_ready(self) -> Bool {
   @stage is :proving_flow and @has_proven_flow() and @rest_left == 0
 }
 
+// Whether the coming second would leave some of its least run time.
+pub fn Chiller.must_run_on(self) -> Bool { @least_run_left > 1 }
+
 pub fn Chiller.loading_left(self) -> Int {
   if @stage is :loading { @timer } else { 0 }
 }

@@ -876,6 +876,128 @@ test "a compressor takes the least run time as it starts, and not as its valves 
   })
 }
 
+test "a chiller that isn't chosen shares the load until its least run time is up" with scenarios {
+  with_server(() => {
+    start_for_600_seconds()
+    hold_heat(300, seconds: 300)
+    expect inputs([14, 15, 101, 108]) == [2, 3, 600, 300]
+    advance(299)
+    expect inputs([15, 108]) == [3, 1]
+    advance(1)
+    expect inputs([15, 108, 103]) == [2, 0, 900]
+  })
+}
+
+test "a kept chiller that's chosen again carries on with no new start" with scenarios {
+  with_server(() => {
+    start_for_600_seconds()
+    hold_heat(300, seconds: 300)
+    hold_heat(1800, seconds: 600)
+    expect inputs([14, 15, 107]) == [1, 1, 1]
+  })
+}
+
+test "an order doesn't cut a least run time short" with scenarios {
+  with_server(() => {
+    start_for_600_seconds()
+    give_order(6, seconds: 3600)
+    advance(599)
+    expect inputs([19, 14, 15]) == [1, 6, 7]
+    advance(1)
+    expect running_chillers() == 6
+  })
+}
+
+test "a chiller that's taken out of service runs out its least run time" with scenarios {
+  with_server(() => {
+    start_for_600_seconds()
+    expect withdraw(1)
+    advance(599)
+    expect inputs([14, 15]) == [6, 7]
+    advance(1)
+    expect running_chillers() == 6
+  })
+}
+
+test "a new least run time changes no run that's under way" with scenarios {
+  with_server(() => {
+    start_for_600_seconds()
+    set_least_run_time(0)
+    set_register(0, 300)
+    expect input(108) == 600
+    advance(599)
+    expect inputs([15, 207, 208]) == [3, 1, 0]
+    advance(1)
+    expect running_chillers() == 2
+  })
+}
+
+test "a kept chiller holds up no other's release" with scenarios {
+  with_server(() => {
+    advance(3600)
+    set_least_run_time(600)
+    expect input(108) == 0
+    give_order(9, seconds: 3600)
+    advance(100)
+    expect inputs([15, 408]) == [9, 537]
+    set_order(6)
+    advance(188)
+    expect inputs([15, 408]) == [14, 349]
+    advance(348)
+    expect running_chillers() == 14
+    advance(1)
+    expect running_chillers() == 6
+  })
+}
+
+test "a start that hasn't reached the compressor is dropped whatever the least run time"
+    with scenarios {
+  with_server(() => {
+    set_least_run_time(600)
+    advance(10)
+    hold_heat(0, seconds: 300)
+    expect inputs([107, 108, 15]) == [0, 0, 0]
+  })
+}
+
+test "the last chiller is kept at its minimum with no heat, even while it's loading"
+    with scenarios {
+  least = u16(each(61, 100, 3600))
+  with_server(() => {
+    set_least_run_time(least)
+    advance(37)
+    hold_heat(0, seconds: least - 1)
+    expect inputs([14, 15, 101]) == [0, 1, 600]
+    advance(1)
+    expect inputs([15, 103]) == [0, 900]
+  })
+}
+
+test "a peak just before the least run time is up still puts off the release" with scenarios {
+  with_server(() => {
+    start_for_600_seconds()
+    hold_heat(300, seconds: 598)
+    hold_heat(1800, seconds: 1)
+    hold_heat(300, seconds: 59)
+    expect inputs([15, 108]) == [3, 0]
+    advance(1)
+    expect running_chillers() == 2
+  })
+}
+
+test "a short order is overruled for as long as a chiller that's out of service is kept"
+    with scenarios {
+  with_server(() => {
+    start_for_600_seconds()
+    give_order(8, seconds: 3600)
+    expect withdraw(1)
+    advance(599)
+    expect inputs([19, 14, 15]) == [3, 6, 7]
+    advance(1)
+    expect inputs([19, 14, 15]) == [1, 8, 6]
+  })
+}
+
 // A write to one chiller's coils, which may run past the last of them.
 type UpToThree = Int where 0 <= it <= 3
 type CoilValues = List<Bool> where 1 <= it.size <= 4

@@ -106,6 +106,7 @@ fn Sequencer.is_needed(self, id: ChillerId, lineup: Lineup, peak_heat: Int) -> B
   if not @has_power or @settling_left > 0 { return false }
   chiller = @chillers[id]
   if @is_out_of_service[id] and not chiller.is_running() { return false }
+  if chiller.must_run_on() { return true }
 
   // Nothing is given up until the lineup has taken over, not even a start. Otherwise a choice that
   // wavered between two lineups would keep either from ever starting.
