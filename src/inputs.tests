@@ -23,6 +23,8 @@ type Watcher {
   releases: Int = 0,
   ordered: u8 = 0,
   order_ends_at: Int = 0,
+  least_run_ends_at: [Int; 4] = [0; 4],
+  delayed_releases: Int = 0,
   power_sum: Int = 0,  // of input register 8, as each second began
 }
 
@@ -62,9 +64,21 @@ fn Watcher.give_order(edit self, bits: u8, seconds: u16) {
 
 fn has_bit(bits: Int, id: Int) -> Bool { ((bits >> id) & 1) == 1 }
 
+// Whether it's running, and other chillers are chosen that will have taken over in the next second.
+fn Watcher.is_replaced(self, id: Int) -> Bool {
+  chosen = [0, 1, 2, 3].filter(other => has_bit(@reading(14), other))
+  capacity = capacity_where(other => chosen.has(other))
+  @is_running(id)
+    and chosen.all(other => other != id and @reading(block(other)) == 5)
+    and @plant.heat <= capacity
+    and @heats.last_items(59).all(heat => heat <= capacity)
+}
+
 fn Watcher.tick(edit self) {
   was_followed = @reading(19) == 1
   was_off = List.filled_by(4, id => @reading(block(id)) == 0)
+  due = [0, 1, 2, 3].filter(id => @least_run_ends_at[id] == @now + 1 and @is_replaced(id))
+  demand = @reading(12)
   @power_sum += @reading(8)
   @plant.advance(1)
   @now += 1
@@ -75,7 +89,14 @@ fn Watcher.tick(edit self) {
       expect @reading(block(id)) == 0
     }
 
+    // A second that changes the tank's refill may change the choice too.
+    if due.has(id) and @reading(12) == demand {
+      expect not @is_running(id)
+      @delayed_releases += 1
+    }
+
     if not @was_running[id] or @is_running(id) { continue }
+    expect @now >= @least_run_ends_at[id]
 
     // The building doesn't notice a release, even if a heat of the last minute comes back.
     expect register(@plant, 7) >= @plant.heat
@@ -119,8 +140,11 @@ fn Watcher.check_timing(edit self, id: Int) {
     expect not coils.get(@plant, block(id) + 3)
     @last_start = @now
     @starts[id] += 1
+    @least_run_ends_at[id] = @now + @plant.least_run_time
   }
 
+  least_run_left = if @is_running(id) { max(@least_run_ends_at[id] - @now, 0) } else { 0 }
+  expect register(@plant, block(id) + 8) == least_run_left
   expect register(@plant, block(id) + 7) == @starts[id]
   if @was_running[id] and not @is_running(id) { @stopped_at[id] = @now }
   @was_running[id] = @is_running(id)
@@ -245,6 +269,46 @@ test "the rules hold under any orders too, and the plant recovers once its contr
 
   expect statuses.has(1) and statuses.size >= 3
   watcher.expect_recovery()
+}
+
+test "the rules hold under any least run times too, and the plant recovers" {
+  var rng = random.new(each(0..20)), watcher = Watcher {}
+  for _ in 0..1000 {
+    if rng.below(8) == 0 {
+      watcher.plant.least_run_time = u16(rng.below(1 + rng.below(3601)))
+    }
+
+    if rng.below(16) == 0 { watcher.give_order(u8(rng.below(16)), u16(rng.below(900))) }
+    watcher.mistreat(edit rng)
+    watcher.check_readings()
+  }
+
+  expect watcher.starts.sum() >= 10
+  watcher.expect_recovery()
+}
+
+test "a heat that wavers by 2% around 1400 kW makes short runs only with no least run time" {
+  var rng = random.new(1), watcher = Watcher {}, shortest = Int.max_value(), started_at = [0; 4]
+  watcher.plant.least_run_time = each(0, 600)
+
+  // At 25 C, chiller 1 would be the cheapest on both sides of 1400 kW.
+  watcher.plant.set_weather(Weather { temperature: 200 })
+  for second in 0..6 * 3600 {
+    if second % 60 == 0 { watcher.plant.heat = 1372 + rng.below(57) }
+    was_running = watcher.was_running
+    watcher.tick()
+    for id in 0..4 {
+      if watcher.is_running(id) == was_running[id] { continue }
+      if was_running[id] { shortest = min(shortest, second - started_at[id]) }
+      started_at[id] = second
+    }
+  }
+
+  if watcher.plant.least_run_time == 0 {
+    expect shortest < 300
+  } else {
+    expect shortest == 600 and watcher.delayed_releases >= 1
+  }
 }
 
 test "whichever chillers may leave after an outage, the supply cools and a low tank recovers" {

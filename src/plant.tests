@@ -113,6 +113,20 @@ test "a chiller leaves service under any order, even if the order and the heat b
   }
 }
 
+test "a chiller leaves service in the second that its least run time is up, under any order" {
+  var start = Plant { ..Plant.new(), least_run_time: each(600, 3600) }
+  start.advance(37)
+  start.set_switch(:chiller(0, :out_of_service), true)
+  for bits in 0..16 {
+    var plant = copy start
+    plant.order = Order { chillers: Lineup { bits: u8(bits) }, time_left: 65535 }
+    plant.advance(plant.least_run_time - 1)
+    expect plant.sequencer.chillers[0].is_running()
+    plant.advance(1)
+    expect not plant.sequencer.chillers[0].is_running()
+  }
+}
+
 test "whatever is ordered, the plant takes over before a heat that returns can spend the tank" {
   var start = settled(each(300, 1400, 2900, 4400))
   for bits in 0..16 {
