@@ -141,6 +141,7 @@ pub fn Chiller.tick(edit self, command: Command, least_run_time: LeastRunTime) {
   claim rules.gains_ground(old self, self, command)
   claim if command is :stop { not rules.has_begun(old self, self) }
   claim rules.counts_start(old self, self)
+  claim rules.counts_least_run(old self, self, least_run_time)
 
   next = if command is :stop or @trip is not none {
     @stopping_stage()

@@ -52,6 +52,19 @@ pub fn write(edit simulation: Simulation, start: u16, values: [u16]) fails Excep
   for i, register in registers {
     invariant simulation.plant.has_only_ticked(old simulation.plant, seconds_in(start, values[..i]))
     invariant holds(old simulation, simulation, start, values[..i])
+    invariant are_valid(start, values[..i])
+
+    // No time has passed yet when the heat or the weather is set, and none passes after an order or
+    // a least run time is.
+    prove Int(register) == start + i
+    prove if start + i <= 3 {
+      seconds_in(start, values[..i]) == 0
+        and simulation.plant.order == old simulation.plant.order
+        and simulation.plant.least_run_time == old simulation.plant.least_run_time
+    }
+
+    prove seconds_in(start, values[..i + 1])
+      == if register is :advance { Int(values[i]) } else { seconds_in(start, values[..i]) }
 
     set(edit simulation, register, values[i])
   }

@@ -70,6 +70,12 @@ pub fn register(plant: Plant, address: Int) -> u16 fails Exception {
     if address == 100 * (id + 1) + 7 { succeeds and result == plant.sequencer.chillers[id].starts }
   }
 
+  claim every id: ChillerId {
+    if address == 100 * (id + 1) + 8 {
+      succeeds and result == plant.sequencer.chillers[id].least_run_left
+    }
+  }
+
   if is_for_plant(address) {
     return plant_register(plant, field_at(PlantRegister.all, address))
   }

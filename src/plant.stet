@@ -163,6 +163,7 @@ pub fn Plant.surplus(self) -> Int {
 pub fn Plant.advance(edit self, seconds: Int) {
   claim self == after_ticks(old self, seconds)
   claim rules.sits_out_rests(old @sequencer, @sequencer, max(seconds, 0))
+  claim rules.runs_through(old @sequencer, @sequencer, max(seconds, 0))
   claim rules.spends_at_most(old @water, @water, @heat * max(seconds, 0))
   claim rules.counts_down(old @order, @order, max(seconds, 0))
   claim @least_run_time == old @least_run_time
@@ -171,6 +172,7 @@ pub fn Plant.advance(edit self, seconds: Int) {
     // Each claim holds for the seconds that have passed so far.
     invariant self == after_ticks(old self, second)
     invariant rules.sits_out_rests(old @sequencer, @sequencer, second)
+    invariant rules.runs_through(old @sequencer, @sequencer, second)
     invariant rules.spends_at_most(old @water, @water, @heat * second)
     invariant rules.counts_down(old @order, @order, second)
 
@@ -205,6 +207,7 @@ spec fn Plant.own_lineup_for(self, tank: Water) -> Lineup {
 fn Plant.tick(edit self) {
   claim rules.starts_in_order(old @sequencer, @sequencer)
   claim rules.honors_rests(old @sequencer, @sequencer)
+  claim rules.honors_least_runs(old @sequencer, @sequencer, @least_run_time)
   claim rules.starts_in_stages(old @sequencer, @sequencer)
   claim rules.counts_starts(old @sequencer, @sequencer)
   claim rules.lets_power_settle(old @sequencer, @sequencer)

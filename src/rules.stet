@@ -72,6 +72,38 @@ pub spec fn sits_out_rests(before: Sequencer, after: Sequencer, seconds: Int) ->
   }
 }
 
+// A compressor takes the least run time as it starts. Each later second takes one off, down to 0,
+// and it isn't released in a second that leaves any.
+pub spec fn honors_least_runs(before: Sequencer, after: Sequencer, least_run_time: Int) -> Bool {
+  every id: ChillerId {
+    counts_least_run(before.chillers[id], after.chillers[id], least_run_time)
+      and if has_stopped(before, after, id) { is_time_up(before.chillers[id]) }
+  }
+}
+
+pub spec fn counts_least_run(before: Chiller, after: Chiller, least_run_time: Int) -> Bool {
+  after.least_run_left == match (before.is_running(), after.is_running()) {
+    (_, false) => 0
+    (false, true) => least_run_time
+    (true, true) => max(before.least_run_left - 1, 0)
+  }
+}
+
+// Whether its least run time is up by the end of the coming second.
+spec fn is_time_up(chiller: Chiller) -> Bool { chiller.least_run_left - 1 <= 0 }
+
+// A chiller with more than this many seconds of its least run time left is still in the same run
+// after them.
+pub spec fn runs_through(before: Sequencer, after: Sequencer, seconds: Int) -> Bool {
+  every id: ChillerId {
+    if before.chillers[id].least_run_left > seconds {
+      after.chillers[id].is_running()
+        and after.chillers[id].starts == before.chillers[id].starts
+        and after.chillers[id].least_run_left == before.chillers[id].least_run_left - seconds
+    }
+  }
+}
+
 // The heat of a second is remembered for exactly 60, counting itself.
 pub spec fn remembers(before: RecentHeat, after: RecentHeat, heat: Int) -> Bool {
   after.by_age.size == 60
@@ -164,7 +196,9 @@ spec fn gains_no_time(before: Chiller, after: Chiller) -> Bool {
   after.valve_travel == before.valve_travel
     and after.flow_time <= before.flow_time
     and if after.is_running() {
-      after.stage == before.stage and after.loading_left() == before.loading_left()
+      after.stage == before.stage
+        and after.loading_left() == before.loading_left()
+        and after.least_run_left == before.least_run_left
     }
 }
 
@@ -255,12 +289,15 @@ pub spec fn could_run(now: Sequencer, id: ChillerId) -> Bool {
 }
 
 // An idle chiller begins its start if it's chosen, once the power has settled. A running one is
-// released when it isn't chosen, and all those that are chosen are carrying load and cover the
-// heat.
+// released when it isn't chosen, its own least run time is up, and all those that are chosen are
+// carrying load and cover the heat.
 pub spec fn follows(before: Sequencer, after: Sequencer, chosen: Lineup, heat: Int) -> Bool {
   every id: ChillerId {
     if before.chillers[id].is_running() {
-      has_stopped(before, after, id) == (carries_heat(before, chosen, heat) and not chosen.has(id))
+      has_stopped(before, after, id)
+        == (carries_heat(before, chosen, heat)
+          and not chosen.has(id)
+          and is_time_up(before.chillers[id]))
     } else if before.chillers[id].stage is :off and could_run(before, id) {
       (after.chillers[id].stage is :opening_valves)
         == (chosen.has(id) and before.settling_left == 0)
@@ -391,10 +428,14 @@ pub spec fn loses_no_ground(
 }
 
 // So a chiller that's out of service can't run for ever while the rest could cover the heat. Each
-// second that it runs on shortens the wait, or leaves it alone and wears down the peak.
+// second that it runs on with its least run time up shortens the wait, or leaves it alone and wears
+// down the peak.
 pub spec fn nears_release(before: Plant, after: Plant) -> Bool {
   (was, now) = (before.sequencer, after.sequencer)
-  runs_on = any id: ChillerId { now.is_out_of_service[id] and now.chillers[id].is_running() }
+  runs_on = any id: ChillerId {
+    now.is_out_of_service[id] and now.chillers[id].is_running() and is_time_up(was.chillers[id])
+  }
+
   if runs_on and was.available().capacity() >= before.heat {
     0 <= longest_wait(now) < longest_wait(was)
       or (longest_wait(now) == longest_wait(was)

@@ -68,6 +68,7 @@ pub fn Sequencer.tick(
 ) {
   claim rules.starts_in_order(old self, self)
   claim rules.honors_rests(old self, self)
+  claim rules.honors_least_runs(old self, self, least_run_time)
   claim rules.hands_over(old self, self, peak_heat)
   claim rules.starts_in_stages(old self, self)
   claim rules.counts_starts(old self, self)
