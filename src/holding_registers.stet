@@ -63,9 +63,6 @@ pub fn write(edit simulation: Simulation, start: u16, values: [u16]) fails Excep
         and simulation.plant.least_run_time == old simulation.plant.least_run_time
     }
 
-    prove seconds_in(start, values[..i + 1])
-      == if register is :advance { Int(values[i]) } else { seconds_in(start, values[..i]) }
-
     set(edit simulation, register, values[i])
   }
 }
