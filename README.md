@@ -34,6 +34,12 @@ An order is *short* when its available chillers have less capacity than the pres
 
 An overruled order is kept, its time runs on, and it's followed again as soon as neither reason holds.
 
+## The least run time
+
+Against short cycling, write a least run time to holding register 7. Each compressor takes that value as it starts, and isn't released until the second that brings its time to 0, whoever is choosing and even if it's taken out of service. Input register N08 counts the time down. A later write changes no run that's under way, and a start that hasn't reached the compressor can still be dropped. A trip, a broken pump or an outage still stops a chiller at once.
+
+A chiller that's kept running isn't thereby chosen. It shares the load, holds up no other chiller's release, and carries on with no new start if it's chosen again.
+
 ## Register map
 
 Addresses count from 0. Functions 1 to 6, 15 and 16 are served, for any unit id. N is a chiller's number, so N03 is 203 for chiller 2. Temperatures are signed, in tenths of a °C.
@@ -95,7 +101,8 @@ Exceptions 1, 2 and 3 are for a bad function, address and value. A request that 
 Proved, for every state that the plant can be in, and whatever is ordered:
 - **Flow.** A chiller runs only after 10 s of unbroken flow, which takes fully open valves and both pumps working. Valves take at least 20 s to open from shut, and no pump runs unless they're fully open.
 - **Rest.** Every stop leaves a full rest, only passing time shortens it, and no chiller starts until it's over.
-- **Handover.** A chiller is carrying load only once it has run for its whole loading time. One is released exactly when it isn't chosen and all those that are chosen are carrying load, with the capacity for the highest heat of the last 60 simulated seconds. Those that go on carrying load could then cover every one of those heats, and the cooling that they make covers the present one. Otherwise only an outage, or its own trip or broken pump, stops it.
+- **Handover.** A chiller is carrying load only once it has run for its whole loading time. One is released exactly when it isn't chosen, its own least run time is up, and all those that are chosen are carrying load, with the capacity for the highest heat of the last 60 simulated seconds. Those that go on carrying load could then cover every one of those heats, and the cooling that they make covers the present one. Otherwise only an outage, or its own trip or broken pump, stops it.
+- **Least run time.** A compressor takes the value of holding register 7 as it starts, and input register N08 shows what's left. Each later second takes one off, down to 0, and nothing else changes it but a stop, which clears it. No chiller is released before the second that brings its time to 0. From that second on the time delays nothing, and it never counts in another chiller's release. That register 7 begins at 0 is only tested.
 - **Starts finish.** However the heat, the weather and the order waver, the plant reaches a second in which every chosen chiller is carrying load, unless callers keep moving its switches. A chiller that's out of service is released in the end, so long as the switches are left alone and the available chillers could cover each second's heat. How soon either happens is only tested. A compressor only starts if it's chosen, or if those carrying load fall short of the heat.
 - **Service.** A request to take a chiller out of service is refused exactly when the rest, counted as NOTES.md says, have less capacity than the heat, plus 500 kW while the low tank alarm is on. That alarm is on whenever the tank is under 50%, and off from 90%. So if a chiller leaves while the supply is warm or the tank is under half, those that are then chosen have capacity to spare. One that's out of service never starts, and nor do its valves or pumps. A chiller that counted among the rest never trips unless a caller trips or breaks it. That one which was left out for being mended too late really would trip is only tested.
 - **Switches.** Only a write to its own coil cuts or restores the power, breaks or mends something, resets a trip, or moves a chiller into or out of service. Writing the value that a coil already has changes nothing.
@@ -105,7 +112,7 @@ Proved, for every state that the plant can be in, and whatever is ordered:
 - **Meters.** Each second adds to the electricity exactly what input register 8 showed as it began, and only the reading is rounded down. A chiller's count of starts goes up by one exactly when its compressor starts. Nothing else changes either, and both roll over to 0. That they begin at 0, and that register 8 is right, are only tested.
 - **Loads.** A running chiller's load is between its minimum and its capacity.
 - **Reserve.** Input registers 4 and 5 show the tank's minutes, rounded down. Unless the heat rises, the supply stays at 7 °C for the minutes in register 4, whatever the chillers do. The tank never gains more than the chillers' surplus.
-- **Time and writes.** A step of any length, and each beat of the clock, is just that many single seconds. A write that's accepted does what it asks and nothing else, with its seconds passing under the new heat and weather and the old order. Every value in a holding register's range is accepted.
+- **Time and writes.** A step of any length, and each beat of the clock, is just that many single seconds. A write that's accepted does what it asks and nothing else, with its seconds passing under the new heat and weather, and the old order and least run time. Every value in a holding register's range is accepted.
 - No number in this project's code overflows, and every reading fits its register.
 
 The proofs stop at the functions that read and write coils and registers, and at one beat of the clock. Of the code around those, they only say that a request reads or changes the plant at most once, that a read changes nothing, and that a reply fits in a frame. They take the equipment's figures from the code's own tables. They also assume that every weather has a wet bulb in range, which is checked at run time, and tested for every weather.
@@ -117,7 +124,7 @@ Only tested:
 - That the clock keeps time at each speed, and catches up when it's late.
 - The rest of Modbus: frames, timeouts, which address means what, that a request reaches the right function, and that a refused write of several values is undone.
 
-Two tests mistreat the plant at random, with and without orders, while they check the rules, and that the readings agree, from the registers. Another compares the server's coils with a plain model.
+Three tests mistreat the plant at random, with and without orders and least run times, while they check the rules, and that the readings agree, from the registers. Another compares the server's coils with a plain model.
 
 ## The code
 
