@@ -101,26 +101,29 @@ Exceptions 1, 2 and 3 are for a bad function, address and value. A request that 
 Proved, for every state that the plant can be in, and whatever is ordered:
 - **Flow.** A chiller runs only after 10 s of unbroken flow, which takes fully open valves and both pumps working. Valves take at least 20 s to open from shut, and no pump runs unless they're fully open.
 - **Rest.** Every stop leaves a full rest, only passing time shortens it, and no chiller starts until it's over.
-- **Handover.** A chiller is carrying load only once it has run for its whole loading time. One is released exactly when it isn't chosen, its own least run time is up, and all those that are chosen are carrying load, with the capacity for the highest heat of the last 60 simulated seconds. Those that go on carrying load could then cover every one of those heats, and the cooling that they make covers the present one. Otherwise only an outage, or its own trip or broken pump, stops it.
-- **Least run time.** A compressor takes the value of holding register 7 as it starts, and input register N08 shows what's left. Each later second takes one off, down to 0, and nothing else changes it but a stop, which clears it. No chiller is released before the second that brings its time to 0. From that second on the time delays nothing, and it never counts in another chiller's release. That register 7 begins at 0 is only tested.
-- **Starts finish.** However the heat, the weather and the order waver, the plant reaches a second in which every chosen chiller is carrying load, unless callers keep moving its switches. A chiller that's out of service is released in the end, so long as the switches are left alone and the available chillers could cover each second's heat. How soon either happens is only tested. A compressor only starts if it's chosen, or if those carrying load fall short of the heat.
-- **Service.** A request to take a chiller out of service is refused exactly when the rest, counted as NOTES.md says, have less capacity than the heat, plus 500 kW while the low tank alarm is on. That alarm is on whenever the tank is under 50%, and off from 90%. So if a chiller leaves while the supply is warm or the tank is under half, those that are then chosen have capacity to spare. One that's out of service never starts, and nor do its valves or pumps. A chiller that counted among the rest never trips unless a caller trips or breaks it. That one which was left out for being mended too late really would trip is only tested.
+- **Handover.** A chiller is carrying load only once it has run for its whole loading time. A running chiller is released exactly when it isn't chosen, its own least run time is up, and the chosen ones have taken over. That means that they're all carrying load, and have the capacity for the highest heat of the last 60 simulated seconds. Just after a release, the plant's cooling still covers the heat. Nothing else stops a chiller but an outage, or its own trip or broken pump.
+- **Least run time.** A compressor takes the value of holding register 7 as it starts, and input register N08 shows what's left. Each later second takes one off, down to 0, and nothing else changes it but a stop, which clears it. No chiller is released before the second that brings its time to 0. From that second on the time delays nothing, and it never counts in another chiller's release.
+- **Starts finish.** However the heat, the weather and the order waver, there comes a second in which every chosen chiller is carrying load. And a chiller that's out of service is released in the end, if the available chillers could cover each second's heat. Both hold so long as callers leave the coils alone. How soon either happens is only tested.
+- **Service.** A request to take a chiller out of service is refused exactly when the rest, counted as NOTES.md says, have less capacity than the heat, plus 500 kW while the low tank alarm is on. That alarm is on whenever the tank is under 50%, and off from 90%. The 500 kW is only required at the request, so a chiller that's released later may leave nothing to spare for a low tank or a warm supply. One that's out of service never starts, and nor do its valves or pumps. One that counted among the rest never trips unless a caller trips or breaks it.
 - **Switches.** Only a write to its own coil cuts or restores the power, breaks or mends something, resets a trip, or moves a chiller into or out of service. Writing the value that a coil already has changes nothing.
 - **Outages.** No pump, compressor or fan runs in an outage, no start begins for 15 s after it, and compressors start one at a time, at least 30 s apart.
-- **The choice.** The plant's own choice, in input register 20, is for the present weather, and for the heat plus the tank's refill. It covers that demand if the available chillers could, and no available combination that covers it has a lower price. Nor do any other towers that could serve the load. Once the power has settled, an idle chiller that's available begins its start exactly when it's chosen. The prices are only tested, against a separate model, and the wet bulb against a chart.
-- **Orders.** An order is followed exactly while it has time left and neither reason to overrule it holds, and input register 19 and alarm 5 read as described above. The chosen chillers are then exactly its available ones, and otherwise they're the plant's own choice. A second that begins with no time left, or ends with the low tank alarm on, goes by the plant's own choice. While an order is followed, no chiller outside it begins a start, though one that had begun may go on. Each second takes one off the time, down to 0, and only a write changes the order.
-- **Meters.** Each second adds to the electricity exactly what input register 8 showed as it began, and only the reading is rounded down. A chiller's count of starts goes up by one exactly when its compressor starts. Nothing else changes either, and both roll over to 0. That they begin at 0, and that register 8 is right, are only tested.
+- **The choice.** The plant's own choice, in input register 20, is the cheapest combination of available chillers that covers the heat plus the tank's refill, in the present weather. If none covers that, it's all of them. The running towers are the cheapest that could serve the load. The prices behind both are only tested, against a separate model, and the wet bulb against a chart.
+- **Which chillers start.** Once the 15 s after an outage are over, an available chiller that's off begins its start exactly when it's chosen. A compressor only starts if it's chosen, or if those carrying load fall short of the heat.
+- **Orders.** An order is followed exactly while it has time left and neither reason to overrule it holds, and input register 19 and alarm 5 read as described above. The chosen chillers are then exactly its available ones, and otherwise they're the plant's own choice. A second that begins with no time left, or ends with the low tank alarm on, goes by the plant's own choice. While an order is followed, no chiller outside it begins a start, though one that had already begun may go on and run. Each second takes one off the time, down to 0, and only a write changes the order.
+- **Meters.** Each second adds to the electricity exactly what input register 8 showed as it began, and only the reading is rounded down. A chiller's count of starts goes up by one exactly when its compressor starts. Nothing else changes either. That register 8 shows the right power is only tested.
 - **Loads.** A running chiller's load is between its minimum and its capacity.
-- **Reserve.** Input registers 4 and 5 show the tank's minutes, rounded down. Unless the heat rises, the supply stays at 7 °C for the minutes in register 4, whatever the chillers do. The tank never gains more than the chillers' surplus.
+- **Reserve.** Input registers 4 and 5 show the tank's minutes, rounded down. Unless the heat rises, the supply gets no warmer for the minutes in register 4, whatever the chillers do. It may be warm already: with no heat, that register reads 65535 even if the tank is empty. The tank never gains more than the chillers' surplus.
 - **Time and writes.** A step of any length, and each beat of the clock, is just that many single seconds. A write that's accepted does what it asks and nothing else, with its seconds passing under the new heat and weather, and the old order and least run time. Every value in a holding register's range is accepted.
-- No number in this project's code overflows, and every reading fits its register.
+- **Numbers.** No number in this project's code overflows, and every reading fits its register. The simulated seconds, the electricity and the counts of starts roll over to 0.
 
-The proofs stop at the functions that read and write coils and registers, and at one beat of the clock. Of the code around those, they only say that a request reads or changes the plant at most once, that a read changes nothing, and that a reply fits in a frame. They take the equipment's figures from the code's own tables. They also assume that every weather has a wet bulb in range, which is checked at run time, and tested for every weather.
+The proofs stop at the functions that read and write coils and registers, and at one beat of the clock. Of the Modbus code, they only say that a request reads or changes the plant at most once, that a read changes nothing, and that a reply fits in a frame. They take the equipment's figures from the code's own tables. They also assume that every weather has a wet bulb in range, which is checked at run time, and tested for every weather.
 
 Only tested:
+- The values that the program begins with, such as a least run time of 0 and meters at 0.
 - That the equipment's figures are those above, that starts take no longer than they should, that the largest goes first, that one which isn't needed is dropped, and the pumps' run-on.
 - That the plant settles and recovers, even after chillers have left service or a controller has died, and how fast the tank refills.
-- The other readings and alarms, and when the low tank alarm is on between 50% and 90%.
+- That a chiller which doesn't count among the rest, because it was mended too late to finish its start, really would trip.
+- The readings and alarms that aren't named above, including those that show each chiller's stage, flow, load and rest. Also when the low tank alarm is on between 50% and 90%.
 - That the clock keeps time at each speed, and catches up when it's late.
 - The rest of Modbus: frames, timeouts, which address means what, that a request reaches the right function, and that a refused write of several values is undone.
 
