@@ -452,6 +452,44 @@ test "a chiller that's leaving service runs on for as long as the rest fall shor
   })
 }
 
+// Leaves chiller 1 out of service but running, with the tank empty and the supply warm.
+fn overheat_while_leaving() {
+  advance(3600)
+  expect withdraw(1)
+  hold_heat(6000, seconds: 3600)
+}
+
+test "a chiller that's leaving service runs on until an overheated building has cooled"
+    with scenarios {
+  with_server(() => {
+    overheat_while_leaving()
+    hold_heat(2900, seconds: 60)
+    expect inputs([0, 15]) == [89, 15]
+    advance(1865)
+    expect running_chillers() == 15 and is_tank_low()
+    advance(1)
+    expect inputs([0, 6, 15]) == [70, 900, 14] and not is_tank_low()
+  })
+}
+
+test "while the tank is low, a release needs 500 kW more than the recent heat" with scenarios {
+  with_server(() => {
+    overheat_while_leaving()
+    hold_heat(2400, seconds: 59)
+    expect running_chillers() == 15
+    advance(1)
+    expect running_chillers() == 14
+  })
+}
+
+test "while the tank is low, 499 kW to spare releases nothing" with scenarios {
+  with_server(() => {
+    overheat_while_leaving()
+    hold_heat(2401, seconds: 600)
+    expect running_chillers() == 15
+  })
+}
+
 test "a chiller leaves service though the heat wavers between two replacements" with scenarios {
   with_server(() => {
     advance(3600)
