@@ -337,6 +337,23 @@ test "whichever chillers may leave after an outage, the supply cools and a low t
   }
 }
 
+test "whatever overload follows an accepted request, the building cools and the chiller leaves" {
+  var rng = random.new(each(0..40)), plant = Plant.new()
+  leaving = rng.below(4)
+  plant.heat = 4800
+  plant.advance(600)
+  plant.heat = 0
+  coils.write(edit plant, u16(block(leaving) + 3), [true])
+  plant.heat = 6000
+  plant.advance(rng.below(7200))
+
+  // The heats that matter are those that the rest can only just cover.
+  plant.heat = capacity_where(id => id != leaving) - each(0, 1, 499, 500)
+  plant.advance(4 * 3600)
+  expect register(plant, 0) == 70 and not discrete(plant, 3)
+  expect not discrete(plant, block(leaving) + 4)
+}
+
 test "the water stays cold through an outage for the minutes of reserve that were shown" {
   var plant = Plant.new()
   plant.heat = each(333, 1800, 5100)

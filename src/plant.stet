@@ -228,6 +228,13 @@ fn Plant.tick(edit self) {
     if rules.has_stopped(old @sequencer, @sequencer, id) { @surplus() >= 0 }
   }
 
+  // Nor does it leave a warm supply or a half-spent tank with nothing to spare for cooling it.
+  claim every id: ChillerId {
+    if rules.has_stopped(old @sequencer, @sequencer, id) and rules.is_depleted(@water) {
+      rules.carrying_capacity(@sequencer) > @recent_heat.peak()
+    }
+  }
+
   // The machines follow the choice for the tank's new level, and the order's old time.
   claim rules.follows(
     old @sequencer,
