@@ -8,7 +8,7 @@ These hold whatever a controller orders.
 
 1. No chiller runs without proven water flow.
 2. No chiller restarts before its rest time ends, whatever stopped it.
-3. A running chiller isn't released until its replacement is carrying load, and those that go on carrying load could cover every heat of the last 60 seconds. Only a trip, a broken pump or an outage stops it sooner.
+3. A running chiller isn't released until its replacement is carrying load, and those that go on carrying load could cover every heat of the last 60 seconds, plus 500 kW while the low tank alarm is on. Only a trip, a broken pump or an outage stops it sooner.
 4. A request to take a chiller out of service is refused exactly when the rest have less capacity than the present heat, plus 500 kW while the low tank alarm is on. A refused request changes nothing.
 5. Unless it's following an order, the plant chooses the cheapest combination that can carry the load, and a wavering choice can't keep it from reaching one.
 6. Nothing runs in an outage, and afterward the compressors start one at a time.
@@ -28,7 +28,7 @@ These hold whatever a controller orders.
 - An order changes only which chillers are chosen. So one that's too small releases nothing and drops no start, and the tank makes up any shortfall.
 - Who chooses in a second goes by the order's time as that second begins, and by the low tank alarm as it ends. So the plant takes over in the very second that raises the alarm.
 - The chosen chillers open their valves and start their pumps together. When several are ready, the largest starts first.
-- The chosen chillers have "taken over" when all of them are carrying load and their capacity is at least the highest heat of the last 60 simulated seconds, counting the one that's passing. Until then no chiller is released, even one that's out of service.
+- The chosen chillers have "taken over" when all of them are carrying load and their capacity is at least the highest heat of the last 60 simulated seconds, counting the one that's passing, plus 500 kW if that second ends with the low tank alarm on. Until then no chiller is released, even one that's out of service.
 - Only a heat under which a second passed is among those 60, whether or not the power was on. One that's overwritten sooner isn't, and nor is any time before the program began.
 - The choice of chillers, their loads, the start of a waiting compressor, the minutes of reserve and service requests go by the present heat.
 - A start begins when the valves begin to open. One that's no longer chosen, even because of an order, goes on as far as proven flow, in case the choice comes back, and is dropped once the chosen chillers have taken over. Its compressor only starts meanwhile if those that are carrying load fall short of the heat.
@@ -42,7 +42,7 @@ These hold whatever a controller orders.
 - A trip lasts until a caller resets it, even through an outage. Trips, faults and outages are never refused.
 - "The rest" are the other chillers in service, ordered or not, without the tank. One that is resting, tripped, without power or has a broken pump or stuck valves doesn't count, even while it carries load, and nor does one that was mended too late to finish its start. So a refused request may be accepted a few minutes later.
 - Putting a chiller back in service, or repeating the request for one that's already out, is never refused. An alarm that comes on later doesn't undo an accepted request.
-- A running chiller that's taken out of service runs on until the rest have taken over and its least run time is up, and a short order is overruled for all that time. If the heat rises or another fails meanwhile, it runs for as long as they fall short. Only a caller can put it back in service.
+- A running chiller that's taken out of service runs on until the rest have taken over and its least run time is up, and a short order is overruled for all that time. If the heat rises or another fails meanwhile, it runs for as long as they fall short. If they only lack the 500 kW for a low tank, it helps to refill the tank until the alarm is off. Only a caller can put it back in service.
 - Registers in one write take effect in the order of their addresses. So the seconds that a write lets pass go by the old order and the old least run time, and don't come off a time that it sets.
 - Each second adds to the electricity the power that input register 8 showed as that second began. Only the reading is rounded down.
 - If the server is held up, the plant makes up the time afterward, unless a caller changes the speed first.

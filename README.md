@@ -22,7 +22,7 @@ Then, in another terminal, watch it ride through an outage:
 
 The curves are for condenser water at 30 °C, and the last column is what each degree adds or saves. The towers serve 2500, 1600 and 900 kW of cooling, with fans of 30, 18 and 8 kW. Their water is 2 °C above the wet bulb when idle and 10 °C above it at full load, but never under 15 °C. The tank holds 1000 kWh, and keeps the supply at 7 °C until it's spent.
 
-A start opens the valves (20 s), runs the condenser pump (5 s), adds the chilled water pump, proves flow (10 s), and then starts the compressor. A chiller is released only once the chosen ones are carrying load and could cover every heat of the last 60 s, so a brief dip in the heat stops nothing. After a stop, the pumps run on for 30 s before the valves close. After an outage nothing starts for 15 s. Compressors always start at least 30 s apart.
+A start opens the valves (20 s), runs the condenser pump (5 s), adds the chilled water pump, proves flow (10 s), and then starts the compressor. A chiller is released only once the chosen ones are carrying load and could cover every heat of the last 60 s, so a brief dip in the heat stops nothing. While the low tank alarm is on, they need 500 kW more than that. After a stop, the pumps run on for 30 s before the valves close. After an outage nothing starts for 15 s. Compressors always start at least 30 s apart.
 
 ## Ordering chillers
 
@@ -101,10 +101,10 @@ Exceptions 1, 2 and 3 are for a bad function, address and value. A request that 
 Proved, for every state that the plant can be in, and whatever is ordered:
 - **Flow.** A chiller runs only after 10 s of unbroken flow, which takes fully open valves and both pumps working. Valves take at least 20 s to open from shut, and no pump runs unless they're fully open.
 - **Rest.** Every stop leaves a full rest, only passing time shortens it, and no chiller starts until it's over.
-- **Handover.** A chiller is carrying load only once it has run for its whole loading time. A running chiller is released exactly when it isn't chosen, its own least run time is up, and the chosen ones have taken over. That means that they're all carrying load, and have the capacity for the highest heat of the last 60 simulated seconds. Just after a release, the plant's cooling still covers the heat. Nothing else stops a chiller but an outage, or its own trip or broken pump.
+- **Handover.** A chiller is carrying load only once it has run for its whole loading time. A running chiller is released exactly when it isn't chosen, its own least run time is up, and the chosen ones have taken over. That means that they're all carrying load, and have the capacity for the highest heat of the last 60 simulated seconds, plus 500 kW if the second ends with the low tank alarm on. Just after a release, the plant's cooling still covers the heat. Nothing else stops a chiller but an outage, or its own trip or broken pump.
 - **Least run time.** A compressor takes the value of holding register 7 as it starts, and input register N08 shows what's left. Each later second takes one off, down to 0, and nothing else changes it but a stop, which clears it. No chiller is released before the second that brings its time to 0. From that second on the time delays nothing, and it never counts in another chiller's release.
 - **Starts finish.** However the heat, the weather and the order waver, there comes a second in which every chosen chiller is carrying load. And a chiller that's out of service is released in the end, if the available chillers could cover each second's heat. Both hold so long as callers leave the coils alone. How soon either happens is only tested.
-- **Service.** A request to take a chiller out of service is refused exactly when the rest, counted as NOTES.md says, have less capacity than the heat, plus 500 kW while the low tank alarm is on. That alarm is on whenever the tank is under 50%, and off from 90%. The 500 kW is only required at the request, so a chiller that's released later may leave nothing to spare for a low tank or a warm supply. One that's out of service never starts, and nor do its valves or pumps. One that counted among the rest never trips unless a caller trips or breaks it.
+- **Service.** A request to take a chiller out of service is refused exactly when the rest, counted as NOTES.md says, have less capacity than the heat, plus 500 kW while the low tank alarm is on. That alarm is on whenever the tank is under 50%, and off from 90%. One that's out of service never starts, and nor do its valves or pumps. One that counted among the rest never trips unless a caller trips or breaks it.
 - **Switches.** Only a write to its own coil cuts or restores the power, breaks or mends something, resets a trip, or moves a chiller into or out of service. Writing the value that a coil already has changes nothing.
 - **Outages.** No pump, compressor or fan runs in an outage, no start begins for 15 s after it, and compressors start one at a time, at least 30 s apart.
 - **The choice.** The plant's own choice, in input register 20, is the cheapest combination of available chillers that covers the heat plus the tank's refill, in the present weather. If none covers that, it's all of them. The running towers are the cheapest that could serve the load. The prices behind both are only tested, against a separate model, and the wet bulb against a chart.

@@ -118,6 +118,7 @@ pub fn Chiller.loading_left(self) -> Int {
 // The least and the most cooling that it can make just now.
 pub fn Chiller.range(self) -> Range {
   claim if @stage is :carrying { result.high == @model.capacity }
+  claim if @is_running() { result.high > 0 }
 
   if not @is_running() { return Range {} }
   held_back = (@model.capacity - @model.min_load) * @loading_left() / @model.loading_time

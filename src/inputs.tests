@@ -37,6 +37,10 @@ fn capacity_where(counts: fn(Int) -> Bool) -> Int {
   [0, 1, 2, 3].filter(counts).sum(id => capacities[id])
 }
 
+fn Watcher.margin(self) -> Int {
+  if discrete(@plant, 3) { 500 } else { 0 }
+}
+
 fn Watcher.set_coil(edit self, address: Int, is_on: Bool) {
   was_on = coils.get(@plant, address)
   is_withdrawal = address % 100 == 3 and is_on and not was_on
@@ -49,8 +53,7 @@ fn Watcher.set_coil(edit self, address: Int, is_on: Bool) {
   if is_withdrawal {
     is_sound =
       List.filled_by(4, id => not [0, 1, 2, 3].any(at => coils.get(@plant, block(id) + at)))
-    margin = if discrete(@plant, 3) { 500 } else { 0 }
-    expect capacity_where(id => is_sound[id]) >= @plant.heat + margin
+    expect capacity_where(id => is_sound[id]) >= @plant.heat + @margin()
   }
 
   @look()
@@ -70,8 +73,8 @@ fn Watcher.is_replaced(self, id: Int) -> Bool {
   capacity = capacity_where(other => chosen.has(other))
   @is_running(id)
     and chosen.all(other => other != id and @reading(block(other)) == 5)
-    and @plant.heat <= capacity
-    and @heats.last_items(59).all(heat => heat <= capacity)
+    and @plant.heat + @margin() <= capacity
+    and @heats.last_items(59).all(heat => heat + @margin() <= capacity)
 }
 
 fn Watcher.tick(edit self) {
@@ -101,7 +104,7 @@ fn Watcher.tick(edit self) {
     // The building doesn't notice a release, even if a heat of the last minute comes back.
     expect register(@plant, 7) >= @plant.heat
     kept = capacity_where(other => register(@plant, block(other)) == 5)
-    expect @heats.last_items(60).all(heat => heat <= kept)
+    expect @heats.last_items(60).all(heat => heat + @margin() <= kept)
     @releases += 1
   }
 
@@ -349,7 +352,9 @@ test "whatever overload follows an accepted request, the building cools and the 
 
   // The heats that matter are those that the rest can only just cover.
   plant.heat = capacity_where(id => id != leaving) - each(0, 1, 499, 500)
-  plant.advance(4 * 3600)
+
+  // The start and the overload leave under 2500 kWh to make up, which takes 5 hours at 500 kW.
+  plant.advance(5 * 3600)
   expect register(plant, 0) == 70 and not discrete(plant, 3)
   expect not discrete(plant, block(leaving) + 4)
 }

@@ -14,7 +14,8 @@ import ./weather { Weather, WetBulb }
 // The building's heat, in kW.
 pub type Heat = Int where 0 <= it <= 6000
 
-// The kW beyond the heat that the rest need for a chiller to leave service while the tank is low.
+// The kW beyond the heat that the rest need, while the tank is low, for the plant to do without a
+// chiller.
 const low_tank_margin = 500
 
 pub type Plant {
@@ -56,7 +57,7 @@ pub fn Plant.set_weather(edit self, outdoors: Weather) {
 }
 
 pub fn Plant.set_switch(edit self, switch: Switch, is_on: Bool) fails RestCouldNotCope {
-  spec needed = old @heat + if (old @water).is_low() { 500 } else { 0 }
+  spec needed = rules.with_margin(old @heat, old @water)
   claim rules.switches_safely(old @sequencer, @sequencer, switch, is_on)
   claim rules.counts_starts(old @sequencer, @sequencer)
   claim rules.disturbs_no_start(old @sequencer, @sequencer, switch, is_on)
@@ -72,8 +73,12 @@ pub fn Plant.set_switch(edit self, switch: Switch, is_on: Bool) fails RestCouldN
     }
   }
 
-  margin = if @water.is_low() { low_tank_margin } else { 0 }
-  @sequencer.set_switch(switch, is_on, needed_capacity: @heat + margin)
+  @sequencer.set_switch(switch, is_on, @needed_capacity(@heat))
+}
+
+// What the rest need under this heat, for a chiller to leave service or be released.
+fn Plant.needed_capacity(self, heat: Heat) -> Int {
+  heat + if @water.is_low() { low_tank_margin } else { 0 }
 }
 
 // The cooling that the plant's own choice of chillers is for.
@@ -148,8 +153,22 @@ pub fn Plant.loads(self) -> Loads {
   // The chillers that are carrying load meet the heat, or else make all that they can.
   claim result.sum() >= min(@heat, rules.carrying_capacity(@sequencer))
 
+  // One that only runs on for want of the 500 kW helps to refill the tank.
+  claim if rules.has_one_to_spare(@sequencer, @heat) {
+    if @water.is_low() { result.sum() > @heat } else { result.sum() >= @heat }
+  }
+
   var ranges: Ranges = [Range {}; chiller_count]
   for id, chiller in @sequencer.chillers { ranges[id] = chiller.range() }
+  prove every id: ChillerId { ranges[id] == @sequencer.chillers[id].range() }
+  prove ranges.sum(range => Int(range.high))
+    == ranges[0].high + ranges[1].high + ranges[2].high + ranges[3].high
+  prove every id: ChillerId {
+    if rules.is_spare(@sequencer, id, @heat) { ranges.sum(range => Int(range.high)) > @heat }
+  } by {
+    cases id
+  }
+
   sharing.share(@heat + @water.wanted_surplus(), ranges)
 }
 
@@ -219,9 +238,12 @@ fn Plant.tick(edit self) {
   claim rules.spends_at_most(old @water, @water, max(-(old self).surplus(), 0))
   claim @water.stored() <= max((old @water).stored() + (old self).surplus(), 0)
 
-  // A handover covers the heat of this second, and of each of the 59 before it.
+  // A handover covers the heat of this second, and of each of the 59 before it, with 500 kW to
+  // spare if the second ends with the tank low.
   claim rules.remembers(old @recent_heat, @recent_heat, @heat)
-  claim every heat in @recent_heat.by_age { rules.hands_over(old @sequencer, @sequencer, heat) }
+  claim every heat in @recent_heat.by_age {
+    rules.hands_over(old @sequencer, @sequencer, rules.with_margin(heat, @water))
+  }
 
   // A release never leaves the building short.
   claim every id: ChillerId {
@@ -240,7 +262,7 @@ fn Plant.tick(edit self) {
     old @sequencer,
     @sequencer,
     (old self).lineup_for(@water),
-    @recent_heat.peak(),
+    rules.with_margin(@recent_heat.peak(), @water),
   )
   claim rules.nears_choice(old @sequencer, @sequencer, (old self).lineup_for(@water))
   claim rules.starts_for_a_reason(old @sequencer, @sequencer, (old self).lineup_for(@water), @heat)
@@ -252,7 +274,7 @@ fn Plant.tick(edit self) {
       old @sequencer,
       @sequencer,
       (old self).own_lineup_for(@water),
-      @recent_heat.peak(),
+      rules.with_margin(@recent_heat.peak(), @water),
     )
   }
 
@@ -263,8 +285,12 @@ fn Plant.tick(edit self) {
 
   @energy.tick(tenths_of_kw(Meters(self).total_watts()))
   @water.tick(@surplus())
+  prove if rules.has_one_to_spare(@sequencer, @heat) and @water.is_low() {
+    0 <= @water.missing_while_low() < (old @water).missing_while_low()
+  }
+
   @recent_heat.tick(@heat)
-  @sequencer.tick(@lineup(), @heat, @recent_heat.peak(), @least_run_time)
+  @sequencer.tick(@lineup(), @heat, @needed_capacity(@recent_heat.peak()), @least_run_time)
   @order.tick()  // This comes after the choice, so that an order's last second is followed too.
   @elapsed = @elapsed +% 1
 }

@@ -111,6 +111,11 @@ pub spec fn remembers(before: RecentHeat, after: RecentHeat, heat: Int) -> Bool 
     and every age in 1..60 { after.by_age[age] == before.by_age[age - 1] }
 }
 
+// The capacity that it takes to do without a chiller under this heat.
+pub spec fn with_margin(heat: Int, water: Water) -> Int {
+  if water.is_low() { heat + 500 } else { heat }
+}
+
 // A chiller is only released if others that were carrying load, and still are, cover the heat.
 pub spec fn hands_over(before: Sequencer, after: Sequencer, heat: Int) -> Bool {
   every id: ChillerId {
@@ -415,21 +420,21 @@ pub spec fn gains_ground(before: Chiller, after: Chiller, command: Command) -> B
   }
 }
 
-// The wait for a choice doesn't grow while the chosen chillers are too small for a recent peak.
+// The wait for a choice doesn't grow while the chosen chillers are too small to take over.
 pub spec fn loses_no_ground(
   before: Sequencer,
   after: Sequencer,
   chosen: Lineup,
-  peak_heat: Int,
+  needed_capacity: Int,
 ) -> Bool {
-  if before.settling_left == 0 and chosen.capacity() < peak_heat {
+  if before.settling_left == 0 and chosen.capacity() < needed_capacity {
     longest_wait(after) <= longest_wait(before)
   }
 }
 
 // So a chiller that's out of service can't run for ever while the rest could cover the heat. Each
-// second that it runs on with its least run time up shortens the wait, or leaves it alone and wears
-// down the peak.
+// second that it runs on with its least run time up shortens the wait, or else refills some of a
+// low tank, or else wears down the peak. None adds to one of these that's listed earlier.
 pub spec fn nears_release(before: Plant, after: Plant) -> Bool {
   (was, now) = (before.sequencer, after.sequencer)
   runs_on = any id: ChillerId {
@@ -438,9 +443,25 @@ pub spec fn nears_release(before: Plant, after: Plant) -> Bool {
 
   if runs_on and was.available().capacity() >= before.heat {
     0 <= longest_wait(now) < longest_wait(was)
-      or (longest_wait(now) == longest_wait(was)
-        and 0 <= peak_left(after.recent_heat) < peak_left(before.recent_heat))
+      or (longest_wait(now) == longest_wait(was) and needs_less(before, after))
   }
+}
+
+spec fn needs_less(before: Plant, after: Plant) -> Bool {
+  0 <= after.water.missing_while_low() < before.water.missing_while_low()
+    or (after.water.missing_while_low() == before.water.missing_while_low()
+      and 0 <= peak_left(after.recent_heat) < peak_left(before.recent_heat))
+}
+
+// Whether it's out of service, and running beside available chillers that carry the heat.
+pub spec fn is_spare(now: Sequencer, id: ChillerId, heat: Int) -> Bool {
+  now.is_out_of_service[id]
+    and now.chillers[id].is_running()
+    and carries_heat(now, now.available(), heat)
+}
+
+pub spec fn has_one_to_spare(now: Sequencer, heat: Int) -> Bool {
+  any id: ChillerId { is_spare(now, id, heat) }
 }
 
 // This falls whenever the peak gets older, or gives way to a lower one.

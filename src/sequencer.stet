@@ -58,33 +58,34 @@ pub fn Sequencer.runs_one_out_of_service(self) -> Bool {
   Lineup.of(id => @is_out_of_service[id] and @chillers[id].is_running()).bits != 0
 }
 
-// Lets one second pass. Starts go by the present heat, and releases by its recent peak.
+// Lets one second pass. Starts go by the present heat, and nothing is given up until the lineup is
+// carrying load and has `needed_capacity`.
 pub fn Sequencer.tick(
   edit self,
   lineup: Lineup,
   heat: Int,
-  peak_heat: Int,
+  needed_capacity: Int,
   least_run_time: LeastRunTime,
 ) {
   claim rules.starts_in_order(old self, self)
   claim rules.honors_rests(old self, self)
   claim rules.honors_least_runs(old self, self, least_run_time)
-  claim rules.hands_over(old self, self, peak_heat)
+  claim rules.hands_over(old self, self, needed_capacity)
   claim rules.starts_in_stages(old self, self)
   claim rules.counts_starts(old self, self)
   claim rules.lets_power_settle(old self, self)
   claim rules.keeps_switches(old self, self)
-  claim rules.follows(old self, self, lineup, peak_heat)
+  claim rules.follows(old self, self, lineup, needed_capacity)
   claim rules.nears_choice(old self, self, lineup)
-  claim rules.loses_no_ground(old self, self, lineup, peak_heat)
+  claim rules.loses_no_ground(old self, self, lineup, needed_capacity)
   claim rules.starts_for_a_reason(old self, self, lineup, heat)
   claim rules.begins_only(old self, self, lineup)
 
-  needed = Lineup.of(id => @is_needed(id, lineup, peak_heat))
+  needed = Lineup.of(id => @is_needed(id, lineup, needed_capacity))
   starter = @next_to_start(needed, lineup, heat)
 
   // Without this step and the one after the loop, the search for the handover's proof is unsteady.
-  prove every id: ChillerId { needed.has(id) == @is_needed(id, lineup, peak_heat) }
+  prove every id: ChillerId { needed.has(id) == @is_needed(id, lineup, needed_capacity) }
 
   if @has_power and @settling_left > 0 { @settling_left -= 1 }
   if @start_gap_left > 0 { @start_gap_left -= 1 }
@@ -100,10 +101,10 @@ pub fn Sequencer.tick(
     rules.obeys((old self).chillers[id], @chillers[id], needed.has(id))
   }
 
-  proof rules.following_hands_over(old self, self, lineup, peak_heat)
+  proof rules.following_hands_over(old self, self, lineup, needed_capacity)
 }
 
-fn Sequencer.is_needed(self, id: ChillerId, lineup: Lineup, peak_heat: Int) -> Bool {
+fn Sequencer.is_needed(self, id: ChillerId, lineup: Lineup, needed_capacity: Int) -> Bool {
   if not @has_power or @settling_left > 0 { return false }
   chiller = @chillers[id]
   if @is_out_of_service[id] and not chiller.is_running() { return false }
@@ -112,7 +113,7 @@ fn Sequencer.is_needed(self, id: ChillerId, lineup: Lineup, peak_heat: Int) -> B
   // Nothing is given up until the lineup has taken over, not even a start. Otherwise a choice that
   // wavered between two lineups would keep either from ever starting.
   has_begun = chiller.is_running() or chiller.is_starting()
-  lineup.has(id) or (has_begun and not @has_taken_over(lineup, peak_heat))
+  lineup.has(id) or (has_begun and not @has_taken_over(lineup, needed_capacity))
 }
 
 // The chiller whose compressor starts in this second, if the gap since the last one ends with it.
@@ -130,10 +131,10 @@ fn Sequencer.next_to_start(self, needed: Lineup, lineup: Lineup, heat: Int) -> C
   none
 }
 
-fn Sequencer.has_taken_over(self, lineup: Lineup, peak_heat: Int) -> Bool {
-  claim result == rules.carries_heat(self, lineup, peak_heat)
+fn Sequencer.has_taken_over(self, lineup: Lineup, needed_capacity: Int) -> Bool {
+  claim result == rules.carries_heat(self, lineup, needed_capacity)
 
-  @carrying().includes(lineup) and lineup.capacity() >= peak_heat
+  @carrying().includes(lineup) and lineup.capacity() >= needed_capacity
 }
 
 // A chiller may only leave service if the rest have `needed_capacity`.

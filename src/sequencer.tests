@@ -1,6 +1,6 @@
 fn Sequencer.run(edit self, seconds: Int, bits: u8, heat: Int) {
   for _ in 0..seconds {
-    @tick(Lineup { bits }, heat, peak_heat: heat, least_run_time: 0)
+    @tick(Lineup { bits }, heat, needed_capacity: heat, least_run_time: 0)
   }
 }
 
@@ -51,7 +51,7 @@ test "whatever is running, a choice that wavers between any two lineups reaches 
         lineup = Lineup { bits: u8(if now / half_period % 2 == 0 { first } else { second }) }
         if sequencer.carrying().includes(lineup) { break }
         expect now < 360
-        sequencer.tick(lineup, 100, peak_heat: 100, least_run_time: 0)
+        sequencer.tick(lineup, 100, needed_capacity: 100, least_run_time: 0)
       }
     }
   }

@@ -46,6 +46,11 @@ pub fn Water.is_low(self) -> Bool {
   @refill is :urgent
 }
 
+// The cooling that a low tank and the loop are missing. It's 0 once the alarm is off.
+pub spec fn Water.missing_while_low(self) -> Int {
+  if @is_low() { tank_capacity - @cold } else { 0 }
+}
+
 pub fn Water.supply_temperature(self) -> Int {
   claim result >= 70 and if @stored() > 0 { result == 70 }
 
@@ -66,6 +71,15 @@ pub fn Water.tick(edit self, surplus: Flow) {
   claim @stored() <= max((old self).stored() + surplus, 0)
   claim if (old self).stored() > 0 {
     @stored() == min(max((old self).stored() + surplus, 0), tank_capacity)
+  }
+
+  claim if (old self).stored() + surplus >= 0 {
+    @supply_temperature() <= (old self).supply_temperature()
+  }
+
+  // A surplus raises no alarm, and all of it goes to refill a low tank.
+  claim if surplus >= 0 and @is_low() {
+    0 <= @missing_while_low() == (old self).missing_while_low() - surplus
   }
 
   @cold = (@cold + surplus).clamp(least_cold, tank_capacity)
