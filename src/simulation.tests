@@ -2,9 +2,11 @@ import ./holding_registers
 
 fn elapsed() -> Int { shared_state.read(Shared, now => now.plant.elapsed) }
 
-fn write_speed(speed: Speed) {
-  shared_state.change(Shared, (draft, _) => holding_registers.write(edit draft, 4, [u16(speed)]))
+fn write_register(address: u16, value: u16) {
+  shared_state.change(Shared, (draft, _) => holding_registers.write(edit draft, address, [value]))
 }
+
+fn write_speed(speed: Speed) { write_register(4, u16(speed)) }
 
 test "the plant catches up after other work has held up its clock" with Shared = new(10) {
   _ = tasks.cancel_when(() => {
@@ -53,4 +55,22 @@ test "the plant keeps to each speed from the moment that it's set" (stints: Stin
       Timer.block_core(Duration.from_ms(stint.held_up))
     }
   }, keep_time)
+}
+
+test "at the top speed, a controller that renews a short time keeps its order"
+    with Shared = new(0) {
+  write_register(5, 6)
+  write_register(6, 3600)
+  write_register(3, 600)
+  write_register(6, 120)
+  write_speed(3600)
+  tasks.cancel_when(() => {
+    while elapsed() < 600 + 5 * 3600 {
+      write_register(6, 120)
+      _ = tasks.sleep(2ms)
+    }
+  }, keep_time)
+
+  chillers = shared_state.read(Shared, now => now.plant.sequencer.chillers)
+  expect chillers.map(chiller => chiller.starts) == [0, 1, 1, 0]
 }
