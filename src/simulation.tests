@@ -74,3 +74,19 @@ test "at the top speed, a controller that renews a short time keeps its order"
   chillers = shared_state.read(Shared, now => now.plant.sequencer.chillers)
   expect chillers.map(chiller => chiller.starts) == [0, 1, 1, 0]
 }
+
+type Speeds = List<Speed> where it.size <= 3
+
+test "a caller never sees a step of more than a hundredth of the speed, rounded up" (speeds: Speeds)
+    with Shared = new(0) {
+  tasks.cancel_when(() => {
+    for speed in speeds {
+      write_speed(speed)
+      for _ in 0..250 {
+        before = elapsed()
+        _ = tasks.sleep(1ms)
+        expect elapsed() - before <= speed.ceil_div(100)
+      }
+    }
+  }, keep_time)
+}
