@@ -9,7 +9,7 @@ Then, in another terminal, watch it ride through an outage:
 
     python3 demo/outage.py 5020
 
-`--speed` is the simulated seconds for each real one, and is 1 if you leave it out. At 0, time passes only when you write to holding register 3, so a test repeats exactly. Nothing is saved: each run begins with a full tank and every chiller off and rested. Modbus has no sign-in, so anyone who can reach the port controls the plant.
+`--speed` is the simulated seconds for each real one, and is 1 if you leave it out. At 0, time passes only when you write to holding register 3, so a test repeats exactly. At other speeds, while the server keeps up, the clock moves in steps of at most a hundredth of the speed, rounded up: 1 s up to speed 100, and 36 s at speed 3600. Nothing is saved: each run begins with a full tank and every chiller off and rested. Modbus has no sign-in, so anyone who can reach the port controls the plant.
 
 ## The plant
 
@@ -27,6 +27,8 @@ A start opens the valves (20 s), runs the condenser pump (5 s), adds the chilled
 ## Ordering chillers
 
 Your own controller can choose the chillers, by writing an order and a time to holding registers 5 and 6. While time is left, the chosen chillers are exactly the ordered ones that are available: they have power, are in service, and aren't tripped or resting. They needn't be the cheapest, or cover the heat, and they start and stop by the usual rules. If the controller dies, the time runs out and the plant chooses again. A time of 0 hands control back at once.
+
+An order's time must outlast one step of the clock plus your controller's delay between renewals, both in simulated seconds. At speed 3600, a controller that renews every 10 ms needs more than 36 + 36 s. Allow for hold-ups too, since the server makes up lost time at once.
 
 An order is *short* when its available chillers have less capacity than the present heat. The plant overrules an order, and chooses for itself:
 - while the low tank alarm is on;
@@ -124,7 +126,7 @@ Only tested:
 - That the plant settles and recovers, even after chillers have left service or a controller has died, and how fast the tank refills.
 - That a chiller which doesn't count among the rest, because it was mended too late to finish its start, really would trip.
 - The readings and alarms that aren't named above, including those that show each chiller's stage, flow, load and rest. Also when the low tank alarm is on between 50% and 90%.
-- That the clock keeps time at each speed, and catches up when it's late.
+- That the clock keeps time at each speed, in steps of the size above, and catches up when it's late.
 - The rest of Modbus: frames, timeouts, which address means what, that a request reaches the right function, and that a refused write of several values is undone.
 
 Three tests mistreat the plant at random, with and without orders and least run times, while they check the rules, and that the readings agree, from the registers. Another compares the server's coils with a plain model.

@@ -592,7 +592,7 @@ test "the plant keeps real time unless it's told otherwise" with scenarios {
 test "a caller can speed the plant up and pause it" with scenarios {
   with_server(() => {
     expect ask(pdu(6, [4, 3601])) == [0x86, 3]
-    wait(50ms)  // This keeps the requests from landing on a beat of the clock.
+    wait(5ms)  // This keeps the requests from landing on a beat of the clock.
     began = checkpoint()
     set_register(4, 3600)
     wait(20s - Duration.from_ms(checkpoint().at - began.at))

@@ -6,7 +6,7 @@ import ./plant { Plant }
 // Simulated seconds for each real one. At 0, time passes only when a caller advances it.
 pub type Speed = Int where 0 <= it <= 3600
 
-const beats_per_second = 10
+const beats_per_second = 100
 const beat_length: Duration = 1s / beats_per_second
 
 // Each write runs on a draft, so one that fails partway changes nothing.
@@ -16,8 +16,8 @@ pub type Simulation {
   pub plant: Plant,
   pub readonly speed: Speed,
   next_beat: MonotonicTime,
-  spare_tenths: Int = 0,  // simulated time that doesn't yet make a whole second
-} where 0 <= spare_tenths < beats_per_second
+  spare_hundredths: Int = 0,  // simulated time that doesn't yet make a whole second
+} where 0 <= spare_hundredths < beats_per_second
 
 pub fn new(speed: Speed) -> SharedState<Simulation> {
   shared_state.new(Simulation {
@@ -41,12 +41,12 @@ pub fn Simulation.set_speed(edit self, speed: Speed) {
 }
 
 fn Simulation.beat(edit self) {
-  // Ten beats make `speed` ticks, and nothing else happens to the plant.
-  claim @plant == plant.after_ticks(old @plant, (old @spare_tenths + @speed) / 10)
-  claim @spare_tenths == (old @spare_tenths + @speed) % 10 and @speed == old @speed
+  // A hundred beats make `speed` ticks, and nothing else happens to the plant.
+  claim @plant == plant.after_ticks(old @plant, (old @spare_hundredths + @speed) / 100)
+  claim @spare_hundredths == (old @spare_hundredths + @speed) % 100 and @speed == old @speed
 
-  tenths = @spare_tenths + @speed
-  @plant.advance(tenths / beats_per_second)
-  @spare_tenths = tenths % beats_per_second
+  hundredths = @spare_hundredths + @speed
+  @plant.advance(hundredths / beats_per_second)
+  @spare_hundredths = hundredths % beats_per_second
   @next_beat = @next_beat + beat_length
 }

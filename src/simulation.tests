@@ -18,6 +18,21 @@ test "the plant catches up after other work has held up its clock" with Shared =
   expect elapsed() == 70
 }
 
+test "the plant makes up the beats that it loses to several busy callers" with Shared = new(100) {
+  _ = tasks.cancel_when(() => {
+    _ = tasks.map_index(3, _ => {
+      for _ in 0..20 {
+        Timer.block_core(50ms)
+        _ = tasks.sleep(0s)
+      }
+    })
+
+    tasks.sleep(5ms)
+  }, keep_time)
+
+  expect elapsed() == 300
+}
+
 test "a hold-up while the plant was paused isn't made up for" with Shared = new(0) {
   _ = tasks.cancel_when(() => {
     _ = tasks.sleep(1050ms)
@@ -26,7 +41,7 @@ test "a hold-up while the plant was paused isn't made up for" with Shared = new(
     tasks.sleep(1020ms)
   }, keep_time)
 
-  expect 100 <= elapsed() <= 110  // The clock moves in beats of a tenth of a second.
+  expect 101 <= elapsed() <= 103  // The clock moves in beats of a hundredth of a second.
 }
 
 // A caller sets a speed, and then the server runs for a while and is held up for a while.
@@ -51,7 +66,7 @@ test "the plant keeps to each speed from the moment that it's set" (stints: Stin
 
       // It's right to within a beat, and the second that's lost to rounding.
       error_ms = 1000 * (elapsed() - elapsed_then) - speed * (Clock.monotonic() - since).ms()
-      expect error_ms.abs() <= 100 * speed + 1000
+      expect error_ms.abs() <= 10 * speed + 1000
       Timer.block_core(Duration.from_ms(stint.held_up))
     }
   }, keep_time)
