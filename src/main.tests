@@ -1036,6 +1036,58 @@ test "a short order is overruled for as long as a chiller that's out of service 
   })
 }
 
+fn advance_hours(hours: Int) {
+  for _ in 0..hours { advance(3600) }
+}
+
+test "after a low tank, a small order keeps only the chiller that it needs" with scenarios {
+  with_server(() => {
+    set_register(0, 600)
+    give_order(8, seconds: 65535)
+    for hours in [6, 12] {
+      advance_hours(hours)
+      expect inputs([7, 14, 15, 19]) == [600, 8, 12, 1]
+    }
+  })
+}
+
+test "a short order keeps the least capacity that covers the last 60 seconds" with scenarios {
+  with_server(() => {
+    hold_heat(4500, seconds: 3600)
+    set_register(0, 1800)
+    give_order(8, seconds: 65535)
+    advance(59)
+    expect running_chillers() == 15
+    advance(1)
+    expect inputs([14, 15, 19, 20]) == [8, 10, 1, 6] and is_order_short()
+  })
+}
+
+test "least run times delay a short order's releases, and don't change what it keeps"
+    with scenarios {
+  with_server(() => {
+    set_least_run_time(3600)
+    hold_heat(4500, seconds: 600)
+    set_register(0, 1800)
+    give_order(8, seconds: 65535)
+    for (seconds, running) in [(3036, 15), (1, 14), (59, 14), (1, 10)] {
+      advance(u16(seconds))
+      expect running_chillers() == running
+    }
+  })
+}
+
+test "a short order drops the starts that the building doesn't need" with scenarios {
+  with_server(() => {
+    advance(3600)
+    give_order(14, seconds: 65535)
+    advance(1)
+    set_order(0)
+    advance(60)
+    expect inputs([10, 15]) == [400, 1] and stages() == [5, 0, 0, 0]
+  })
+}
+
 // A write to one chiller's coils, which may run past the last of them.
 type UpToThree = Int where 0 <= it <= 3
 type CoilValues = List<Bool> where 1 <= it.size <= 4
