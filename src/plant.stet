@@ -223,6 +223,10 @@ spec fn Plant.own_lineup_for(self, tank: Water) -> Lineup {
   Plant { ..self, water: tank }.own_lineup()
 }
 
+spec fn Plant.follows_short_order_for(self, tank: Water) -> Bool {
+  rules.follows_short_order(Plant { ..self, water: tank })
+}
+
 fn Plant.tick(edit self) {
   claim rules.starts_in_order(old @sequencer, @sequencer)
   claim rules.honors_rests(old @sequencer, @sequencer)
@@ -267,6 +271,16 @@ fn Plant.tick(edit self) {
   claim rules.nears_choice(old @sequencer, @sequencer, (old self).lineup_for(@water))
   claim rules.starts_for_a_reason(old @sequencer, @sequencer, (old self).lineup_for(@water), @heat)
   claim rules.nears_release(old self, self)
+
+  // A short order leaves nothing going that's neither ordered nor needed.
+  claim if (old self).follows_short_order_for(@water) {
+    rules.wastes_none(
+      old @sequencer,
+      @sequencer,
+      (old self).lineup_for(@water),
+      @recent_heat.peak(),
+    )
+  }
 
   // An order counts for nothing once its time has run out, or if the tank is low.
   claim if old @order.time_left == 0 or @water.is_low() or rules.is_depleted(@water) {

@@ -324,6 +324,20 @@ pub proof fn following_hands_over(before: Sequencer, after: Sequencer, chosen: L
   claim hands_over(before, after, heat)
 }
 
+// Once the chosen chillers are carrying load and the heat is covered, no other start goes on. And
+// once every least run time is up, no other chiller runs that the heat would be covered without.
+pub spec fn wastes_none(before: Sequencer, after: Sequencer, chosen: Lineup, heat: Int) -> Bool {
+  are_times_up = every id: ChillerId { is_time_up(before.chillers[id]) }
+  if carries_heat(before, chosen, 0) and carrying_capacity(before) >= heat {
+    every id: ChillerId {
+      not after.chillers[id].is_starting()
+        and if after.chillers[id].is_running() and not chosen.has(id) and are_times_up {
+          carrying_capacity(after) - kept(after, after, id) < heat
+        }
+    }
+  }
+}
+
 // A compressor only starts if it's chosen or the building is short. Someone may be working on a
 // chiller that's out of service, so not even its valves or pumps start.
 pub spec fn starts_for_a_reason(
@@ -503,6 +517,10 @@ pub spec fn could_obey(now: Plant, id: ChillerId) -> Bool {
 
 pub spec fn is_order_short(now: Plant) -> Bool {
   ordered(now, 0) + ordered(now, 1) + ordered(now, 2) + ordered(now, 3) < now.heat
+}
+
+pub spec fn follows_short_order(now: Plant) -> Bool {
+  who_chooses(now) == 1 and is_order_short(now)
 }
 
 spec fn ordered(now: Plant, id: ChillerId) -> Int {
