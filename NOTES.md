@@ -25,15 +25,15 @@ These hold whatever a controller orders.
 - Left to choose for itself below every minimum load, the plant keeps one chiller running at its minimum, and wastes what the tank can't take. Only after 60 s with no heat at all, and with no refill due, does the last one stop without a replacement.
 - A chiller is "carrying load" once it has finished loading. It makes some cooling before that.
 - Chillers are chosen afresh each second, from those in service that aren't tripped or resting. If they can't meet the demand, all of them run, unless an order is followed.
-- An order changes only which chillers are chosen. So one that's too small releases nothing and drops no start, and the tank makes up any shortfall.
+- A short order starts nothing to make up its shortfall, so the tank makes up what the running chillers can't. What it keeps is picked afresh each second, and never includes a chiller that's still loading. An order that covers the present heat isn't short, so it gives up nothing until it covers the last 60 s too.
 - Who chooses in a second goes by the order's time as that second begins, and by the low tank alarm as it ends. So the plant takes over in the very second that raises the alarm.
 - The chosen chillers open their valves and start their pumps together. When several are ready, the largest starts first.
-- The chosen chillers have "taken over" when all of them are carrying load and their capacity is at least the highest heat of the last 60 simulated seconds, counting the one that's passing, plus 500 kW if that second ends with the low tank alarm on. Until then no chiller is released, even one that's out of service.
+- The chosen chillers have "taken over" when all of them are carrying load and their capacity is at least the highest heat of the last 60 simulated seconds, counting the one that's passing, plus 500 kW if that second ends with the low tank alarm on. Until then no chiller is released, even one that's out of service. While a short order is followed, the chillers that it keeps count along with the chosen ones.
 - Only a heat under which a second passed is among those 60, whether or not the power was on. One that's overwritten sooner isn't, and nor is any time before the program began.
 - The choice of chillers, their loads, the start of a waiting compressor, the minutes of reserve and service requests go by the present heat.
 - A start begins when the valves begin to open. One that's no longer chosen, even because of an order, goes on as far as proven flow, in case the choice comes back, and is dropped once the chosen chillers have taken over. Its compressor only starts meanwhile if those that are carrying load fall short of the heat.
 - A stop by a trip, a broken pump or an outage ends the least run time. What was left isn't owed later, and the next start takes the register's value afresh.
-- A chiller that's kept for its least run time makes at least its minimum, even with no heat, and what the tank can't take is wasted. It doesn't count toward the chosen chillers' taking over.
+- A chiller that's kept for its least run time makes at least its minimum, even with no heat, and what the tank can't take is wasted. It doesn't count toward the chosen chillers' taking over, unless a short order keeps it too.
 - A release isn't saved up during the least run time. The chosen chillers have to have taken over in the second of the release itself.
 - Tower fans follow the load at once, with no sequence or rest. Towers can't be broken or taken out of service.
 - Running chillers top up the tank at up to 500 kW. Under 90%, the plant's own choice is for 500 kW more than the heat until it's full. Under 50%, the low tank alarm is on and every available chiller runs until it's back at 90%.

@@ -22,7 +22,7 @@ Then, in another terminal, watch it ride through an outage:
 
 The curves are for condenser water at 30 °C, and the last column is what each degree adds or saves. The towers serve 2500, 1600 and 900 kW of cooling, with fans of 30, 18 and 8 kW. Their water is 2 °C above the wet bulb when idle and 10 °C above it at full load, but never under 15 °C. The tank holds 1000 kWh, and keeps the supply at 7 °C until it's spent.
 
-A start opens the valves (20 s), runs the condenser pump (5 s), adds the chilled water pump, proves flow (10 s), and then starts the compressor. A chiller is released only once the chosen ones are carrying load and could cover every heat of the last 60 s, so a brief dip in the heat stops nothing. While the low tank alarm is on, they need 500 kW more than that. After a stop, the pumps run on for 30 s before the valves close. After an outage nothing starts for 15 s. Compressors always start at least 30 s apart.
+A start opens the valves (20 s), runs the condenser pump (5 s), adds the chilled water pump, proves flow (10 s), and then starts the compressor. A chiller is released only once the chosen ones, and any that a short order keeps, are carrying load and could cover every heat of the last 60 s, so a brief dip in the heat stops nothing. While the low tank alarm is on, they need 500 kW more than that. After a stop, the pumps run on for 30 s before the valves close. After an outage nothing starts for 15 s. Compressors always start at least 30 s apart.
 
 ## Ordering chillers
 
@@ -30,7 +30,9 @@ Your own controller can choose the chillers, by writing an order and a time to h
 
 An order's time must outlast one step of the clock plus your controller's delay between renewals, both in simulated seconds. At speed 3600, a controller that renews every 10 ms needs more than 36 + 36 s. Allow for hold-ups too, since the server makes up lost time at once.
 
-An order is *short* when its available chillers have less capacity than the present heat. The plant overrules an order, and chooses for itself:
+An order is *short* when its available chillers have less capacity than the present heat. In each second that a short order is followed and all the chosen chillers are carrying load, the plant looks at the others that are carrying load. It keeps the combination of least capacity that, with the chosen ones, covers the highest heat of the last 60 s, whatever their least run times. It releases every other running chiller whose least run time is up, and drops every other start. If there's no such combination, it gives up nothing. A kept chiller isn't chosen, so it isn't in input register 14, and the order is still short.
+
+The plant overrules an order, and chooses for itself:
 - while the low tank alarm is on;
 - while a chiller that's out of service is still running and the order is short.
 
@@ -103,15 +105,16 @@ Exceptions 1, 2 and 3 are for a bad function, address and value. A request that 
 Proved, for every state that the plant can be in, and whatever is ordered:
 - **Flow.** A chiller runs only after 10 s of unbroken flow, which takes fully open valves and both pumps working. Valves take at least 20 s to open from shut, and no pump runs unless they're fully open.
 - **Rest.** Every stop leaves a full rest, only passing time shortens it, and no chiller starts until it's over.
-- **Handover.** A chiller is carrying load only once it has run for its whole loading time. A running chiller is released exactly when it isn't chosen, its own least run time is up, and the chosen ones have taken over. That means that they're all carrying load, and have the capacity for the highest heat of the last 60 simulated seconds, plus 500 kW if the second ends with the low tank alarm on. Just after a release, the plant's cooling still covers the heat. Nothing else stops a chiller but an outage, or its own trip or broken pump.
+- **Handover.** A chiller is carrying load only once it has run for its whole loading time. A running chiller is released exactly when it isn't chosen, its own least run time is up, and the chosen ones have taken over. That means that they're all carrying load, and have the capacity for the highest heat of the last 60 simulated seconds, plus 500 kW if the second ends with the low tank alarm on. The chillers that a short order keeps count as chosen here. Just after a release, the plant's cooling still covers the heat. Nothing else stops a chiller but an outage, or its own trip or broken pump.
 - **Least run time.** A compressor takes the value of holding register 7 as it starts, and input register N08 shows what's left. Each later second takes one off, down to 0, and nothing else changes it but a stop, which clears it. No chiller is released before the second that brings its time to 0. From that second on the time delays nothing, and it never counts in another chiller's release.
 - **Starts finish.** However the heat, the weather and the order waver, there comes a second in which every chosen chiller is carrying load. And a chiller that's out of service is released in the end, if the available chillers could cover each second's heat. Both hold so long as callers leave the coils alone. How soon either happens is only tested.
 - **Service.** A request to take a chiller out of service is refused exactly when the rest, counted as NOTES.md says, have less capacity than the heat, plus 500 kW while the low tank alarm is on. That alarm is on whenever the tank is under 50%, and off from 90%. One that's out of service never starts, and nor do its valves or pumps. One that counted among the rest never trips unless a caller trips or breaks it.
 - **Switches.** Only a write to its own coil cuts or restores the power, breaks or mends something, resets a trip, or moves a chiller into or out of service. Writing the value that a coil already has changes nothing.
 - **Outages.** No pump, compressor or fan runs in an outage, no start begins for 15 s after it, and compressors start one at a time, at least 30 s apart.
 - **The choice.** The plant's own choice, in input register 20, is the cheapest combination of available chillers that covers the heat plus the tank's refill, in the present weather. If none covers that, it's all of them. The running towers are the cheapest that could serve the load. The prices behind both are only tested, against a separate model, and the wet bulb against a chart.
-- **Which chillers start.** Once the 15 s after an outage are over, an available chiller that's off begins its start exactly when it's chosen. A compressor only starts if it's chosen, or if those carrying load fall short of the heat.
+- **Which chillers start.** Once the 15 s after an outage are over, an available chiller that's off begins its start exactly when it's chosen. A compressor only starts if it's chosen, or if those carrying load fall short of the heat. An available chiller's start is dropped exactly when it isn't chosen and the chosen ones have taken over.
 - **Orders.** An order is followed exactly while it has time left and neither reason to overrule it holds, and input register 19 and alarm 5 read as described above. The chosen chillers are then exactly its available ones, and otherwise they're the plant's own choice. A second that begins with no time left, or ends with the low tank alarm on, goes by the plant's own choice. While an order is followed, no chiller outside it begins a start, though one that had already begun may go on and run. Each second takes one off the time, down to 0, and only a write changes the order.
+- **Short orders.** While one is followed, the plant keeps exactly the chillers described above. So once the chosen chillers are carrying load, and all those carrying load cover the last 60 s, no other start goes on. And once every least run time is up too, no other chiller runs that the heat would be covered without.
 - **Meters.** Each second adds to the electricity exactly what input register 8 showed as it began, and only the reading is rounded down. A chiller's count of starts goes up by one exactly when its compressor starts. Nothing else changes either. That register 8 shows the right power is only tested.
 - **Loads.** A running chiller's load is between its minimum and its capacity.
 - **Reserve.** Input registers 4 and 5 show the tank's minutes, rounded down. Unless the heat rises, the supply gets no warmer for the minutes in register 4, whatever the chillers do. It may be warm already: with no heat, that register reads 65535 even if the tank is empty. The tank never gains more than the chillers' surplus.
@@ -122,7 +125,7 @@ The proofs stop at the functions that read and write coils and registers, and at
 
 Only tested:
 - The values that the program begins with, such as a least run time of 0 and meters at 0.
-- That the equipment's figures are those above, that starts take no longer than they should, that the largest goes first, that one which isn't needed is dropped, and the pumps' run-on.
+- That the equipment's figures are those above, that starts take no longer than they should, that the largest goes first, and the pumps' run-on.
 - That the plant settles and recovers, even after chillers have left service or a controller has died, and how fast the tank refills.
 - That a chiller which doesn't count among the rest, because it was mended too late to finish its start, really would trip.
 - The readings and alarms that aren't named above, including those that show each chiller's stage, flow, load and rest. Also when the low tank alarm is on between 50% and 90%.

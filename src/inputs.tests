@@ -77,15 +77,37 @@ fn Watcher.is_replaced(self, id: Int) -> Bool {
     and @heats.last_items(59).all(heat => heat + @margin() <= capacity)
 }
 
+// The chillers that a short order should leave going in the next second, if it gives up the rest.
+fn Watcher.left_by_short_order(self) -> List<Int>? {
+  if @reading(19) != 1 or not discrete(@plant, 5) { return none }
+  chosen = [0, 1, 2, 3].filter(id => has_bit(@reading(14), id))
+  carrying = [0, 1, 2, 3].filter(id => @reading(block(id)) == 5)
+  if not chosen.all(id => carrying.has(id)) { return none }
+  peak = max(@plant.heat, @heats.last_items(59).max() else 0)
+  List
+    .filled_by(16, bits => carrying.filter(id => chosen.has(id) or has_bit(bits, id)))
+    .filter(ids => ids.sum(id => capacities[id]) >= peak)
+    .min_by(ids => ids.sum(id => capacities[id]))
+}
+
+fn Watcher.check_only_left(self, left: [Int]) {
+  for id in 0..4 {
+    is_held = @was_running[id] and @now < @least_run_ends_at[id]
+    expect (@reading(block(id)) is 1..=5) == (left.has(id) or is_held)
+  }
+}
+
 fn Watcher.tick(edit self) {
   was_followed = @reading(19) == 1
   was_off = List.filled_by(4, id => @reading(block(id)) == 0)
   due = [0, 1, 2, 3].filter(id => @least_run_ends_at[id] == @now + 1 and @is_replaced(id))
+  left = @left_by_short_order()
   demand = @reading(12)
   @power_sum += @reading(8)
   @plant.advance(1)
   @now += 1
   @heats.push(@plant.heat)
+  if left is some(ids) and not discrete(@plant, 3) { @check_only_left(ids) }
   for id in 0..4 {
     // The plant takes over in the very second that raises the low tank alarm.
     if was_followed and not discrete(@plant, 3) and was_off[id] and not has_bit(@ordered, id) {
@@ -288,6 +310,29 @@ test "the rules hold under any least run times too, and the plant recovers" {
 
   expect watcher.starts.sum() >= 10
   watcher.expect_recovery()
+}
+
+test "the rules hold under short orders that follow an order for all four" {
+  var rng = random.new(each(0..20)), watcher = Watcher {}, short_releases = 0
+  for _ in 0..12 {
+    watcher.plant.least_run_time = u16(rng.below(2) * rng.below(900))
+    watcher.give_order(15, 65535)
+    for _ in 0..rng.below(1200) { watcher.tick() }
+
+    // The heats that matter are those that some of the chillers can only just cover.
+    watcher.give_order(u8(rng.below(16) & rng.below(16)), 65535)
+    for _ in 0..4 {
+      watcher.plant.heat = capacity_where(_ => rng.below(2) == 0) + rng.below(2)
+      before = watcher.releases
+      for _ in 0..rng.below(120) { watcher.tick() }
+      watcher.check_readings()
+      if watcher.reading(19) == 1 and discrete(watcher.plant, 5) {
+        short_releases += watcher.releases - before
+      }
+    }
+  }
+
+  expect short_releases >= 1
 }
 
 test "a heat that wavers by 2% around 1400 kW makes short runs only with no least run time" {

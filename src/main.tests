@@ -678,7 +678,7 @@ test "chillers that are ordered ahead of a load spare the tank" with scenarios {
   })
 }
 
-test "an order that's too small releases nothing, and a resting chiller joins later"
+test "an order that's too small keeps what the heat needs, and a resting chiller joins later"
     with scenarios {
   with_server(() => {
     advance(3600)
@@ -708,7 +708,7 @@ test "an order is overruled while the tank is low, and then followed again" with
     advance(1)
     expect is_tank_low() and inputs([19, 14]) == [2, 15] and stages() == [1, 1, 1, 1]
     advance(1500)
-    expect inputs([6, 19, 14, 15]) == [1000, 1, 0, 15] and holding(6) == 63034 and is_order_short()
+    expect inputs([6, 19, 14, 15]) == [924, 1, 0, 10] and holding(6) == 63034 and is_order_short()
   })
 }
 
@@ -785,7 +785,7 @@ test "the seconds of a write pass before its order takes effect" with scenarios 
 
 test "a start that began before an order is seen through only if the building is short"
     with scenarios {
-  (heat, stage) = each((1800, 3), (2001, 5))
+  (heat, stage) = each((1800, 0), (2001, 5))
   with_server(() => {
     advance(3600)
     give_order(0b0010, seconds: 3600)
@@ -1059,7 +1059,7 @@ test "a short order keeps the least capacity that covers the last 60 seconds" wi
     advance(59)
     expect running_chillers() == 15
     advance(1)
-    expect inputs([14, 15, 19, 20]) == [8, 10, 1, 6] and is_order_short()
+    expect inputs([14, 15, 19]) == [8, 10, 1] and is_order_short()
   })
 }
 
@@ -1085,6 +1085,32 @@ test "a short order drops the starts that the building doesn't need" with scenar
     set_order(0)
     advance(60)
     expect inputs([10, 15]) == [400, 1] and stages() == [5, 0, 0, 0]
+  })
+}
+
+test "a short order gives up nothing until its own chillers are carrying load" with scenarios {
+  with_server(() => {
+    hold_heat(4400, seconds: 3600)
+    give_order(7, seconds: 65535)
+    hold_heat(1400, seconds: 3600)
+    set_order(8)
+    advance(67)
+    expect stages() == [5, 5, 5, 5]
+    advance(1)
+    expect running_chillers() == 0b1100
+  })
+}
+
+test "a short order gives up nothing while those carrying load couldn't cover a recent peak"
+    with scenarios {
+  with_server(() => {
+    settle_with_all_four()
+    give_order(8, seconds: 65535)
+    hold_heat(4901, seconds: 1)
+    hold_heat(600, seconds: 59)
+    expect running_chillers() == 15
+    advance(1)
+    expect running_chillers() == 0b1100
   })
 }
 

@@ -100,6 +100,12 @@ pub fn Plant.lineup(self) -> Lineup {
   if @order_status() is :followed { @ordered_lineup() } else { @own_lineup() }
 }
 
+// The chosen chillers, and any that are kept beside them. A short order can't take over alone.
+fn Plant.lineup_with_kept(self) -> Lineup {
+  needs_others = @order_status() is :followed and @is_order_short()
+  if needs_others { @sequencer.with_kept(@lineup(), @recent_heat.peak()) } else { @lineup() }
+}
+
 pub fn Plant.order_status(self) -> Status {
   claim Int(result) == rules.who_chooses(self)
 
@@ -261,11 +267,16 @@ fn Plant.tick(edit self) {
     }
   }
 
-  // The machines follow the choice for the tank's new level, and the order's old time.
+  // The machines follow the choice for the tank's new level, and the order's old time. Only a short
+  // order keeps others beside it.
   claim rules.follows(
     old @sequencer,
     @sequencer,
-    (old self).lineup_for(@water),
+    if (old self).follows_short_order_for(@water) {
+      (old @sequencer).with_kept((old self).lineup_for(@water), @recent_heat.peak())
+    } else {
+      (old self).lineup_for(@water)
+    },
     rules.with_margin(@recent_heat.peak(), @water),
   )
   claim rules.nears_choice(old @sequencer, @sequencer, (old self).lineup_for(@water))
@@ -304,7 +315,30 @@ fn Plant.tick(edit self) {
   }
 
   @recent_heat.tick(@heat)
-  @sequencer.tick(@lineup(), @heat, @needed_capacity(@recent_heat.peak()), @least_run_time)
+  @sequencer.tick(
+    @lineup_with_kept(),
+    @heat,
+    @needed_capacity(@recent_heat.peak()),
+    @least_run_time,
+  )
+  prove if (old self).follows_short_order_for(@water) {
+    rules.wastes_none(
+      old @sequencer,
+      @sequencer,
+      (old self).lineup_for(@water),
+      @recent_heat.peak(),
+    )
+  } by {
+    spec chosen = (old self).lineup_for(@water)
+    rules.keeping_least_wastes_none(
+      old @sequencer,
+      @sequencer,
+      chosen,
+      (old @sequencer).with_kept(chosen, @recent_heat.peak()),
+      @recent_heat.peak(),
+    )
+  }
+
   @order.tick()  // This comes after the choice, so that an order's last second is followed too.
   @elapsed = @elapsed +% 1
 }

@@ -295,7 +295,7 @@ pub spec fn could_run(now: Sequencer, id: ChillerId) -> Bool {
 
 // An idle chiller begins its start if it's chosen, once the power has settled. A running one is
 // released when it isn't chosen, its own least run time is up, and all those that are chosen are
-// carrying load and cover the heat.
+// carrying load and cover the heat. A start is dropped on the same terms.
 pub spec fn follows(before: Sequencer, after: Sequencer, chosen: Lineup, heat: Int) -> Bool {
   every id: ChillerId {
     if before.chillers[id].is_running() {
@@ -303,6 +303,12 @@ pub spec fn follows(before: Sequencer, after: Sequencer, chosen: Lineup, heat: I
         == (carries_heat(before, chosen, heat)
           and not chosen.has(id)
           and is_time_up(before.chillers[id]))
+    } else if before.chillers[id].is_starting() {
+      if carries_heat(before, chosen, heat) and not chosen.has(id) {
+        after.chillers[id].stage is :closing_valves
+      } else {
+        not is_idle(after.chillers[id]) or not could_run(after, id)
+      }
     } else if before.chillers[id].stage is :off and could_run(before, id) {
       (after.chillers[id].stage is :opening_valves)
         == (chosen.has(id) and before.settling_left == 0)
@@ -315,6 +321,20 @@ pub spec fn follows(before: Sequencer, after: Sequencer, chosen: Lineup, heat: I
 pub spec fn carries_heat(now: Sequencer, chosen: Lineup, heat: Int) -> Bool {
   chosen.capacity() >= heat and every id: ChillerId {
     if chosen.has(id) { now.chillers[id].stage is :carrying }
+  }
+}
+
+// Whether these chillers include the chosen ones, are all carrying load, and cover the heat.
+pub spec fn could_take_over(now: Sequencer, chosen: Lineup, lineup: Lineup, heat: Int) -> Bool {
+  lineup.includes(chosen) and carries_heat(now, lineup, heat)
+}
+
+// No such chillers have less capacity than `lineup`. If there are none, it's just the chosen ones.
+pub spec fn keeps_least(now: Sequencer, chosen: Lineup, lineup: Lineup, heat: Int) -> Bool {
+  (lineup == chosen or could_take_over(now, chosen, lineup, heat)) and every other: Lineup {
+    if could_take_over(now, chosen, other, heat) {
+      could_take_over(now, chosen, lineup, heat) and lineup.capacity() <= other.capacity()
+    }
   }
 }
 
@@ -335,6 +355,60 @@ pub spec fn wastes_none(before: Sequencer, after: Sequencer, chosen: Lineup, hea
           carrying_capacity(after) - kept(after, after, id) < heat
         }
     }
+  }
+}
+
+// Once a lineup has taken over, nothing else goes on but a run whose least time isn't up.
+pub spec fn leaves_only(before: Sequencer, after: Sequencer, lineup: Lineup, heat: Int) -> Bool {
+  if carries_heat(before, lineup, heat) {
+    every id: ChillerId {
+      chiller = after.chillers[id]
+      if lineup.has(id) {
+        chiller.stage is :carrying
+      } else {
+        is_idle(chiller) or (chiller.is_running() and not is_time_up(before.chillers[id]))
+      }
+    }
+  }
+}
+
+// So keeping the least that could take over wastes nothing.
+pub proof fn keeping_least_wastes_none(
+  before: Sequencer,
+  after: Sequencer,
+  chosen: Lineup,
+  lineup: Lineup,
+  heat: Int,
+) {
+  require keeps_least(before, chosen, lineup, heat), leaves_only(before, after, lineup, heat)
+  claim wastes_none(before, after, chosen, heat)
+
+  if carries_heat(before, chosen, 0) and carrying_capacity(before) >= heat {
+    prove could_take_over(before, chosen, before.carrying(), heat)
+    prove could_take_over(before, chosen, lineup, heat)
+    least_needs(before, chosen, lineup, heat, 0)
+    least_needs(before, chosen, lineup, heat, 1)
+    least_needs(before, chosen, lineup, heat, 2)
+    least_needs(before, chosen, lineup, heat, 3)
+    if every id: ChillerId { is_time_up(before.chillers[id]) } {
+      prove every id: ChillerId { (after.chillers[id].stage is :carrying) == lineup.has(id) }
+      prove carrying_capacity(after) == lineup.capacity()
+    }
+  }
+}
+
+// The least lineup would fall short without any chiller that was added to it.
+proof fn least_needs(now: Sequencer, chosen: Lineup, lineup: Lineup, heat: Int, id: ChillerId) {
+  require keeps_least(now, chosen, lineup, heat)
+  claim if lineup.has(id) and not chosen.has(id) {
+    lineup.capacity() - now.chillers[id].model.capacity < heat
+  }
+
+  if lineup.has(id) and not chosen.has(id) {
+    without = Lineup.of(other => lineup.has(other) and other != id)
+    prove every other: ChillerId { without.has(other) == (lineup.has(other) and other != id) }
+    prove without.capacity() == lineup.capacity() - now.chillers[id].model.capacity by { cases id }
+    prove not could_take_over(now, chosen, without, heat)
   }
 }
 
@@ -376,7 +450,12 @@ spec fn switches_on(before: Chiller, after: Chiller) -> Bool {
 pub spec fn obeys(before: Chiller, after: Chiller, is_needed: Bool) -> Bool {
   match before.stage {
     :off if before.trip is none => (after.stage is :opening_valves) == is_needed
-    :loading => after.is_running() == is_needed
+    :opening_valves | :starting_condenser_pump | :proving_flow => if is_needed {
+      not is_idle(after) or after.trip is not none
+    } else {
+      after.stage is :closing_valves
+    }
+    :loading => if is_needed { after.is_running() } else { after.stage is :pump_run_on }
     :carrying => after.stage == if is_needed { :carrying } else { :pump_run_on }
     else => true
   }

@@ -1,6 +1,8 @@
 // Moves the chillers toward a chosen lineup, without leaving the building short on the way.
 import ./chiller { Chiller, Command }
-import ./equipment { ChillerId, LeastRunTime, Lineup, Seconds, chiller_count, model_of }
+import ./equipment {
+  ChillerId, LeastRunTime, Lineup, Seconds, chiller_count, lineup_count, model_of,
+}
 import ./rules
 
 // How long the power has to be back before anything moves.
@@ -58,6 +60,29 @@ pub fn Sequencer.runs_one_out_of_service(self) -> Bool {
   Lineup.of(id => @is_out_of_service[id] and @chillers[id].is_running()).bits != 0
 }
 
+// Adds to the chosen chillers the others of least capacity with which they'd take over now. If none
+// would do, it adds none.
+pub fn Sequencer.with_kept(self, chosen: Lineup, needed_capacity: Int) -> Lineup {
+  claim rules.keeps_least(self, chosen, result, needed_capacity)
+
+  var best = @carrying()
+  if not best.includes(chosen) or best.capacity() < needed_capacity { return chosen }
+  for bits in 0..lineup_count {
+    invariant rules.could_take_over(self, chosen, best, needed_capacity)
+    invariant every other: Lineup {
+      if other.bits < bits and rules.could_take_over(self, chosen, other, needed_capacity) {
+        best.capacity() <= other.capacity()
+      }
+    }
+
+    lineup = Lineup { bits }
+    would_do = lineup.includes(chosen) and @has_taken_over(lineup, needed_capacity)
+    if would_do and lineup.capacity() < best.capacity() { best = lineup }
+  }
+
+  best
+}
+
 // Lets one second pass. Starts go by the present heat, and nothing is given up until the lineup is
 // carrying load and has `needed_capacity`.
 pub fn Sequencer.tick(
@@ -76,6 +101,7 @@ pub fn Sequencer.tick(
   claim rules.lets_power_settle(old self, self)
   claim rules.keeps_switches(old self, self)
   claim rules.follows(old self, self, lineup, needed_capacity)
+  claim rules.leaves_only(old self, self, lineup, needed_capacity)
   claim rules.nears_choice(old self, self, lineup)
   claim rules.loses_no_ground(old self, self, lineup, needed_capacity)
   claim rules.starts_for_a_reason(old self, self, lineup, heat)
