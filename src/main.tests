@@ -285,6 +285,18 @@ test "the tank rides through an outage, and rested chillers restart first" with 
   })
 }
 
+test "an empty tank shows no minutes, even with no heat" with scenarios {
+  with_server(() => {
+    set_coil(0, false)
+    advance(3600)
+    set_register(0, 0)
+    expect inputs([0, 4, 5]) == [185, 0, 0]
+    set_coil(0, true)
+    advance(3600)
+    expect inputs([0, 4, 5]) == [70, 65535, 65535]
+  })
+}
+
 test "a broken pump trips its chiller at once, and others take over" with scenarios {
   with_server(() => {
     advance(3600)
