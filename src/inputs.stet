@@ -60,6 +60,9 @@ pub fn register(plant: Plant, address: Int) -> u16 fails Exception {
     succeeds and shows_minutes(result, plant.water.stored(), -plant.surplus())
   }
 
+  // An empty tank never shows minutes left.
+  claim if address is 4 | 5 and plant.water.stored() == 0 { succeeds and result == 0 }
+
   claim if address == 8 { succeeds and result == rules.shown_power(plant) }
   claim if address == 14 { succeeds and result == plant.lineup().bits }
   claim if address == 19 { succeeds and result == rules.who_chooses(plant) }
@@ -89,6 +92,7 @@ spec fn shows_minutes(shown: Int, stored: Int, draw: Int) -> Bool {
 
 pub fn discrete(plant: Plant, address: Int) -> Bool fails Exception {
   claim if address == 3 { succeeds and result == plant.water.is_low() }
+  claim if address == 4 { succeeds and result == (plant.water.stored() == 0) }
   claim if address == 5 {
     succeeds and result == (plant.order.time_left > 0 and rules.is_order_short(plant))
   }

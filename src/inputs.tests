@@ -221,6 +221,7 @@ fn Watcher.check_power(self) {
 fn Watcher.check_tank(self) {
   charge = @reading(6)
   refill = @reading(12) - @plant.heat
+  if discrete(@plant, 4) { expect @reading(4) == 0 and @reading(5) == 0 }
   if discrete(@plant, 3) {
     expect charge < 900 and @reading(12) > capacities.sum()
   } else {
