@@ -12,7 +12,7 @@ These hold whatever a controller orders.
 4. A request to take a chiller out of service is refused exactly when the rest have less capacity than the present heat, plus 500 kW while the low tank alarm is on. A refused request changes nothing.
 5. Unless it's following an order, the plant chooses the cheapest combination that can carry the load, and a wavering choice can't keep it from reaching one.
 6. Nothing runs in an outage, and afterward the compressors start one at a time.
-7. The minutes of reserve are never overstated.
+7. The minutes of reserve are never overstated, and an empty tank never shows any.
 8. Neither a wavering heat nor any orders can keep a chiller that's out of service running for ever, so long as the rest could cover the heat's peaks.
 9. The plant never follows an order after its time has run out, or while the low tank alarm is on.
 10. While an order is followed, no chiller outside it begins a start.

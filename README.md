@@ -70,8 +70,8 @@ Addresses count from 0. Functions 1 to 6, 15 and 16 are served, for any unit id.
 | Input register | |
 |-|-|
 | 0, 1, 2, 3 | Supply, return, condenser water and wet-bulb temperatures |
-| 4 | Minutes of reserve: how long the tank alone could carry the heat. 65535 if there's no heat |
-| 5 | Minutes that the tank could cover the present shortfall. 65535 if there's none |
+| 4 | Minutes of reserve: how long the tank alone could carry the heat. 0 while the empty tank alarm is on, and otherwise 65535 if there's no heat |
+| 5 | Minutes that the tank could cover the present shortfall. 0 while the empty tank alarm is on, and otherwise 65535 if there's none |
 | 6 | Tank charge, tenths of a percent |
 | 7 | Cooling being made, kW |
 | 8, 9, 10, 11 | Power in all, and for compressors, pumps and fans, tenths of a kW |
@@ -117,7 +117,7 @@ Proved, for every state that the plant can be in, and whatever is ordered:
 - **Short orders.** While one is followed, the plant keeps exactly the chillers described above. So once the chosen chillers are carrying load, and all those carrying load cover the last 60 s, no other start goes on. And once every least run time is up too, no other chiller runs that the heat would be covered without.
 - **Meters.** Each second adds to the electricity exactly what input register 8 showed as it began, and only the reading is rounded down. A chiller's count of starts goes up by one exactly when its compressor starts. Nothing else changes either. That register 8 shows the right power is only tested.
 - **Loads.** A running chiller's load is between its minimum and its capacity.
-- **Reserve.** Input registers 4 and 5 show the tank's minutes, rounded down. Unless the heat rises, the supply gets no warmer for the minutes in register 4, whatever the chillers do. It may be warm already: with no heat, that register reads 65535 even if the tank is empty. The tank never gains more than the chillers' surplus.
+- **Reserve.** Input registers 4 and 5 show the tank's minutes, rounded down. Unless the heat rises, the supply gets no warmer for the minutes in register 4, whatever the chillers do. Both read 0 whenever the empty tank alarm is on, which is exactly when the tank holds nothing. The tank never gains more than the chillers' surplus.
 - **Time and writes.** A step of any length, and each beat of the clock, is just that many single seconds. A write that's accepted does what it asks and nothing else, with its seconds passing under the new heat and weather, and the old order and least run time. Every value in a holding register's range is accepted.
 - **Numbers.** No number in this project's code overflows, and every reading fits its register. The simulated seconds, the electricity and the counts of starts roll over to 0.
 

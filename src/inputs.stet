@@ -9,7 +9,7 @@ import ./rules
 import ./sharing
 import ./water { tank_capacity }
 
-// The minutes that are shown when nothing would draw on the tank.
+// The minutes that are shown when the tank isn't empty, and nothing would draw on it.
 const unlimited = 65535
 
 type PlantRegister =
@@ -87,6 +87,7 @@ pub fn register(plant: Plant, address: Int) -> u16 fails Exception {
 }
 
 spec fn shows_minutes(shown: Int, stored: Int, draw: Int) -> Bool {
+  if stored == 0 { return shown == 0 }
   if draw > 0 { 60 * shown * draw <= stored < 60 * (shown + 1) * draw } else { shown == 65535 }
 }
 

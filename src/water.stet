@@ -95,10 +95,14 @@ table next_refill(refill: Refill, percent_full: Int) -> Refill {
   _                  | _       => :top_up
 }
 
-// The whole minutes for which the tank could supply `draw` kW, or none if that's no draw at all.
+// The whole minutes for which the tank could supply `draw` kW, or none if it would never be empty.
 pub fn Water.minutes_left(self, draw: Flow) -> Int? {
-  claim (result is none) == (draw <= 0)
-  claim if result is some(minutes) { 60 * minutes * draw <= @stored() < 60 * (minutes + 1) * draw }
+  claim (result is none) == (draw <= 0 and @stored() > 0)
+  claim if @stored() == 0 { result == 0 }
+  claim if draw > 0 and result is some(minutes) {
+    60 * minutes * draw <= @stored() < 60 * (minutes + 1) * draw
+  }
 
+  if @stored() == 0 { return 0 }
   if draw <= 0 { none } else { @stored() / (60 * draw) }
 }
