@@ -44,6 +44,11 @@ Against short cycling, write a least run time to holding register 7. Each compre
 
 A chiller that's kept running isn't thereby chosen. It shares the load, holds up no other chiller's release, and carries on with no new start if it's chosen again.
 
+## Two things to watch for
+
+- **A chiller that you didn't order may start first.** A start that's under way may reach its compressor ahead of the ordered ones while cooling is short. It then counts in the meters, and runs out any least run time. A fresh server begins to start chiller 1 in its first second, so to avoid that, begin at speed 0 and give your order first.
+- **Don't reset every trip at once.** The plant only passes over a broken chiller while it's tripped. A controller that resets every trip at once, or writes 0 to coil N00 on every scan, can keep the plant retrying that chiller. Meanwhile sound ones may never start, and one that's out of service may run on.
+
 ## Register map
 
 Addresses count from 0. Functions 1 to 6, 15 and 16 are served, for any unit id. N is a chiller's number, so N03 is 203 for chiller 2. Temperatures are signed, in tenths of a °C.

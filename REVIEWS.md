@@ -31,3 +31,6 @@ Neither breaks NOTES.md, but each could hurt a user. Each begins on a fresh serv
 
 6. **At a high speed, a live controller loses its order however often it renews it.** Order 6 with a time of 3600, and wait 600 s. Set the time to 60 and the speed to 3600, and write 60 again every 2 ms, which should be about 7 simulated seconds. But time passes in jumps of 360 s, a tenth of the speed, so the order runs out in each jump. After five simulated hours, chillers 2 and 3 have each started 25 times, and chiller 1 is running alone. At speed 500 the same controller keeps its order, and they start once. So the meters blame the controller for the clock. Should the jumps be smaller, or README.md say that an order's time has to be longer than one?
 7. **A controller that resets trips at once can keep a chiller that's out of service running.** Wait 3600 s, set the heat to 1300, and write 1 to coils 201 and 103, which are accepted. Then write 0 to coil 200 before each second. A day later chiller 1 is still running, and chillers 3 and 4, which could cover the heat, have never started. The plant keeps choosing chiller 2, whose pump is broken. Without the resets, chiller 1 is released after 214 s. A controller that just writes coils 200 to 203 on every scan does the same. README.md leaves this out of what's proved ("so long as callers leave the coils alone"). Should a chiller whose start has failed be passed over for a while?
+
+## The owner's answers
+Questions 1, 2, 3, 5 and 6 were faults, and are fixed. Questions 4 and 7 stay as they are, and README.md warns of both.
