@@ -137,7 +137,7 @@ Only tested:
 - That the clock keeps time at each speed, in steps of the size above, and catches up when it's late.
 - The rest of Modbus: frames, timeouts, which address means what, that a request reaches the right function, and that a refused write of several values is undone.
 
-Three tests mistreat the plant at random, with and without orders and least run times, while they check the rules, and that the readings agree, from the registers. Another compares the server's coils with a plain model.
+Three tests mistreat the plant at random, with and without orders and least run times, while they check the rules, and that the readings agree, from the registers. A fourth does so under short orders, and works out for itself what each should keep. Another compares the server's coils with a plain model.
 
 ## The code
 

@@ -315,28 +315,14 @@ fn Plant.tick(edit self) {
   }
 
   @recent_heat.tick(@heat)
-  @sequencer.tick(
-    @lineup_with_kept(),
-    @heat,
-    @needed_capacity(@recent_heat.peak()),
-    @least_run_time,
-  )
+  spec chosen = @lineup()
+  lineup = @lineup_with_kept()
+  peak = @recent_heat.peak()
+  @sequencer.tick(lineup, @heat, @needed_capacity(peak), @least_run_time)
   prove if (old self).follows_short_order_for(@water) {
-    rules.wastes_none(
-      old @sequencer,
-      @sequencer,
-      (old self).lineup_for(@water),
-      @recent_heat.peak(),
-    )
+    rules.wastes_none(old @sequencer, @sequencer, chosen, peak)
   } by {
-    spec chosen = (old self).lineup_for(@water)
-    rules.keeping_least_wastes_none(
-      old @sequencer,
-      @sequencer,
-      chosen,
-      (old @sequencer).with_kept(chosen, @recent_heat.peak()),
-      @recent_heat.peak(),
-    )
+    rules.keeping_least_wastes_none(old @sequencer, @sequencer, chosen, lineup, peak)
   }
 
   @order.tick()  // This comes after the choice, so that an order's last second is followed too.
