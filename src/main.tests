@@ -1198,3 +1198,97 @@ test "every run of a chiller's coils can be set and cleared in one write" with s
 
   with_server(() => compare_with_panel(actions))
 }
+
+test "a start that began before an order may reach its compressor first, and is then held"
+    with scenarios {
+  with_server(() => {
+    set_least_run_time(3600)
+    advance(1)
+    give_order(0b0110, seconds: 65535)
+    advance(36)
+    expect inputs([14, 15, 19, 108]) == [0b0110, 0b0001, 1, 3600]
+    advance(3599)
+    expect running_chillers() == 0b0111
+    advance(1)
+    expect running_chillers() == 0b0110
+  })
+}
+
+test "resetting a trip every second keeps the sound chillers from starting" with scenarios {
+  with_server(() => {
+    advance(3600)
+    set_register(0, 1300)
+    set_coil(201, true)
+    expect withdraw(1)
+    for _ in 0..1000 {
+      set_coil(200, false)
+      advance(1)
+    }
+
+    expect inputs([15, 307, 407]) == [0b0001, 0, 0]
+    advance(600)
+    expect inputs([15, 204]) == [0b1100, 1]
+  })
+}
+
+test "an order that covers the heat waits out a recent peak, and a short one keeps a chiller for it"
+    with scenarios {
+  (heat, seconds, left) = each((1400, 59, 0b0010), (1401, 29, 0b1010))
+  with_server(() => {
+    hold_heat(4500, seconds: 3600)
+    hold_heat(1800, seconds: 30)
+    set_register(0, u16(heat))
+    give_order(0b0010, seconds: 65535)
+    advance(u16(seconds))
+    expect running_chillers() == 0b1111
+    advance(1)
+    expect running_chillers() == left
+  })
+}
+
+test "a short order doesn't keep a chiller that's still loading" with scenarios {
+  with_server(() => {
+    advance(3600)
+    give_order(0b0101, seconds: 65535)
+    advance(60)
+    expect inputs([15, 300]) == [0b0101, 4]
+    set_order(0b0000)
+    advance(1)
+    expect inputs([14, 15, 300, 303]) == [0b0000, 0b0001, 6, 600]
+  })
+}
+
+test "a chiller with stuck valves doesn't count among the rest, even while it carries load"
+    with scenarios {
+  with_server(() => {
+    advance(3600)
+    set_coil(102, true)
+    advance(600)
+    expect inputs([15, 104]) == [0b0001, 0] and not withdraw(2)
+    set_coil(102, false)
+    expect withdraw(2)
+  })
+}
+
+test "a trip shows its first cause until it's reset" with scenarios {
+  with_server(() => {
+    advance(3600)
+    set_coil(101, true)
+    expect input(104) == 1
+    for (is_tripped, cause) in [(true, 1), (false, 0), (true, 3)] {
+      set_coil(100, is_tripped)
+      expect input(104) == cause
+    }
+  })
+}
+
+test "the supply warms no further than 60 C" with scenarios {
+  with_server(() => {
+    set_register(0, 6000)
+    set_coil(0, false)
+    for _ in 0..2 {
+      advance(3600)
+      expect inputs([0, 1]) == [600, 700]
+    }
+  })
+}

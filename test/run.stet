@@ -71,14 +71,32 @@ fn check_top_speed(client: net.Conn) {
   panic("the clock didn't run")
 }
 
+// The server has to be listening at `address` already.
+fn check_failed_starts(program: Str, address: Str) {
+  if exit_code(program, ["--listen", address, "--speed", "3601"]) != 2 {
+    panic("a bad speed should exit with 2")
+  }
+
+  if exit_code(program, []) != 2 { panic("no address should exit with 2") }
+  if exit_code(program, ["--listen", address]) != 1 {
+    panic("an address in use should exit with 1")
+  }
+}
+
+fn exit_code(program: Str, arguments: [Text]) -> Int {
+  exec.run(exec.any_program(program, arguments), timeout: 60s).code()
+}
+
 fn main() {
   program = Env.get("PROGRAM") else panic("PROGRAM isn't set")
   port = settings.port("PORT") else panic("PORT isn't set")
-  command = exec.any_program(program, ["--listen", "127.0.0.1:{port}", "--speed", "0"])
+  address = "127.0.0.1:{port}"
+  command = exec.any_program(program, ["--listen", address, "--speed", "0"])
   :started(server) = exec.start(command, exec.Start { output: :pipe, error: :inherit })
     else panic("the server didn't start")
   if Exec.stream(server, :output)?.next() is none { panic("the server didn't start") }
 
+  check_failed_starts(program, address)
   check_many_clients(port)
   client = net.connect("127.0.0.1", port)
   check_largest_requests(client)
