@@ -1,8 +1,9 @@
 // The plant's rules, for the prover. Each part in rules/ has one subject, and this file has the
 // terms that they share. Most rules compare the machines before and after a change.
 //
-// Where a part has a rule for all four chillers, its counterpart for one chiller comes after it.
-// Lemmas come last.
+// The rules look at each chiller directly, and call none of Sequencer's methods, so that one slip
+// can't change both the code and its check. They do use the other types' methods, such as
+// `Chiller.is_running`, `Water.is_low` and `Plant.own_lineup`, so read those as part of the rules.
 part rules/flow, rules/rest, rules/handover, rules/least_run_time, rules/service, rules/leaving
 part rules/choice, rules/orders, rules/short_orders, rules/outages, rules/reserve, rules/switches
 part rules/meters
@@ -38,6 +39,17 @@ pub spec fn could_run(now: Sequencer, id: ChillerId) -> Bool {
     and not now.is_out_of_service[id]
     and chiller.trip is none
     and (chiller.is_running() or chiller.rest_left == 0)
+}
+
+pub spec fn available_capacity(now: Sequencer) -> Int {
+  capacity_if_available(now, 0)
+    + capacity_if_available(now, 1)
+    + capacity_if_available(now, 2)
+    + capacity_if_available(now, 3)
+}
+
+spec fn capacity_if_available(now: Sequencer, id: ChillerId) -> Int {
+  if could_run(now, id) { now.chillers[id].model.capacity } else { 0 }
 }
 
 spec fn is_sound(chiller: Chiller) -> Bool {

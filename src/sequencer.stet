@@ -46,6 +46,7 @@ pub fn Sequencer.new() -> Sequencer {
 // The chillers that are running or could start now.
 pub fn Sequencer.available(self) -> Lineup {
   claim every id: ChillerId { result.has(id) == rules.could_run(self, id) }
+  claim result.capacity() == rules.available_capacity(self)
 
   Lineup.of(id => @has_power and not @is_out_of_service[id] and @chillers[id].is_available())
 }

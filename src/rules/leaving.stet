@@ -11,7 +11,7 @@ pub spec fn nears_release(before: Plant, after: Plant) -> Bool {
     now.is_out_of_service[id] and now.chillers[id].is_running() and is_time_up(was.chillers[id])
   }
 
-  if runs_on and was.available().capacity() >= before.heat {
+  if runs_on and available_capacity(was) >= before.heat {
     0 <= longest_wait(now) < longest_wait(was)
       or (longest_wait(now) == longest_wait(was) and needs_less(before, after))
   }
@@ -49,5 +49,8 @@ pub spec fn has_one_to_spare(now: Sequencer, heat: Int) -> Bool {
 pub spec fn is_spare(now: Sequencer, id: ChillerId, heat: Int) -> Bool {
   now.is_out_of_service[id]
     and now.chillers[id].is_running()
-    and carries_heat(now, now.available(), heat)
+    and available_capacity(now) >= heat
+    and every other: ChillerId {
+      if could_run(now, other) { now.chillers[other].stage is :carrying }
+    }
 }
