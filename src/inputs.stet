@@ -64,9 +64,9 @@ pub fn register(plant: Plant, address: Int) -> u16 fails Exception {
   claim if address is 4 | 5 and plant.water.stored() == 0 { succeeds and result == 0 }
 
   claim if address == 8 { succeeds and result == rules.shown_power(plant) }
-  claim if address == 14 { succeeds and result == plant.lineup().bits }
+  claim if address == 14 { succeeds and result == plant.chosen().bits }
   claim if address == 19 { succeeds and result == rules.who_chooses(plant) }
-  claim if address == 20 { succeeds and result == plant.own_lineup().bits }
+  claim if address == 20 { succeeds and result == plant.own_choice().bits }
   claim if address == 21 { succeeds and result == plant.energy.used / 3600 / 65536 }
   claim if address == 22 { succeeds and result == plant.energy.used / 3600 % 65536 }
   claim every id: ChillerId {
@@ -125,13 +125,13 @@ fn plant_register(plant: Plant, field: PlantRegister) -> u16 {
     :fan_power => tenths_of_kw(Meters(plant).fan_watts)
     :demand => u16(plant.demand())
     :available_capacity => u16(plant.sequencer.available().capacity())
-    :chosen_chillers => plant.lineup().bits
+    :chosen_chillers => plant.chosen().bits
     :running_chillers => Lineup.of(id => plant.sequencer.chillers[id].is_running()).bits
     :running_towers => Meters(plant).towers.bits
     :elapsed_high => u16(plant.elapsed >> 16)
     :elapsed_low => u16.wrap(plant.elapsed)
     :order_status => u16(Int(plant.order_status()))
-    :own_choice => plant.own_lineup().bits
+    :own_choice => plant.own_choice().bits
     :energy_high => u16(plant.energy.tenths_of_kwh() >> 16)
     :energy_low => u16.wrap(plant.energy.tenths_of_kwh())
   }

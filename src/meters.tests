@@ -7,5 +7,5 @@ test "a settled plant draws what the planner expected" {
   plant.set_weather(Weather { temperature: each(-100, 250, 400), humidity: 60 })
   plant.advance(7200)
   expect Meters(plant).total_watts()
-    == planner.running_watts(plant.lineup(), plant.heat, plant.wet_bulb)
+    == planner.running_watts(plant.chosen(), plant.heat, plant.wet_bulb)
 }

@@ -57,11 +57,11 @@ pub fn Plant.set_weather(edit self, outdoors: Weather) {
 }
 
 pub fn Plant.set_switch(edit self, switch: Switch, is_on: Bool) fails RestCouldNotCope {
-  spec needed = rules.with_margin(old @heat, old @water)
+  spec needed_capacity = rules.needed_capacity_for(old @heat, old @water)
   claim rules.switches_safely(old @sequencer, @sequencer, switch, is_on)
   claim rules.counts_starts(old @sequencer, @sequencer)
   claim rules.disturbs_no_start(old @sequencer, @sequencer, switch, is_on)
-  claim fails == rules.would_leave_short(old @sequencer, switch, is_on, needed)
+  claim fails == rules.would_leave_short(old @sequencer, switch, is_on, needed_capacity)
   claim if fails { self == old self }
   claim if succeeds { rules.sets_only(old @sequencer, @sequencer, switch, is_on) }
   claim self == Plant { ..old self, sequencer: @sequencer }
@@ -69,15 +69,15 @@ pub fn Plant.set_switch(edit self, switch: Switch, is_on: Bool) fails RestCouldN
   // No chiller leaves a warm supply or a half-spent tank with nothing to spare for cooling it.
   claim every id: ChillerId {
     if rules.has_left_service(old @sequencer, @sequencer, id) and rules.is_depleted(@water) {
-      @lineup().capacity() > @heat
+      @chosen().capacity() > @heat
     }
   }
 
-  @sequencer.set_switch(switch, is_on, @needed_capacity(@heat))
+  @sequencer.set_switch(switch, is_on, @needed_capacity_for(@heat))
 }
 
 // What the rest need under this heat, for a chiller to leave service or be released.
-fn Plant.needed_capacity(self, heat: Heat) -> Int {
+fn Plant.needed_capacity_for(self, heat: Heat) -> Int {
   heat + if @water.is_low() { low_tank_margin } else { 0 }
 }
 
@@ -93,17 +93,18 @@ pub fn Plant.demand(self) -> Int {
 }
 
 // The chillers that are chosen, whoever is choosing.
-pub fn Plant.lineup(self) -> Lineup {
+pub fn Plant.chosen(self) -> Lineup {
   claim rules.is_chosen(self, result)
   claim @sequencer.available().includes(result)
 
-  if @order_status() is :followed { @ordered_lineup() } else { @own_lineup() }
+  if @order_status() is :followed { @ordered_lineup() } else { @own_choice() }
 }
 
-// The chosen chillers, and any that are kept beside them. A short order can't take over alone.
-fn Plant.lineup_with_kept(self) -> Lineup {
+// The chillers that the machines move toward: the chosen ones, and any that a short order keeps,
+// since it can't take over alone.
+fn Plant.target(self) -> Lineup {
   needs_others = @order_status() is :followed and @is_order_short()
-  if needs_others { @sequencer.with_kept(@lineup(), @recent_heat.peak()) } else { @lineup() }
+  if needs_others { @sequencer.with_kept(@chosen(), @recent_heat.peak()) } else { @chosen() }
 }
 
 pub fn Plant.order_status(self) -> Status {
@@ -130,7 +131,7 @@ fn Plant.ordered_lineup(self) -> Lineup {
 }
 
 // The chillers that the plant would choose for itself.
-pub fn Plant.own_lineup(self) -> Lineup {
+pub fn Plant.own_choice(self) -> Lineup {
   spec available = @sequencer.available()
   claim available.includes(result)
   claim result.capacity() >= @demand() or result == available
@@ -223,10 +224,10 @@ fn after_tick(plant: Plant) -> Plant {
   next
 }
 
-fn Plant.lineup_for(self, tank: Water) -> Lineup { Plant { ..self, water: tank }.lineup() }
+fn Plant.lineup_for(self, tank: Water) -> Lineup { Plant { ..self, water: tank }.chosen() }
 
-spec fn Plant.own_lineup_for(self, tank: Water) -> Lineup {
-  Plant { ..self, water: tank }.own_lineup()
+spec fn Plant.own_choice_for(self, tank: Water) -> Lineup {
+  Plant { ..self, water: tank }.own_choice()
 }
 
 spec fn Plant.follows_short_order_for(self, tank: Water) -> Bool {
@@ -252,7 +253,7 @@ fn Plant.tick(edit self) {
   // spare if the second ends with the tank low.
   claim rules.remembers(old @recent_heat, @recent_heat, @heat)
   claim every heat in @recent_heat.by_age {
-    rules.hands_over(old @sequencer, @sequencer, rules.with_margin(heat, @water))
+    rules.hands_over(old @sequencer, @sequencer, rules.needed_capacity_for(heat, @water))
   }
 
   // A release never leaves the building short.
@@ -277,7 +278,7 @@ fn Plant.tick(edit self) {
     } else {
       (old self).lineup_for(@water)
     },
-    rules.with_margin(@recent_heat.peak(), @water),
+    rules.needed_capacity_for(@recent_heat.peak(), @water),
   )
   claim rules.nears_choice(old @sequencer, @sequencer, (old self).lineup_for(@water))
   claim rules.starts_for_a_reason(old @sequencer, @sequencer, (old self).lineup_for(@water), @heat)
@@ -298,8 +299,8 @@ fn Plant.tick(edit self) {
     rules.follows(
       old @sequencer,
       @sequencer,
-      (old self).own_lineup_for(@water),
-      rules.with_margin(@recent_heat.peak(), @water),
+      (old self).own_choice_for(@water),
+      rules.needed_capacity_for(@recent_heat.peak(), @water),
     )
   }
 
@@ -315,14 +316,14 @@ fn Plant.tick(edit self) {
   }
 
   @recent_heat.tick(@heat)
-  spec chosen = @lineup()
-  lineup = @lineup_with_kept()
+  spec chosen = @chosen()
+  target = @target()
   peak = @recent_heat.peak()
-  @sequencer.tick(lineup, @heat, @needed_capacity(peak), @least_run_time)
+  @sequencer.tick(target, @heat, @needed_capacity_for(peak), @least_run_time)
   prove if (old self).follows_short_order_for(@water) {
     rules.wastes_none(old @sequencer, @sequencer, chosen, peak)
   } by {
-    rules.keeping_least_wastes_none(old @sequencer, @sequencer, chosen, lineup, peak)
+    rules.keeping_least_wastes_none(old @sequencer, @sequencer, chosen, target, peak)
   }
 
   @order.tick()  // This comes after the choice, so that an order's last second is followed too.

@@ -3,7 +3,7 @@
 //
 // The rules look at each chiller directly, and call none of Sequencer's methods, so that one slip
 // can't change both the code and its check. They do use the other types' methods, such as
-// `Chiller.is_running`, `Water.is_low` and `Plant.own_lineup`, so read those as part of the rules.
+// `Chiller.is_running`, `Water.is_low` and `Plant.own_choice`, so read those as part of the rules.
 part rules/flow, rules/rest, rules/handover, rules/least_run_time, rules/service, rules/leaving
 part rules/choice, rules/orders, rules/short_orders, rules/outages, rules/reserve, rules/switches
 part rules/meters

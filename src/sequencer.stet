@@ -1,4 +1,4 @@
-// Moves the chillers toward a chosen lineup, without leaving the building short on the way.
+// Moves the chillers toward a target lineup, without leaving the building short on the way.
 import ./chiller { Chiller, Command }
 import ./equipment {
   ChillerId, LeastRunTime, Lineup, Seconds, chiller_count, lineup_count, model_of,
@@ -84,11 +84,11 @@ pub fn Sequencer.with_kept(self, chosen: Lineup, needed_capacity: Int) -> Lineup
   best
 }
 
-// Lets one second pass. Starts go by the present heat, and nothing is given up until the lineup is
+// Lets one second pass. Starts go by the present heat, and nothing is given up until the target is
 // carrying load and has `needed_capacity`.
 pub fn Sequencer.tick(
   edit self,
-  lineup: Lineup,
+  target: Lineup,
   heat: Int,
   needed_capacity: Int,
   least_run_time: LeastRunTime,
@@ -101,18 +101,18 @@ pub fn Sequencer.tick(
   claim rules.counts_starts(old self, self)
   claim rules.lets_power_settle(old self, self)
   claim rules.keeps_switches(old self, self)
-  claim rules.follows(old self, self, lineup, needed_capacity)
-  claim rules.leaves_only(old self, self, lineup, needed_capacity)
-  claim rules.nears_choice(old self, self, lineup)
-  claim rules.loses_no_ground(old self, self, lineup, needed_capacity)
-  claim rules.starts_for_a_reason(old self, self, lineup, heat)
-  claim rules.begins_only(old self, self, lineup)
+  claim rules.follows(old self, self, target, needed_capacity)
+  claim rules.leaves_only(old self, self, target, needed_capacity)
+  claim rules.nears_choice(old self, self, target)
+  claim rules.loses_no_ground(old self, self, target, needed_capacity)
+  claim rules.starts_for_a_reason(old self, self, target, heat)
+  claim rules.begins_only(old self, self, target)
 
-  needed = Lineup.of(id => @is_needed(id, lineup, needed_capacity))
-  starter = @next_to_start(needed, lineup, heat)
+  needed = Lineup.of(id => @is_needed(id, target, needed_capacity))
+  starter = @next_to_start(needed, target, heat)
 
   // Without this step and the one after the loop, the search for the handover's proof is unsteady.
-  prove every id: ChillerId { needed.has(id) == @is_needed(id, lineup, needed_capacity) }
+  prove every id: ChillerId { needed.has(id) == @is_needed(id, target, needed_capacity) }
 
   if @has_power and @settling_left > 0 { @settling_left -= 1 }
   if @start_gap_left > 0 { @start_gap_left -= 1 }
@@ -128,38 +128,38 @@ pub fn Sequencer.tick(
     rules.obeys((old self).chillers[id], @chillers[id], needed.has(id))
   }
 
-  proof rules.following_hands_over(old self, self, lineup, needed_capacity)
+  proof rules.following_hands_over(old self, self, target, needed_capacity)
 }
 
-fn Sequencer.is_needed(self, id: ChillerId, lineup: Lineup, needed_capacity: Int) -> Bool {
+fn Sequencer.is_needed(self, id: ChillerId, target: Lineup, needed_capacity: Int) -> Bool {
   if not @has_power or @settling_left > 0 { return false }
   chiller = @chillers[id]
   if @is_out_of_service[id] and not chiller.is_running() { return false }
   if chiller.must_run_on() { return true }
 
-  // Nothing is given up until the lineup has taken over, not even a start. Otherwise a choice that
+  // Nothing is given up until the target has taken over, not even a start. Otherwise a choice that
   // wavered between two lineups would keep either from ever starting.
   has_begun = chiller.is_running() or chiller.is_starting()
-  lineup.has(id) or (has_begun and not @has_taken_over(lineup, needed_capacity))
+  target.has(id) or (has_begun and not @has_taken_over(target, needed_capacity))
 }
 
 // The chiller whose compressor starts in this second, if the gap since the last one ends with it.
-fn Sequencer.next_to_start(self, needed: Lineup, lineup: Lineup, heat: Int) -> ChillerId? {
-  claim if result is some(id) { lineup.has(id) or rules.carrying_capacity(self) < heat }
+fn Sequencer.next_to_start(self, needed: Lineup, target: Lineup, heat: Int) -> ChillerId? {
+  claim if result is some(id) { target.has(id) or rules.carrying_capacity(self) < heat }
 
   if @start_gap_left > 1 { return none }
   is_short = @carrying().capacity() < heat
 
   // The chillers are in order of size, so the largest that's ready starts first.
   for id in 0..chiller_count {
-    if needed.has(id) and @chillers[id].is_ready() and (lineup.has(id) or is_short) { return id }
+    if needed.has(id) and @chillers[id].is_ready() and (target.has(id) or is_short) { return id }
   }
 
   none
 }
 
 fn Sequencer.has_taken_over(self, lineup: Lineup, needed_capacity: Int) -> Bool {
-  claim result == rules.carries_heat(self, lineup, needed_capacity)
+  claim result == rules.has_taken_over(self, lineup, needed_capacity)
 
   @carrying().includes(lineup) and lineup.capacity() >= needed_capacity
 }

@@ -2,17 +2,17 @@
 // cheapest is claimed in plant.stet and planner.stet.
 part of rules
 
-// A compressor only starts if it's chosen or the building is short. Someone may be working on a
-// chiller that's out of service, so not even its valves or pumps start.
+// A compressor only starts if it's in the lineup or the building is short. Someone may be working
+// on a chiller that's out of service, so not even its valves or pumps start.
 pub spec fn starts_for_a_reason(
   before: Sequencer,
   after: Sequencer,
-  chosen: Lineup,
+  lineup: Lineup,
   heat: Int,
 ) -> Bool {
   every id: ChillerId {
     not (before.is_out_of_service[id] and switches_on(before.chillers[id], after.chillers[id]))
-      and if has_started(before, after, id) { chosen.has(id) or carrying_capacity(before) < heat }
+      and if has_started(before, after, id) { lineup.has(id) or carrying_capacity(before) < heat }
   }
 }
 
@@ -22,17 +22,17 @@ spec fn switches_on(before: Chiller, after: Chiller) -> Bool {
     or after.stage.chilled_pump > before.stage.chilled_pump
 }
 
-// However the choice wavers, the plant reaches one: each second in which a chosen chiller isn't yet
-// carrying load uses up some of a wait that nothing adds to meanwhile.
-pub spec fn nears_choice(before: Sequencer, after: Sequencer, chosen: Lineup) -> Bool {
-  if awaits(before, chosen) { 0 <= longest_wait(after) < longest_wait(before) }
+// However the choice wavers, the plant reaches one: each second in which some of the lineup isn't
+// yet carrying load uses up some of a wait that nothing adds to meanwhile.
+pub spec fn nears_choice(before: Sequencer, after: Sequencer, lineup: Lineup) -> Bool {
+  if awaits(before, lineup) { 0 <= longest_wait(after) < longest_wait(before) }
 }
 
-// Whether the chosen chillers are free to start, and some aren't carrying load yet.
-pub spec fn awaits(now: Sequencer, chosen: Lineup) -> Bool {
+// Whether these chillers are free to start, and some aren't carrying load yet.
+pub spec fn awaits(now: Sequencer, lineup: Lineup) -> Bool {
   now.settling_left == 0
-    and every id: ChillerId { could_run(now, id) or not chosen.has(id) }
-    and any id: ChillerId { chosen.has(id) and now.chillers[id].stage is not :carrying }
+    and every id: ChillerId { could_run(now, id) or not lineup.has(id) }
+    and any id: ChillerId { lineup.has(id) and now.chillers[id].stage is not :carrying }
 }
 
 pub spec fn longest_wait(now: Sequencer) -> Int {

@@ -2,10 +2,11 @@
 // chillers do to meet it. `obeys` is one chiller's part in that.
 part of rules
 
-// A chiller is only released if others that were carrying load, and still are, cover the heat.
-pub spec fn hands_over(before: Sequencer, after: Sequencer, heat: Int) -> Bool {
+// A chiller is only released if others that were carrying load, and still are, have the needed
+// capacity.
+pub spec fn hands_over(before: Sequencer, after: Sequencer, needed_capacity: Int) -> Bool {
   every id: ChillerId {
-    if has_stopped(before, after, id) { kept_capacity(before, after) >= heat }
+    if has_stopped(before, after, id) { kept_capacity(before, after) >= needed_capacity }
   }
 }
 
@@ -21,7 +22,7 @@ spec fn kept(before: Sequencer, after: Sequencer, id: ChillerId) -> Int {
 }
 
 // The capacity that it takes to do without a chiller under this heat.
-pub spec fn with_margin(heat: Int, water: Water) -> Int {
+pub spec fn needed_capacity_for(heat: Int, water: Water) -> Int {
   if water.is_low() { heat + 500 } else { heat }
 }
 
@@ -32,38 +33,44 @@ pub spec fn remembers(before: RecentHeat, after: RecentHeat, heat: Int) -> Bool 
     and every age in 1..60 { after.by_age[age] == before.by_age[age - 1] }
 }
 
-// An idle chiller begins its start if it's chosen, once the power has settled. A running one is
-// released when it isn't chosen, its own least run time is up, and all those that are chosen are
-// carrying load and cover the heat. A start is dropped on the same terms.
-pub spec fn follows(before: Sequencer, after: Sequencer, chosen: Lineup, heat: Int) -> Bool {
+// The target is the chosen chillers, and any that a short order keeps. An idle chiller begins its
+// start if it's in the target, once the power has settled. A running one is released when it isn't,
+// its own least run time is up, and the target has taken over. A start is dropped on the same
+// terms.
+pub spec fn follows(
+  before: Sequencer,
+  after: Sequencer,
+  target: Lineup,
+  needed_capacity: Int,
+) -> Bool {
   every id: ChillerId {
     if before.chillers[id].is_running() {
       has_stopped(before, after, id)
-        == (carries_heat(before, chosen, heat)
-          and not chosen.has(id)
+        == (has_taken_over(before, target, needed_capacity)
+          and not target.has(id)
           and is_time_up(before.chillers[id]))
     } else if before.chillers[id].is_starting() {
-      if carries_heat(before, chosen, heat) and not chosen.has(id) {
+      if has_taken_over(before, target, needed_capacity) and not target.has(id) {
         after.chillers[id].stage is :closing_valves
       } else {
         not is_idle(after.chillers[id]) or not could_run(after, id)
       }
     } else if before.chillers[id].stage is :off and could_run(before, id) {
       (after.chillers[id].stage is :opening_valves)
-        == (chosen.has(id) and before.settling_left == 0)
+        == (target.has(id) and before.settling_left == 0)
     } else {
       true
     }
   }
 }
 
-pub spec fn carries_heat(now: Sequencer, chosen: Lineup, heat: Int) -> Bool {
-  chosen.capacity() >= heat and every id: ChillerId {
-    if chosen.has(id) { now.chillers[id].stage is :carrying }
+pub spec fn has_taken_over(now: Sequencer, lineup: Lineup, needed_capacity: Int) -> Bool {
+  lineup.capacity() >= needed_capacity and every id: ChillerId {
+    if lineup.has(id) { now.chillers[id].stage is :carrying }
   }
 }
 
-// One chiller's part in following a choice: it starts or runs on if it's needed, and otherwise it
+// One chiller's part in following a target: it starts or runs on if it's needed, and otherwise it
 // doesn't.
 pub spec fn obeys(before: Chiller, after: Chiller, is_needed: Bool) -> Bool {
   match before.stage {
@@ -79,8 +86,13 @@ pub spec fn obeys(before: Chiller, after: Chiller, is_needed: Bool) -> Bool {
   }
 }
 
-// Following a choice is enough for a safe handover.
-pub proof fn following_hands_over(before: Sequencer, after: Sequencer, chosen: Lineup, heat: Int) {
-  require follows(before, after, chosen, heat), starts_in_order(before, after)
-  claim hands_over(before, after, heat)
+// Following a target is enough for a safe handover.
+pub proof fn following_hands_over(
+  before: Sequencer,
+  after: Sequencer,
+  target: Lineup,
+  needed_capacity: Int,
+) {
+  require follows(before, after, target, needed_capacity), starts_in_order(before, after)
+  claim hands_over(before, after, needed_capacity)
 }

@@ -29,14 +29,14 @@ pub spec fn peak_left(recent: RecentHeat) -> Int {
   60 * (recent.peak() + 1) - age
 }
 
-// The wait for a choice doesn't grow while the chosen chillers are too small to take over.
+// The wait for a choice doesn't grow while the target is too small to take over.
 pub spec fn loses_no_ground(
   before: Sequencer,
   after: Sequencer,
-  chosen: Lineup,
+  target: Lineup,
   needed_capacity: Int,
 ) -> Bool {
-  if before.settling_left == 0 and chosen.capacity() < needed_capacity {
+  if before.settling_left == 0 and target.capacity() < needed_capacity {
     longest_wait(after) <= longest_wait(before)
   }
 }

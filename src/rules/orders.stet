@@ -13,7 +13,7 @@ pub spec fn who_chooses(now: Plant) -> Int {
 }
 
 pub spec fn is_chosen(now: Plant, chosen: Lineup) -> Bool {
-  if who_chooses(now) != 1 { return chosen == now.own_lineup() }
+  if who_chooses(now) != 1 { return chosen == now.own_choice() }
   every id: ChillerId { chosen.has(id) == could_obey(now, id) }
 }
 

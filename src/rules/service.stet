@@ -2,10 +2,15 @@
 part of rules
 
 // Whether this asks to take out a chiller that the rest couldn't do without.
-pub spec fn would_leave_short(now: Sequencer, switch: Switch, is_on: Bool, needed: Int) -> Bool {
+pub spec fn would_leave_short(
+  now: Sequencer,
+  switch: Switch,
+  is_on: Bool,
+  needed_capacity: Int,
+) -> Bool {
   :chiller(id, :out_of_service) = switch else return false
   all_four = dependable(now, 0) + dependable(now, 1) + dependable(now, 2) + dependable(now, 3)
-  is_on and not now.is_out_of_service[id] and all_four - dependable(now, id) < needed
+  is_on and not now.is_out_of_service[id] and all_four - dependable(now, id) < needed_capacity
 }
 
 spec fn dependable(now: Sequencer, id: ChillerId) -> Int {

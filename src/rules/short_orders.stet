@@ -6,26 +6,44 @@ pub spec fn follows_short_order(now: Plant) -> Bool {
   who_chooses(now) == 1 and is_order_short(now)
 }
 
-// No such chillers have less capacity than `lineup`. If there are none, it's just the chosen ones.
-pub spec fn keeps_least(now: Sequencer, chosen: Lineup, lineup: Lineup, heat: Int) -> Bool {
-  (lineup == chosen or could_take_over(now, chosen, lineup, heat)) and every other: Lineup {
-    if could_take_over(now, chosen, other, heat) {
-      could_take_over(now, chosen, lineup, heat) and lineup.capacity() <= other.capacity()
+// No lineup that could take over has less capacity than the target. If none could, the target is
+// just the chosen chillers.
+pub spec fn keeps_least(
+  now: Sequencer,
+  chosen: Lineup,
+  target: Lineup,
+  needed_capacity: Int,
+) -> Bool {
+  (target == chosen or could_take_over(now, chosen, target, needed_capacity))
+    and every other: Lineup {
+      if could_take_over(now, chosen, other, needed_capacity) {
+        could_take_over(now, chosen, target, needed_capacity)
+          and target.capacity() <= other.capacity()
+      }
     }
-  }
 }
 
-// Whether these chillers include the chosen ones, are all carrying load, and cover the heat.
-pub spec fn could_take_over(now: Sequencer, chosen: Lineup, lineup: Lineup, heat: Int) -> Bool {
-  lineup.includes(chosen) and carries_heat(now, lineup, heat)
+// Whether these chillers include the chosen ones, are all carrying load, and have the capacity.
+pub spec fn could_take_over(
+  now: Sequencer,
+  chosen: Lineup,
+  lineup: Lineup,
+  needed_capacity: Int,
+) -> Bool {
+  lineup.includes(chosen) and has_taken_over(now, lineup, needed_capacity)
 }
 
-// Once a lineup has taken over, nothing else goes on but a run whose least time isn't up.
-pub spec fn leaves_only(before: Sequencer, after: Sequencer, lineup: Lineup, heat: Int) -> Bool {
-  if carries_heat(before, lineup, heat) {
+// Once the target has taken over, nothing else goes on but a run whose least time isn't up.
+pub spec fn leaves_only(
+  before: Sequencer,
+  after: Sequencer,
+  target: Lineup,
+  needed_capacity: Int,
+) -> Bool {
+  if has_taken_over(before, target, needed_capacity) {
     every id: ChillerId {
       chiller = after.chillers[id]
-      if lineup.has(id) {
+      if target.has(id) {
         chiller.stage is :carrying
       } else {
         is_idle(chiller) or (chiller.is_running() and not is_time_up(before.chillers[id]))
@@ -36,13 +54,18 @@ pub spec fn leaves_only(before: Sequencer, after: Sequencer, lineup: Lineup, hea
 
 // Once the chosen chillers are carrying load and the heat is covered, no other start goes on. And
 // once every least run time is up, no other chiller runs that the heat would be covered without.
-pub spec fn wastes_none(before: Sequencer, after: Sequencer, chosen: Lineup, heat: Int) -> Bool {
+pub spec fn wastes_none(
+  before: Sequencer,
+  after: Sequencer,
+  chosen: Lineup,
+  needed_capacity: Int,
+) -> Bool {
   are_times_up = every id: ChillerId { is_time_up(before.chillers[id]) }
-  if carries_heat(before, chosen, 0) and carrying_capacity(before) >= heat {
+  if has_taken_over(before, chosen, 0) and carrying_capacity(before) >= needed_capacity {
     every id: ChillerId {
       not after.chillers[id].is_starting()
         and if after.chillers[id].is_running() and not chosen.has(id) and are_times_up {
-          carrying_capacity(after) - kept(after, after, id) < heat
+          carrying_capacity(after) - kept(after, after, id) < needed_capacity
         }
     }
   }
@@ -53,37 +76,44 @@ pub proof fn keeping_least_wastes_none(
   before: Sequencer,
   after: Sequencer,
   chosen: Lineup,
-  lineup: Lineup,
-  heat: Int,
+  target: Lineup,
+  needed_capacity: Int,
 ) {
-  require keeps_least(before, chosen, lineup, heat), leaves_only(before, after, lineup, heat)
-  claim wastes_none(before, after, chosen, heat)
+  require keeps_least(before, chosen, target, needed_capacity),
+    leaves_only(before, after, target, needed_capacity)
+  claim wastes_none(before, after, chosen, needed_capacity)
 
-  if carries_heat(before, chosen, 0) and carrying_capacity(before) >= heat {
-    prove could_take_over(before, chosen, before.carrying(), heat)
-    prove could_take_over(before, chosen, lineup, heat)
-    least_needs(before, chosen, lineup, heat, 0)
-    least_needs(before, chosen, lineup, heat, 1)
-    least_needs(before, chosen, lineup, heat, 2)
-    least_needs(before, chosen, lineup, heat, 3)
+  if has_taken_over(before, chosen, 0) and carrying_capacity(before) >= needed_capacity {
+    prove could_take_over(before, chosen, before.carrying(), needed_capacity)
+    prove could_take_over(before, chosen, target, needed_capacity)
+    least_needs(before, chosen, target, needed_capacity, 0)
+    least_needs(before, chosen, target, needed_capacity, 1)
+    least_needs(before, chosen, target, needed_capacity, 2)
+    least_needs(before, chosen, target, needed_capacity, 3)
     if every id: ChillerId { is_time_up(before.chillers[id]) } {
-      prove every id: ChillerId { (after.chillers[id].stage is :carrying) == lineup.has(id) }
-      prove carrying_capacity(after) == lineup.capacity()
+      prove every id: ChillerId { (after.chillers[id].stage is :carrying) == target.has(id) }
+      prove carrying_capacity(after) == target.capacity()
     }
   }
 }
 
-// The least lineup would fall short without any chiller that was added to it.
-proof fn least_needs(now: Sequencer, chosen: Lineup, lineup: Lineup, heat: Int, id: ChillerId) {
-  require keeps_least(now, chosen, lineup, heat)
-  claim if lineup.has(id) and not chosen.has(id) {
-    lineup.capacity() - now.chillers[id].model.capacity < heat
+// The target would fall short without any one of the kept chillers.
+proof fn least_needs(
+  now: Sequencer,
+  chosen: Lineup,
+  target: Lineup,
+  needed_capacity: Int,
+  id: ChillerId,
+) {
+  require keeps_least(now, chosen, target, needed_capacity)
+  claim if target.has(id) and not chosen.has(id) {
+    target.capacity() - now.chillers[id].model.capacity < needed_capacity
   }
 
-  if lineup.has(id) and not chosen.has(id) {
-    without = Lineup.of(other => lineup.has(other) and other != id)
-    prove every other: ChillerId { without.has(other) == (lineup.has(other) and other != id) }
-    prove without.capacity() == lineup.capacity() - now.chillers[id].model.capacity by { cases id }
-    prove not could_take_over(now, chosen, without, heat)
+  if target.has(id) and not chosen.has(id) {
+    without = Lineup.of(other => target.has(other) and other != id)
+    prove every other: ChillerId { without.has(other) == (target.has(other) and other != id) }
+    prove without.capacity() == target.capacity() - now.chillers[id].model.capacity by { cases id }
+    prove not could_take_over(now, chosen, without, needed_capacity)
   }
 }
