@@ -33,7 +33,7 @@ These hold whatever a controller orders.
 - The choice of chillers, their loads, the start of a waiting compressor, the minutes of reserve and service requests go by the present heat.
 - A start begins when the valves begin to open. One that's no longer chosen, even because of an order, goes on as far as proven flow, in case the choice comes back, and is dropped once the chosen chillers have taken over. Its compressor only starts meanwhile if those that are carrying load fall short of the heat.
 - A stop by a trip, a broken pump or an outage ends the least run time. What was left isn't owed later, and the next start takes the register's value afresh.
-- A chiller that's kept for its least run time makes at least its minimum, even with no heat, and what the tank can't take is wasted. It doesn't count toward the chosen chillers' taking over, unless a short order keeps it too.
+- A chiller that's held by its least run time makes at least its minimum, even with no heat, and what the tank can't take is wasted. It doesn't count toward the chosen chillers' taking over, unless a short order keeps it too.
 - A release isn't saved up during the least run time. The chosen chillers have to have taken over in the second of the release itself.
 - Tower fans follow the load at once, with no sequence or rest. Towers can't be broken or taken out of service.
 - Running chillers top up the tank at up to 500 kW. Under 90%, the plant's own choice is for 500 kW more than the heat until it's full. Under 50%, the low tank alarm is on and every available chiller runs until it's back at 90%.

@@ -36,13 +36,13 @@ The plant overrules an order, and chooses for itself:
 - while the low tank alarm is on;
 - while a chiller that's out of service is still running and the order is short.
 
-An overruled order is kept, its time runs on, and it's followed again as soon as neither reason holds.
+An overruled order stands, its time runs on, and it's followed again as soon as neither reason holds.
 
 ## The least run time
 
 Against short cycling, write a least run time to holding register 7. Each compressor takes that value as it starts, and isn't released until the second that brings its time to 0, whoever is choosing and even if it's taken out of service. Input register N08 counts the time down. A later write changes no run that's under way, and a start that hasn't reached the compressor can still be dropped. A trip, a broken pump or an outage still stops a chiller at once.
 
-A chiller that's kept running isn't thereby chosen. It shares the load, holds up no other chiller's release, and carries on with no new start if it's chosen again.
+A chiller that's held by its least run time isn't thereby chosen. It shares the load, holds up no other chiller's release, and carries on with no new start if it's chosen again.
 
 ## Two things to watch for
 

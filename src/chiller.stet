@@ -109,7 +109,7 @@ pub fn Chiller.is_ready(self) -> Bool {
 }
 
 // Whether the coming second would leave some of its least run time.
-pub fn Chiller.must_run_on(self) -> Bool { @least_run_left > 1 }
+pub fn Chiller.is_held(self) -> Bool { @least_run_left > 1 }
 
 pub fn Chiller.loading_left(self) -> Int {
   if @stage is :loading { @timer } else { 0 }
@@ -121,8 +121,8 @@ pub fn Chiller.range(self) -> Range {
   claim if @is_running() { result.high > 0 }
 
   if not @is_running() { return Range {} }
-  held_back = (@model.capacity - @model.min_load) * @loading_left() / @model.loading_time
-  Range { low: @model.min_load, high: u16(@model.capacity - held_back) }
+  not_yet_loaded = (@model.capacity - @model.min_load) * @loading_left() / @model.loading_time
+  Range { low: @model.min_load, high: u16(@model.capacity - not_yet_loaded) }
 }
 
 pub fn Chiller.pump_watts(self) -> Int {
@@ -138,9 +138,9 @@ pub fn Chiller.tick(edit self, command: Command, least_run_time: LeastRunTime) {
   claim rules.obeys(old self, self, command is not :stop)
   claim rules.proves_flow(old self, self)
   claim rules.loads_in_full(old self, self)
-  claim rules.keeps_faults(old self, self)
+  claim rules.has_same_faults(old self, self)
   claim rules.gains_ground(old self, self, command)
-  claim if command is :stop { not rules.has_begun(old self, self) }
+  claim if command is :stop { not rules.has_begun_start(old self, self) }
   claim rules.counts_start(old self, self)
   claim rules.counts_least_run(old self, self, least_run_time)
 
@@ -220,8 +220,8 @@ fn Chiller.move_valves(edit self) {
   if not @stage.valves and @valve_travel > 0 { @valve_travel -= 1 }
 }
 
-// Stops the compressor at once, and locks the chiller out until it's reset. The first cause is
-// kept.
+// Stops the compressor at once, and locks the chiller out until it's reset. The first cause
+// stands.
 pub fn Chiller.trip_for(edit self, cause: Trip) {
   if @trip is not none { return }
   @enter(@stopping_stage())

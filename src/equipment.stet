@@ -8,7 +8,7 @@ pub type ChillerId = Int where 0 <= it < chiller_count
 
 pub type Seconds = u16
 
-// How long a compressor is kept running once it has started.
+// How long a chiller is held once its compressor has started.
 pub type LeastRunTime = Seconds where it <= 3600
 
 // After its compressor starts, what a chiller can make grows from `min_load` to `capacity` over

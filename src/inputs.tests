@@ -125,8 +125,8 @@ fn Watcher.tick(edit self) {
 
     // The building doesn't notice a release, even if a heat of the last minute comes back.
     expect register(@plant, 7) >= @plant.heat
-    kept = capacity_where(other => register(@plant, block(other)) == 5)
-    expect @heats.last_items(60).all(heat => heat + @margin() <= kept)
+    carrying = capacity_where(other => register(@plant, block(other)) == 5)
+    expect @heats.last_items(60).all(heat => heat + @margin() <= carrying)
     @releases += 1
   }
 
@@ -189,8 +189,8 @@ fn Watcher.check_readings(self) {
 }
 
 fn Watcher.is_available(self, id: Int) -> Bool {
-  is_held_off = @reading(block(id) + 3) > 0 or @reading(block(id) + 4) > 0
-  coils.get(@plant, 0) and not is_held_off and not coils.get(@plant, block(id) + 3)
+  is_resting_or_tripped = @reading(block(id) + 3) > 0 or @reading(block(id) + 4) > 0
+  coils.get(@plant, 0) and not is_resting_or_tripped and not coils.get(@plant, block(id) + 3)
 }
 
 fn Watcher.check_capacity(self) {

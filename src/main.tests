@@ -368,7 +368,7 @@ fn overheat() {
   expect input(0) == 320
 }
 
-test "an overheated building keeps the chiller that it needs to cool down" with scenarios {
+test "a chiller that an overheated building needs can't leave service" with scenarios {
   with_server(() => {
     overheat()
     expect not withdraw(1) and read_bits(1, 103, 1) == 0
@@ -938,7 +938,7 @@ test "a chiller that isn't chosen shares the load until its least run time is up
   })
 }
 
-test "a kept chiller that's chosen again carries on with no new start" with scenarios {
+test "a held chiller that's chosen again carries on with no new start" with scenarios {
   with_server(() => {
     start_for_600_seconds()
     hold_heat(300, seconds: 300)
@@ -982,7 +982,7 @@ test "a new least run time changes no run that's under way" with scenarios {
   })
 }
 
-test "a kept chiller holds up no other's release" with scenarios {
+test "a held chiller delays no other's release" with scenarios {
   with_server(() => {
     advance(3600)
     set_least_run_time(600)
@@ -1010,7 +1010,7 @@ test "a start that hasn't reached the compressor is dropped whatever the least r
   })
 }
 
-test "the last chiller is kept at its minimum with no heat, even while it's loading"
+test "the last chiller is held at its minimum with no heat, even while it's loading"
     with scenarios {
   least = u16(each(61, 100, 3600))
   with_server(() => {
@@ -1035,7 +1035,7 @@ test "a peak just before the least run time is up still puts off the release" wi
   })
 }
 
-test "a short order is overruled for as long as a chiller that's out of service is kept"
+test "a short order is overruled for as long as a chiller that's out of service is held"
     with scenarios {
   with_server(() => {
     start_for_600_seconds()

@@ -24,7 +24,7 @@ pub type Plant {
   pub least_run_time: LeastRunTime = 0,  // for the compressors that start from now on
   pub readonly recent_heat: RecentHeat = RecentHeat.new(),
   pub readonly weather: Weather,
-  // This is kept because it's slow to find.
+  // This is stored because it's slow to find.
   pub readonly wet_bulb: WetBulb,
   pub readonly sequencer: Sequencer = Sequencer.new(),
   pub readonly water: Water = Water.new(),
@@ -94,7 +94,7 @@ pub fn Plant.demand(self) -> Int {
 
 // The chillers that are chosen, whoever is choosing.
 pub fn Plant.chosen(self) -> Lineup {
-  claim rules.is_chosen(self, result)
+  claim rules.are_chosen(self, result)
   claim @sequencer.available().includes(result)
 
   if @order_status() is :followed { @ordered_lineup() } else { @own_choice() }
@@ -124,7 +124,7 @@ pub fn Plant.is_order_short(self) -> Bool {
 
 // The ordered chillers that are available.
 fn Plant.ordered_lineup(self) -> Lineup {
-  claim every id: ChillerId { result.has(id) == rules.could_obey(self, id) }
+  claim every id: ChillerId { result.has(id) == rules.is_ordered_and_available(self, id) }
 
   available = @sequencer.available()
   Lineup.of(id => @order.chillers.has(id) and available.has(id))
@@ -241,7 +241,7 @@ fn Plant.tick(edit self) {
   claim rules.starts_in_stages(old @sequencer, @sequencer)
   claim rules.counts_starts(old @sequencer, @sequencer)
   claim rules.lets_power_settle(old @sequencer, @sequencer)
-  claim rules.keeps_switches(old @sequencer, @sequencer)
+  claim rules.moves_no_switch(old @sequencer, @sequencer)
   claim @heat == old @heat and @weather == old @weather and @elapsed == old @elapsed +% 1
   claim @least_run_time == old @least_run_time
   claim rules.counts_down(old @order, @order, 1)

@@ -31,7 +31,7 @@ test "after a step in the heat, the water stays cold and the plant settles on th
   expect plant.sequencer == before.sequencer and plant.water == before.water
 }
 
-test "a heat below every minimum keeps the smallest chiller at its minimum" {
+test "a heat below every minimum runs the smallest chiller at its minimum" {
   expect settled(20).loads() == [0, 0, 0, 50]
 }
 

@@ -2,11 +2,11 @@
 import ./plant { Heat }
 import ./rules
 
-const seconds_kept = 60
+const seconds_remembered = 60
 
 pub type RecentHeat {
   // The latest is first. Seconds before the program began hold 0, which any chillers cover.
-  pub readonly by_age: [Heat; seconds_kept] = [0; seconds_kept],
+  pub readonly by_age: [Heat; seconds_remembered] = [0; seconds_remembered],
 }
 
 pub fn RecentHeat.new() -> RecentHeat { RecentHeat {} }
@@ -16,7 +16,7 @@ pub fn RecentHeat.tick(edit self, heat: Heat) {
   claim rules.remembers(old self, self, heat)
   claim if heat < @peak() { 0 <= rules.peak_left(self) < rules.peak_left(old self) }
 
-  @by_age.copy_items(from: 0, to: 1, n: seconds_kept - 1)
+  @by_age.copy_items(from: 0, to: 1, n: seconds_remembered - 1)
   @by_age[0] = heat
 }
 

@@ -18,6 +18,7 @@ import ./recent_heat { RecentHeat }
 import ./sequencer { Sequencer, Switch }
 import ./water { Water, tank_capacity }
 
+// Whether its compressor has started.
 spec fn has_started(before: Sequencer, after: Sequencer, id: ChillerId) -> Bool {
   after.chillers[id].is_running() and not before.chillers[id].is_running()
 }
@@ -26,14 +27,15 @@ pub spec fn has_stopped(before: Sequencer, after: Sequencer, id: ChillerId) -> B
   before.chillers[id].is_running() and not after.chillers[id].is_running()
 }
 
-pub spec fn has_begun(before: Chiller, after: Chiller) -> Bool {
+// A start begins with the valves, well before the compressor starts.
+pub spec fn has_begun_start(before: Chiller, after: Chiller) -> Bool {
   is_idle(before) and not is_idle(after)
 }
 
 spec fn is_idle(chiller: Chiller) -> Bool { chiller.stage is :off | :pump_run_on | :closing_valves }
 
 // Whether it's running or could start now, for all that the plant knows.
-pub spec fn could_run(now: Sequencer, id: ChillerId) -> Bool {
+pub spec fn is_available(now: Sequencer, id: ChillerId) -> Bool {
   chiller = now.chillers[id]
   now.has_power
     and not now.is_out_of_service[id]
@@ -49,7 +51,7 @@ pub spec fn available_capacity(now: Sequencer) -> Int {
 }
 
 spec fn capacity_if_available(now: Sequencer, id: ChillerId) -> Int {
-  if could_run(now, id) { now.chillers[id].model.capacity } else { 0 }
+  if is_available(now, id) { now.chillers[id].model.capacity } else { 0 }
 }
 
 spec fn is_sound(chiller: Chiller) -> Bool {

@@ -45,7 +45,7 @@ pub fn Sequencer.new() -> Sequencer {
 
 // The chillers that are running or could start now.
 pub fn Sequencer.available(self) -> Lineup {
-  claim every id: ChillerId { result.has(id) == rules.could_run(self, id) }
+  claim every id: ChillerId { result.has(id) == rules.is_available(self, id) }
   claim result.capacity() == rules.available_capacity(self)
 
   Lineup.of(id => @has_power and not @is_out_of_service[id] and @chillers[id].is_available())
@@ -100,7 +100,7 @@ pub fn Sequencer.tick(
   claim rules.starts_in_stages(old self, self)
   claim rules.counts_starts(old self, self)
   claim rules.lets_power_settle(old self, self)
-  claim rules.keeps_switches(old self, self)
+  claim rules.moves_no_switch(old self, self)
   claim rules.follows(old self, self, target, needed_capacity)
   claim rules.leaves_only(old self, self, target, needed_capacity)
   claim rules.nears_choice(old self, self, target)
@@ -135,12 +135,12 @@ fn Sequencer.is_needed(self, id: ChillerId, target: Lineup, needed_capacity: Int
   if not @has_power or @settling_left > 0 { return false }
   chiller = @chillers[id]
   if @is_out_of_service[id] and not chiller.is_running() { return false }
-  if chiller.must_run_on() { return true }
+  if chiller.is_held() { return true }
 
   // Nothing is given up until the target has taken over, not even a start. Otherwise a choice that
   // wavered between two lineups would keep either from ever starting.
-  has_begun = chiller.is_running() or chiller.is_starting()
-  target.has(id) or (has_begun and not @has_taken_over(target, needed_capacity))
+  is_under_way = chiller.is_running() or chiller.is_starting()
+  target.has(id) or (is_under_way and not @has_taken_over(target, needed_capacity))
 }
 
 // The chiller whose compressor starts in this second, if the gap since the last one ends with it.
@@ -148,11 +148,13 @@ fn Sequencer.next_to_start(self, needed: Lineup, target: Lineup, heat: Int) -> C
   claim if result is some(id) { target.has(id) or rules.carrying_capacity(self) < heat }
 
   if @start_gap_left > 1 { return none }
-  is_short = @carrying().capacity() < heat
+  is_building_short = @carrying().capacity() < heat
 
   // The chillers are in order of size, so the largest that's ready starts first.
   for id in 0..chiller_count {
-    if needed.has(id) and @chillers[id].is_ready() and (target.has(id) or is_short) { return id }
+    if needed.has(id) and @chillers[id].is_ready() and (target.has(id) or is_building_short) {
+      return id
+    }
   }
 
   none

@@ -71,7 +71,7 @@ test "a start that isn't chosen is seen through only if those carrying load fall
   sequencer.run(40, 0b1001, heat)
   expect sequencer.chillers[1].stage == if is_seen_through { :loading } else { :proving_flow }
 
-  // One that was only kept waiting has no rest to sit out.
+  // One that only waited has no rest to sit out.
   sequencer.run(100, 0b1001, heat)
   expect sequencer.chillers[1].stage == :off
   expect sequencer.available().has(1) == not is_seen_through

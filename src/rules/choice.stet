@@ -31,7 +31,7 @@ pub spec fn nears_choice(before: Sequencer, after: Sequencer, lineup: Lineup) ->
 // Whether these chillers are free to start, and some aren't carrying load yet.
 pub spec fn awaits(now: Sequencer, lineup: Lineup) -> Bool {
   now.settling_left == 0
-    and every id: ChillerId { could_run(now, id) or not lineup.has(id) }
+    and every id: ChillerId { is_available(now, id) or not lineup.has(id) }
     and any id: ChillerId { lineup.has(id) and now.chillers[id].stage is not :carrying }
 }
 

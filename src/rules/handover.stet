@@ -6,19 +6,22 @@ part of rules
 // capacity.
 pub spec fn hands_over(before: Sequencer, after: Sequencer, needed_capacity: Int) -> Bool {
   every id: ChillerId {
-    if has_stopped(before, after, id) { kept_capacity(before, after) >= needed_capacity }
+    if has_stopped(before, after, id) { capacity_still_carrying(before, after) >= needed_capacity }
   }
 }
 
-pub spec fn carrying_capacity(now: Sequencer) -> Int { kept_capacity(now, now) }
+pub spec fn carrying_capacity(now: Sequencer) -> Int { capacity_still_carrying(now, now) }
 
-spec fn kept_capacity(before: Sequencer, after: Sequencer) -> Int {
-  kept(before, after, 0) + kept(before, after, 1) + kept(before, after, 2) + kept(before, after, 3)
+spec fn capacity_still_carrying(before: Sequencer, after: Sequencer) -> Int {
+  capacity_if_still_carrying(before, after, 0)
+    + capacity_if_still_carrying(before, after, 1)
+    + capacity_if_still_carrying(before, after, 2)
+    + capacity_if_still_carrying(before, after, 3)
 }
 
-spec fn kept(before: Sequencer, after: Sequencer, id: ChillerId) -> Int {
-  is_kept = before.chillers[id].stage is :carrying and after.chillers[id].stage is :carrying
-  if is_kept { after.chillers[id].model.capacity } else { 0 }
+spec fn capacity_if_still_carrying(before: Sequencer, after: Sequencer, id: ChillerId) -> Int {
+  counts = before.chillers[id].stage is :carrying and after.chillers[id].stage is :carrying
+  if counts { after.chillers[id].model.capacity } else { 0 }
 }
 
 // The capacity that it takes to do without a chiller under this heat.
@@ -35,7 +38,7 @@ pub spec fn remembers(before: RecentHeat, after: RecentHeat, heat: Int) -> Bool 
 
 // The target is the chosen chillers, and any that a short order keeps. An idle chiller begins its
 // start if it's in the target, once the power has settled. A running one is released when it isn't,
-// its own least run time is up, and the target has taken over. A start is dropped on the same
+// its least run time doesn't hold it, and the target has taken over. A start is dropped on the same
 // terms.
 pub spec fn follows(
   before: Sequencer,
@@ -48,14 +51,14 @@ pub spec fn follows(
       has_stopped(before, after, id)
         == (has_taken_over(before, target, needed_capacity)
           and not target.has(id)
-          and is_time_up(before.chillers[id]))
+          and not is_held(before.chillers[id]))
     } else if before.chillers[id].is_starting() {
       if has_taken_over(before, target, needed_capacity) and not target.has(id) {
         after.chillers[id].stage is :closing_valves
       } else {
-        not is_idle(after.chillers[id]) or not could_run(after, id)
+        not is_idle(after.chillers[id]) or not is_available(after, id)
       }
-    } else if before.chillers[id].stage is :off and could_run(before, id) {
+    } else if before.chillers[id].stage is :off and is_available(before, id) {
       (after.chillers[id].stage is :opening_valves)
         == (target.has(id) and before.settling_left == 0)
     } else {

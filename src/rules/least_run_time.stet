@@ -7,7 +7,7 @@ part of rules
 pub spec fn honors_least_runs(before: Sequencer, after: Sequencer, least_run_time: Int) -> Bool {
   every id: ChillerId {
     counts_least_run(before.chillers[id], after.chillers[id], least_run_time)
-      and if has_stopped(before, after, id) { is_time_up(before.chillers[id]) }
+      and if has_stopped(before, after, id) { not is_held(before.chillers[id]) }
   }
 }
 
@@ -19,8 +19,8 @@ pub spec fn counts_least_run(before: Chiller, after: Chiller, least_run_time: In
   }
 }
 
-// Whether its least run time is up by the end of the coming second.
-spec fn is_time_up(chiller: Chiller) -> Bool { chiller.least_run_left - 1 <= 0 }
+// A chiller is held if the coming second leaves some of its least run time.
+spec fn is_held(chiller: Chiller) -> Bool { chiller.least_run_left - 1 > 0 }
 
 // A chiller with more than this many seconds of its least run time left is still in the same run
 // after them.

@@ -8,7 +8,7 @@ part of rules
 pub spec fn nears_release(before: Plant, after: Plant) -> Bool {
   (was, now) = (before.sequencer, after.sequencer)
   runs_on = any id: ChillerId {
-    now.is_out_of_service[id] and now.chillers[id].is_running() and is_time_up(was.chillers[id])
+    now.is_out_of_service[id] and now.chillers[id].is_running() and not is_held(was.chillers[id])
   }
 
   if runs_on and available_capacity(was) >= before.heat {
@@ -51,6 +51,6 @@ pub spec fn is_spare(now: Sequencer, id: ChillerId, heat: Int) -> Bool {
     and now.chillers[id].is_running()
     and available_capacity(now) >= heat
     and every other: ChillerId {
-      if could_run(now, other) { now.chillers[other].stage is :carrying }
+      if is_available(now, other) { now.chillers[other].stage is :carrying }
     }
 }

@@ -12,24 +12,28 @@ pub spec fn who_chooses(now: Plant) -> Int {
   if runs_on and is_order_short(now) { 3 } else { 1 }
 }
 
-pub spec fn is_chosen(now: Plant, chosen: Lineup) -> Bool {
+pub spec fn are_chosen(now: Plant, chosen: Lineup) -> Bool {
   if who_chooses(now) != 1 { return chosen == now.own_choice() }
-  every id: ChillerId { chosen.has(id) == could_obey(now, id) }
+  every id: ChillerId { chosen.has(id) == is_ordered_and_available(now, id) }
 }
 
-pub spec fn could_obey(now: Plant, id: ChillerId) -> Bool {
-  now.order.chillers.has(id) and could_run(now.sequencer, id)
+pub spec fn is_ordered_and_available(now: Plant, id: ChillerId) -> Bool {
+  now.order.chillers.has(id) and is_available(now.sequencer, id)
 }
 
 pub spec fn is_order_short(now: Plant) -> Bool {
-  ordered(now, 0) + ordered(now, 1) + ordered(now, 2) + ordered(now, 3) < now.heat
+  capacity_if_ordered(now, 0)
+      + capacity_if_ordered(now, 1)
+      + capacity_if_ordered(now, 2)
+      + capacity_if_ordered(now, 3)
+    < now.heat
 }
 
-spec fn ordered(now: Plant, id: ChillerId) -> Int {
-  if could_obey(now, id) { now.sequencer.chillers[id].model.capacity } else { 0 }
+spec fn capacity_if_ordered(now: Plant, id: ChillerId) -> Int {
+  if is_ordered_and_available(now, id) { now.sequencer.chillers[id].model.capacity } else { 0 }
 }
 
-// Time only uses up an order's time, and the order is kept when that has run out.
+// Time only uses up an order's time, and the order stands when that has run out.
 pub spec fn counts_down(before: Order, after: Order, seconds: Int) -> Bool {
   after.chillers == before.chillers and after.time_left == max(before.time_left - seconds, 0)
 }
@@ -37,6 +41,6 @@ pub spec fn counts_down(before: Order, after: Order, seconds: Int) -> Bool {
 // No chiller outside these begins a start.
 pub spec fn begins_only(before: Sequencer, after: Sequencer, allowed: Lineup) -> Bool {
   every id: ChillerId {
-    allowed.has(id) or not has_begun(before.chillers[id], after.chillers[id])
+    allowed.has(id) or not has_begun_start(before.chillers[id], after.chillers[id])
   }
 }

@@ -9,12 +9,17 @@ pub spec fn would_leave_short(
   needed_capacity: Int,
 ) -> Bool {
   :chiller(id, :out_of_service) = switch else return false
-  all_four = dependable(now, 0) + dependable(now, 1) + dependable(now, 2) + dependable(now, 3)
-  is_on and not now.is_out_of_service[id] and all_four - dependable(now, id) < needed_capacity
+  all_four = capacity_if_dependable(now, 0)
+    + capacity_if_dependable(now, 1)
+    + capacity_if_dependable(now, 2)
+    + capacity_if_dependable(now, 3)
+  is_on
+    and not now.is_out_of_service[id]
+    and all_four - capacity_if_dependable(now, id) < needed_capacity
 }
 
-spec fn dependable(now: Sequencer, id: ChillerId) -> Int {
-  counts = could_run(now, id) and is_sound(now.chillers[id])
+spec fn capacity_if_dependable(now: Sequencer, id: ChillerId) -> Int {
+  counts = is_available(now, id) and is_sound(now.chillers[id])
   if counts { now.chillers[id].model.capacity } else { 0 }
 }
 

@@ -33,7 +33,7 @@ pub spec fn could_take_over(
   lineup.includes(chosen) and has_taken_over(now, lineup, needed_capacity)
 }
 
-// Once the target has taken over, nothing else goes on but a run whose least time isn't up.
+// Once the target has taken over, nothing else goes on but a chiller that's held.
 pub spec fn leaves_only(
   before: Sequencer,
   after: Sequencer,
@@ -46,26 +46,26 @@ pub spec fn leaves_only(
       if target.has(id) {
         chiller.stage is :carrying
       } else {
-        is_idle(chiller) or (chiller.is_running() and not is_time_up(before.chillers[id]))
+        is_idle(chiller) or (chiller.is_running() and is_held(before.chillers[id]))
       }
     }
   }
 }
 
 // Once the chosen chillers are carrying load and the heat is covered, no other start goes on. And
-// once every least run time is up, no other chiller runs that the heat would be covered without.
+// once none is held, no other chiller runs that the heat would be covered without.
 pub spec fn wastes_none(
   before: Sequencer,
   after: Sequencer,
   chosen: Lineup,
   needed_capacity: Int,
 ) -> Bool {
-  are_times_up = every id: ChillerId { is_time_up(before.chillers[id]) }
+  is_none_held = every id: ChillerId { not is_held(before.chillers[id]) }
   if has_taken_over(before, chosen, 0) and carrying_capacity(before) >= needed_capacity {
     every id: ChillerId {
       not after.chillers[id].is_starting()
-        and if after.chillers[id].is_running() and not chosen.has(id) and are_times_up {
-          carrying_capacity(after) - kept(after, after, id) < needed_capacity
+        and if after.chillers[id].is_running() and not chosen.has(id) and is_none_held {
+          carrying_capacity(after) - capacity_if_still_carrying(after, after, id) < needed_capacity
         }
     }
   }
@@ -90,7 +90,7 @@ pub proof fn keeping_least_wastes_none(
     least_needs(before, chosen, target, needed_capacity, 1)
     least_needs(before, chosen, target, needed_capacity, 2)
     least_needs(before, chosen, target, needed_capacity, 3)
-    if every id: ChillerId { is_time_up(before.chillers[id]) } {
+    if every id: ChillerId { not is_held(before.chillers[id]) } {
       prove every id: ChillerId { (after.chillers[id].stage is :carrying) == target.has(id) }
       prove carrying_capacity(after) == target.capacity()
     }

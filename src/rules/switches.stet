@@ -74,26 +74,26 @@ pub spec fn disturbs_no_start(
 ) -> Bool {
   if position(before, switch) == is_on { return after == before }
   (after.settling_left == before.settling_left or not after.has_power) and every id: ChillerId {
-    is_fault_of(id, switch, is_on) or keeps_its_place(before.chillers[id], after.chillers[id])
+    is_fault_of(id, switch, is_on) or stays_in_place(before.chillers[id], after.chillers[id])
   }
 }
 
-spec fn keeps_its_place(before: Chiller, after: Chiller) -> Bool {
+spec fn stays_in_place(before: Chiller, after: Chiller) -> Bool {
   after.stage == before.stage
     and after.timer == before.timer
     and after.flow_time == before.flow_time
 }
 
 // Time moves no switch, except to trip a chiller that has a fault.
-pub spec fn keeps_switches(before: Sequencer, after: Sequencer) -> Bool {
+pub spec fn moves_no_switch(before: Sequencer, after: Sequencer) -> Bool {
   after.has_power == before.has_power and every id: ChillerId {
     after.is_out_of_service[id] == before.is_out_of_service[id]
-      and keeps_faults(before.chillers[id], after.chillers[id])
+      and has_same_faults(before.chillers[id], after.chillers[id])
   }
 }
 
 // A chiller with no fault never trips by itself, so the plant can count on it.
-pub spec fn keeps_faults(before: Chiller, after: Chiller) -> Bool {
+pub spec fn has_same_faults(before: Chiller, after: Chiller) -> Bool {
   after.is_pump_broken == before.is_pump_broken
     and after.are_valves_stuck == before.are_valves_stuck
     and (is_sound(after) or not is_sound(before))
