@@ -141,4 +141,4 @@ Three tests mistreat the plant at random, with and without orders and least run 
 
 ## The code
 
-`chiller` is one machine's sequence, `sequencer` coordinates the four, and `planner`, `power` and `sharing` choose and price them. `plant` joins those with `water`, `weather`, `recent_heat`, `order` and `energy`, and `rules` states what's proved of it. `coils`, `holding_registers` and `inputs` are the register map, which `talk` serves in the format of `modbus`. `simulation` holds the shared plant and its clock.
+`chiller` is one machine's sequence, `sequencer` coordinates the four, and `planner`, `power` and `sharing` choose and price them. `operating_point` is the towers and the power at one instant. `plant` joins those with `water`, `weather`, `recent_heat`, `order` and `energy`, and `rules` states what's proved of it. `coils`, `holding_registers` and `inputs` are the register map, which `talk` serves in the format of `modbus`. `simulation` holds the shared plant and its clock.

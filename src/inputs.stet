@@ -2,7 +2,7 @@
 // its values in the order of their addresses.
 import ./addresses { chiller_at, field_at, is_for_plant }
 import ./equipment { ChillerId, Lineup }
-import ./meters { Meters, tenths_of_kw }
+import ./operating_point { OperatingPoint, tenths_of_kw }
 import ./modbus { Exception }
 import ./plant { Plant }
 import ./rules
@@ -113,21 +113,21 @@ fn plant_register(plant: Plant, field: PlantRegister) -> u16 {
   match field {
     :supply_temperature => modbus.from_signed(plant.water.supply_temperature())
     :return_temperature => modbus.from_signed(plant.water.return_temperature(plant.heat))
-    :condenser_water => modbus.from_signed(Meters(plant).condenser_water)
+    :condenser_water => modbus.from_signed(OperatingPoint(plant).condenser_water)
     :wet_bulb => modbus.from_signed(plant.wet_bulb)
     :reserve_minutes => u16(plant.water.minutes_left(plant.heat) else unlimited)
     :minutes_at_this_shortfall => u16(plant.water.minutes_left(-plant.surplus()) else unlimited)
     :tank_charge => u16(1000 * plant.water.stored() / tank_capacity)
     :cooling => u16(sharing.total(plant.loads()))
-    :total_power => tenths_of_kw(Meters(plant).total_watts())
-    :compressor_power => tenths_of_kw(Meters(plant).compressor_watts.sum())
-    :pump_power => tenths_of_kw(Meters(plant).pump_watts)
-    :fan_power => tenths_of_kw(Meters(plant).fan_watts)
+    :total_power => tenths_of_kw(OperatingPoint(plant).total_watts())
+    :compressor_power => tenths_of_kw(OperatingPoint(plant).compressor_watts.sum())
+    :pump_power => tenths_of_kw(OperatingPoint(plant).pump_watts)
+    :fan_power => tenths_of_kw(OperatingPoint(plant).fan_watts)
     :demand => u16(plant.demand())
     :available_capacity => u16(plant.sequencer.available().capacity())
     :chosen_chillers => plant.chosen().bits
     :running_chillers => Lineup.of(id => plant.sequencer.chillers[id].is_running()).bits
-    :running_towers => Meters(plant).towers.bits
+    :running_towers => OperatingPoint(plant).towers.bits
     :elapsed_high => u16(plant.elapsed >> 16)
     :elapsed_low => u16.wrap(plant.elapsed)
     :order_status => u16(Int(plant.order_status()))
@@ -142,7 +142,7 @@ fn chiller_register(plant: Plant, id: ChillerId, field: ChillerRegister) -> u16 
   match field {
     :stage => u16(Int(chiller.stage))
     :load => plant.loads()[id]
-    :compressor_power => tenths_of_kw(Meters(plant).compressor_watts[id])
+    :compressor_power => tenths_of_kw(OperatingPoint(plant).compressor_watts[id])
     :rest_left => if chiller.is_running() { 0 } else { chiller.rest_left }
     :trip => chiller.trip?.code else 0
     :capacity => chiller.model.capacity

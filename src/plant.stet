@@ -1,7 +1,7 @@
 // The whole simulated plant, as one plain value.
 import ./energy { EnergyMeter }
 import ./equipment { ChillerId, LeastRunTime, Lineup, chiller_count }
-import ./meters { Meters, tenths_of_kw }
+import ./operating_point { OperatingPoint, tenths_of_kw }
 import ./order { Order, Status }
 import ./planner
 import ./recent_heat { RecentHeat }
@@ -309,7 +309,7 @@ fn Plant.tick(edit self) {
     rules.begins_only(old @sequencer, @sequencer, @order.chillers)
   }
 
-  @energy.tick(tenths_of_kw(Meters(self).total_watts()))
+  @energy.tick(tenths_of_kw(OperatingPoint(self).total_watts()))
   @water.tick(@surplus())
   prove if rules.has_one_to_spare(@sequencer, @heat) and @water.is_low() {
     0 <= @water.missing_while_low() < (old @water).missing_while_low()

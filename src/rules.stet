@@ -11,7 +11,7 @@ part rules/meters
 import ./chiller { Chiller, Command }
 import ./energy { EnergyMeter }
 import ./equipment { ChillerId, Lineup }
-import ./meters { Meters }
+import ./operating_point { OperatingPoint }
 import ./order { Order }
 import ./plant { Plant }
 import ./recent_heat { RecentHeat }

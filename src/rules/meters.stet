@@ -7,7 +7,7 @@ pub spec fn adds_energy(before: EnergyMeter, after: EnergyMeter, tenths_of_kw: I
 }
 
 // What input register 8 should read.
-pub spec fn shown_power(now: Plant) -> Int { Meters(now).total_watts() / 100 }
+pub spec fn shown_power(now: Plant) -> Int { OperatingPoint(now).total_watts() / 100 }
 
 // A chiller's count of starts goes up exactly when its compressor starts.
 pub spec fn counts_starts(before: Sequencer, after: Sequencer) -> Bool {

@@ -1,10 +1,10 @@
-// What the plant's electrical meters and its condenser side show at one instant.
+// The towers, the condenser water and the power that the plant draws, at one instant.
 import ./equipment { Towers, chiller_count }
 import ./plant { Plant }
 import ./power { Watts }
 import ./sharing
 
-pub data Meters {
+pub data OperatingPoint {
   towers: Towers,
   condenser_water: Int,           // in tenths of a degree
   compressor_watts: List<Watts>,  // for each chiller
@@ -12,7 +12,7 @@ pub data Meters {
   fan_watts: Watts,
 } where compressor_watts.size == chiller_count
 
-pub fn Meters.new(plant: Plant) -> Meters {
+pub fn OperatingPoint.new(plant: Plant) -> OperatingPoint {
   claim if not plant.sequencer.has_power { result.total_watts() == 0 and result.towers.bits == 0 }
 
   // No other towers that could serve the chillers cost less in this weather.
@@ -32,7 +32,7 @@ pub fn Meters.new(plant: Plant) -> Meters {
 
   towers = power.cheapest_towers(loads, plant.wet_bulb)
   water = power.condenser_water(towers, loads, plant.wet_bulb)
-  Meters {
+  OperatingPoint {
     towers,
     condenser_water: water / 100,
     compressor_watts: List.filled_by(
@@ -44,7 +44,9 @@ pub fn Meters.new(plant: Plant) -> Meters {
   }
 }
 
-pub fn Meters.total_watts(self) -> Int { @compressor_watts.sum() + @pump_watts + @fan_watts }
+pub fn OperatingPoint.total_watts(self) -> Int {
+  @compressor_watts.sum() + @pump_watts + @fan_watts
+}
 
 pub fn tenths_of_kw(watts: Int) -> u16 {
   require 0 <= watts / 100 <= 65535
