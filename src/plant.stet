@@ -224,108 +224,76 @@ fn after_tick(plant: Plant) -> Plant {
   next
 }
 
-fn Plant.lineup_for(self, tank: Water) -> Lineup { Plant { ..self, water: tank }.chosen() }
-
-spec fn Plant.own_choice_for(self, tank: Water) -> Lineup {
-  Plant { ..self, water: tank }.own_choice()
+// The plant as it stood partway through a second, when its chillers were chosen. The tank already
+// has its new level, so that the plant takes over in the very second that raises the low tank
+// alarm. The order still has its old time, so that its last second is followed too.
+pub spec fn at_choice(before: Plant, after: Plant) -> Plant {
+  Plant { ..before, water: after.water }
 }
 
-spec fn Plant.follows_short_order_for(self, tank: Water) -> Bool {
-  rules.follows_short_order(Plant { ..self, water: tank })
+pub spec fn chosen_in(before: Plant, after: Plant) -> Lineup { at_choice(before, after).chosen() }
+
+// The machines follow the chosen chillers. Only a short order keeps others beside them, and the
+// claim on `with_kept` says which.
+spec fn follows_target(before: Plant, after: Plant) -> Bool {
+  (chosen, peak) = (chosen_in(before, after), after.recent_heat.peak())
+  is_short = rules.follows_short_order(at_choice(before, after))
+  target = if is_short { before.sequencer.with_kept(chosen, peak) } else { chosen }
+  needed_capacity = rules.needed_capacity_for(peak, after.water)
+  rules.follows(before.sequencer, after.sequencer, target, needed_capacity)
 }
 
+// Lets one second pass.
 fn Plant.tick(edit self) {
-  claim rules.starts_in_order(old @sequencer, @sequencer)
-  claim rules.honors_rests(old @sequencer, @sequencer)
-  claim rules.honors_least_runs(old @sequencer, @sequencer, @least_run_time)
-  claim rules.starts_in_stages(old @sequencer, @sequencer)
-  claim rules.counts_starts(old @sequencer, @sequencer)
-  claim rules.lets_power_settle(old @sequencer, @sequencer)
-  claim rules.moves_no_switch(old @sequencer, @sequencer)
+  // These define a second: first for the settings, the meter and the tank, and then the machines.
   claim @heat == old @heat and @weather == old @weather and @elapsed == old @elapsed +% 1
   claim @least_run_time == old @least_run_time
   claim rules.counts_down(old @order, @order, 1)
+  claim rules.remembers(old @recent_heat, @recent_heat, @heat)
   claim rules.adds_energy(old @energy, @energy, rules.shown_power(old self))
   claim rules.spends_at_most(old @water, @water, max(-(old self).surplus(), 0))
   claim @water.stored() <= max((old @water).stored() + (old self).surplus(), 0)
+  claim follows_target(old self, self)
+  claim rules.starts_for_a_reason(old @sequencer, @sequencer, chosen_in(old self, self), @heat)
+  claim rules.starts_in_order(old @sequencer, @sequencer)
+  claim rules.starts_in_stages(old @sequencer, @sequencer)
+  claim rules.lets_power_settle(old @sequencer, @sequencer)
+  claim rules.honors_rests(old @sequencer, @sequencer)
+  claim rules.honors_least_runs(old @sequencer, @sequencer, @least_run_time)
+  claim rules.counts_starts(old @sequencer, @sequencer)
+  claim rules.moves_no_switch(old @sequencer, @sequencer)
 
-  // A handover covers the heat of this second, and of each of the 59 before it, with 500 kW to
-  // spare if the second ends with the tank low.
-  claim rules.remembers(old @recent_heat, @recent_heat, @heat)
-  claim every heat in @recent_heat.by_age {
-    rules.hands_over(old @sequencer, @sequencer, rules.needed_capacity_for(heat, @water))
-  }
-
-  // A release never leaves the building short.
-  claim every id: ChillerId {
-    if rules.has_stopped(old @sequencer, @sequencer, id) { @surplus() >= 0 }
-  }
-
-  // Nor does it leave a warm supply or a half-spent tank with nothing to spare for cooling it.
-  claim every id: ChillerId {
-    if rules.has_stopped(old @sequencer, @sequencer, id) and rules.is_depleted(@water) {
-      rules.carrying_capacity(@sequencer) > @recent_heat.peak()
-    }
-  }
-
-  // The machines follow the choice for the tank's new level, and the order's old time. Only a short
-  // order keeps others beside it.
-  claim rules.follows(
-    old @sequencer,
-    @sequencer,
-    if (old self).follows_short_order_for(@water) {
-      (old @sequencer).with_kept((old self).lineup_for(@water), @recent_heat.peak())
-    } else {
-      (old self).lineup_for(@water)
-    },
-    rules.needed_capacity_for(@recent_heat.peak(), @water),
-  )
-  claim rules.nears_choice(old @sequencer, @sequencer, (old self).lineup_for(@water))
-  claim rules.starts_for_a_reason(old @sequencer, @sequencer, (old self).lineup_for(@water), @heat)
+  // These are promises that follow from such a second, and would catch a mistake in its definition.
+  claim rules.covers_recent_heat(old self, self)
+  claim rules.leaves_no_shortfall(old self, self)
+  claim rules.leaves_some_to_spare(old self, self)
+  claim rules.nears_choice(old @sequencer, @sequencer, chosen_in(old self, self))
   claim rules.nears_release(old self, self)
-
-  // A short order leaves nothing going that's neither ordered nor needed.
-  claim if (old self).follows_short_order_for(@water) {
-    rules.wastes_none(
-      old @sequencer,
-      @sequencer,
-      (old self).lineup_for(@water),
-      @recent_heat.peak(),
-    )
-  }
-
-  // An order counts for nothing once its time has run out, or if the tank is low.
-  claim if old @order.time_left == 0 or @water.is_low() or rules.is_depleted(@water) {
-    rules.follows(
-      old @sequencer,
-      @sequencer,
-      (old self).own_choice_for(@water),
-      rules.needed_capacity_for(@recent_heat.peak(), @water),
-    )
-  }
-
-  // While it's followed, no chiller outside it begins a start.
-  claim if (old self).order_status() is :followed and not @water.is_low() {
-    rules.begins_only(old @sequencer, @sequencer, @order.chillers)
-  }
+  claim rules.begins_only_ordered(old self, self)
+  claim rules.sets_order_aside(old self, self)
+  claim rules.short_order_wastes_none(old self, self)
 
   @energy.tick(tenths_of_kw(OperatingPoint(self).total_watts()))
   @water.tick(@surplus())
+  @recent_heat.tick(@heat)
+  needed_capacity = @needed_capacity_for(@recent_heat.peak())
+  target = @target()
+
+  // For `nears_release`: a chiller that's leaving only waits for a start, the tank or a peak.
   prove if rules.has_one_to_spare(@sequencer, @heat) and @water.is_low() {
     0 <= @water.missing_while_low() < (old @water).missing_while_low()
   }
 
-  @recent_heat.tick(@heat)
-  spec chosen = @chosen()
-  target = @target()
-  peak = @recent_heat.peak()
-  @sequencer.tick(target, @heat, @needed_capacity_for(peak), @least_run_time)
-  prove if (old self).follows_short_order_for(@water) {
-    rules.wastes_none(old @sequencer, @sequencer, chosen, peak)
-  } by {
-    rules.keeping_least_wastes_none(old @sequencer, @sequencer, chosen, target, peak)
+  prove if @sequencer.runs_one_out_of_service() and @sequencer.available().capacity() >= @heat {
+    target.capacity() >= @heat and if @water.is_low() { target == @sequencer.available() }
   }
 
-  @order.tick()  // This comes after the choice, so that an order's last second is followed too.
+  @sequencer.tick(target, @heat, needed_capacity, @least_run_time)
+  @order.tick()  // This has to follow the choice, as `at_choice` says.
   @elapsed = @elapsed +% 1
+
+  spec chosen = chosen_in(old self, self)
+  proof if rules.follows_short_order(at_choice(old self, self)) {
+    rules.keeping_least_wastes_none(old @sequencer, @sequencer, chosen, target, needed_capacity)
+  }
 }

@@ -13,7 +13,7 @@ import ./energy { EnergyMeter }
 import ./equipment { ChillerId, Lineup }
 import ./operating_point { OperatingPoint }
 import ./order { Order }
-import ./plant { Plant }
+import ./plant { Plant, at_choice, chosen_in }
 import ./recent_heat { RecentHeat }
 import ./sequencer { Sequencer, Switch }
 import ./water { Water, tank_capacity }
@@ -23,7 +23,7 @@ spec fn has_started(before: Sequencer, after: Sequencer, id: ChillerId) -> Bool 
   after.chillers[id].is_running() and not before.chillers[id].is_running()
 }
 
-pub spec fn has_stopped(before: Sequencer, after: Sequencer, id: ChillerId) -> Bool {
+spec fn has_stopped(before: Sequencer, after: Sequencer, id: ChillerId) -> Bool {
   before.chillers[id].is_running() and not after.chillers[id].is_running()
 }
 

@@ -1,6 +1,30 @@
-// When a chiller is released. `hands_over` is the promise, and `follows` says exactly what the four
-// chillers do to meet it. `obeys` is one chiller's part in that.
+// When a chiller is released. The promises come first. `follows` says exactly what the four
+// chillers do to meet them, and `obeys` is one chiller's part in that.
 part of rules
+
+// A handover covers the heat of this second, and of each of the 59 before it, with 500 kW to spare
+// if the second ends with the tank low.
+pub spec fn covers_recent_heat(before: Plant, after: Plant) -> Bool {
+  every heat in after.recent_heat.by_age {
+    hands_over(before.sequencer, after.sequencer, needed_capacity_for(heat, after.water))
+  }
+}
+
+// A release never leaves the building short.
+pub spec fn leaves_no_shortfall(before: Plant, after: Plant) -> Bool {
+  every id: ChillerId {
+    if has_stopped(before.sequencer, after.sequencer, id) { after.surplus() >= 0 }
+  }
+}
+
+// Nor does it leave a warm supply or a half-spent tank with nothing to spare for cooling it.
+pub spec fn leaves_some_to_spare(before: Plant, after: Plant) -> Bool {
+  every id: ChillerId {
+    if has_stopped(before.sequencer, after.sequencer, id) and is_depleted(after.water) {
+      carrying_capacity(after.sequencer) > after.recent_heat.peak()
+    }
+  }
+}
 
 // A chiller is only released if others that were carrying load, and still are, have the needed
 // capacity.

@@ -38,6 +38,22 @@ pub spec fn counts_down(before: Order, after: Order, seconds: Int) -> Bool {
   after.chillers == before.chillers and after.time_left == max(before.time_left - seconds, 0)
 }
 
+// An order counts for nothing once its time has run out, or if the tank is low.
+pub spec fn sets_order_aside(before: Plant, after: Plant) -> Bool {
+  own_choice = at_choice(before, after).own_choice()
+  needed_capacity = needed_capacity_for(after.recent_heat.peak(), after.water)
+  if before.order.time_left == 0 or after.water.is_low() or is_depleted(after.water) {
+    follows(before.sequencer, after.sequencer, own_choice, needed_capacity)
+  }
+}
+
+// While an order is followed, no chiller outside it begins a start.
+pub spec fn begins_only_ordered(before: Plant, after: Plant) -> Bool {
+  if who_chooses(before) == 1 and not after.water.is_low() {
+    begins_only(before.sequencer, after.sequencer, after.order.chillers)
+  }
+}
+
 // No chiller outside these begins a start.
 pub spec fn begins_only(before: Sequencer, after: Sequencer, allowed: Lineup) -> Bool {
   every id: ChillerId {

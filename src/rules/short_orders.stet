@@ -6,6 +6,14 @@ pub spec fn follows_short_order(now: Plant) -> Bool {
   who_chooses(now) == 1 and is_order_short(now)
 }
 
+// A short order leaves nothing going that's neither ordered nor needed.
+pub spec fn short_order_wastes_none(before: Plant, after: Plant) -> Bool {
+  (chosen, peak) = (chosen_in(before, after), after.recent_heat.peak())
+  if follows_short_order(at_choice(before, after)) {
+    wastes_none(before.sequencer, after.sequencer, chosen, peak)
+  }
+}
+
 // No lineup that could take over has less capacity than the target. If none could, the target is
 // just the chosen chillers.
 pub spec fn keeps_least(
