@@ -102,9 +102,9 @@ pub fn Plant.chosen(self) -> Lineup {
 
 // The chillers that the machines move toward: the chosen ones, and any that a short order keeps,
 // since it can't take over alone.
-fn Plant.target(self) -> Lineup {
+fn Plant.target(self, needed_capacity: Int) -> Lineup {
   needs_others = @order_status() is :followed and @is_order_short()
-  if needs_others { @sequencer.with_kept(@chosen(), @recent_heat.peak()) } else { @chosen() }
+  if needs_others { @sequencer.with_kept(@chosen(), needed_capacity) } else { @chosen() }
 }
 
 pub fn Plant.order_status(self) -> Status {
@@ -234,7 +234,8 @@ pub spec fn at_choice(before: Plant, after: Plant) -> Plant {
 pub spec fn chosen_in(before: Plant, after: Plant) -> Lineup { at_choice(before, after).chosen() }
 
 // The machines follow the chosen chillers. Only a short order keeps others beside them, and the
-// claim on `with_kept` says which.
+// claim on `with_kept` says which. They only have to cover the peak, with no 500 kW to spare, since
+// no order is followed while the tank is low.
 spec fn follows_target(before: Plant, after: Plant) -> Bool {
   (chosen, peak) = (chosen_in(before, after), after.recent_heat.peak())
   is_short = rules.follows_short_order(at_choice(before, after))
@@ -277,7 +278,7 @@ fn Plant.tick(edit self) {
   @water.tick(@surplus())
   @recent_heat.tick(@heat)
   needed_capacity = @needed_capacity_for(@recent_heat.peak())
-  target = @target()
+  target = @target(needed_capacity)
 
   // For `nears_release`: a chiller that's leaving only waits for a start, the tank or a peak.
   prove if rules.has_one_to_spare(@sequencer, @heat) and @water.is_low() {

@@ -92,7 +92,11 @@ pub spec fn follows(
 }
 
 pub spec fn has_taken_over(now: Sequencer, lineup: Lineup, needed_capacity: Int) -> Bool {
-  lineup.capacity() >= needed_capacity and every id: ChillerId {
+  lineup.capacity() >= needed_capacity and are_carrying(now, lineup)
+}
+
+spec fn are_carrying(now: Sequencer, lineup: Lineup) -> Bool {
+  every id: ChillerId {
     if lineup.has(id) { now.chillers[id].stage is :carrying }
   }
 }

@@ -60,8 +60,8 @@ pub spec fn leaves_only(
   }
 }
 
-// Once the chosen chillers are carrying load and the heat is covered, no other start goes on. And
-// once none is held, no other chiller runs that the heat would be covered without.
+// Once the chosen chillers are carrying load, and all those carrying load have the needed capacity,
+// no other start goes on. And once none is held, no other chiller runs that they could do without.
 pub spec fn wastes_none(
   before: Sequencer,
   after: Sequencer,
@@ -69,7 +69,7 @@ pub spec fn wastes_none(
   needed_capacity: Int,
 ) -> Bool {
   is_none_held = every id: ChillerId { not is_held(before.chillers[id]) }
-  if has_taken_over(before, chosen, 0) and carrying_capacity(before) >= needed_capacity {
+  if are_carrying(before, chosen) and carrying_capacity(before) >= needed_capacity {
     every id: ChillerId {
       not after.chillers[id].is_starting()
         and if after.chillers[id].is_running() and not chosen.has(id) and is_none_held {
@@ -91,7 +91,7 @@ pub proof fn keeping_least_wastes_none(
     leaves_only(before, after, target, needed_capacity)
   claim wastes_none(before, after, chosen, needed_capacity)
 
-  if has_taken_over(before, chosen, 0) and carrying_capacity(before) >= needed_capacity {
+  if are_carrying(before, chosen) and carrying_capacity(before) >= needed_capacity {
     prove could_take_over(before, chosen, before.carrying(), needed_capacity)
     prove could_take_over(before, chosen, target, needed_capacity)
     least_needs(before, chosen, target, needed_capacity, 0)
