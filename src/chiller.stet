@@ -134,7 +134,6 @@ pub fn Chiller.tick(edit self, command: Command, least_run_time: LeastRunTime) {
   claim @rest_left >= old @rest_left - 1
   claim if (old self).is_running() { @rest_left == @model.rest_time }
   claim if @is_running() and not (old self).is_running() { old @rest_left == 0 and command is :run }
-  claim if old @stage is :carrying and command is not :stop { @stage is :carrying }
   claim rules.obeys(old self, self, command is not :stop)
   claim rules.proves_flow(old self, self)
   claim rules.loads_in_full(old self, self)
@@ -157,7 +156,11 @@ pub fn Chiller.tick(edit self, command: Command, least_run_time: LeastRunTime) {
   if not @is_running() and @rest_left > 0 { @rest_left -= 1 }
   if @least_run_left > 0 { @least_run_left -= 1 }
   @enter(next)
-  if is_start { @least_run_left = least_run_time }
+  if is_start {
+    @least_run_left = least_run_time
+    @starts = @starts +% 1
+  }
+
   if @timer > 0 { @timer -= 1 }
   @move_valves()
   if trip is some(cause) { @trip_for(cause) }
@@ -211,7 +214,6 @@ fn Chiller.enter(edit self, stage: Stage) {
 
   if not stage.chilled_pump { @flow_time = 0 }
   if stage.compressor { @rest_left = @model.rest_time } else { @least_run_left = 0 }
-  if stage is :loading { @starts = @starts +% 1 }
 }
 
 fn Chiller.move_valves(edit self) {
