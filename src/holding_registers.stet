@@ -57,7 +57,7 @@ pub fn write(edit simulation: Simulation, start: u16, values: [u16]) fails Excep
     // No time has passed yet when the heat or the weather is set, and none passes after an order or
     // a least run time is.
     prove Int(register) == start + i
-    prove if start + i <= 3 {
+    prove if start + i <= address_of(:advance) {
       seconds_in(start, values[..i]) == 0
         and simulation.plant.order == old simulation.plant.order
         and simulation.plant.least_run_time == old simulation.plant.least_run_time
@@ -71,15 +71,34 @@ pub fn write(edit simulation: Simulation, start: u16, values: [u16]) fails Excep
 // passed.
 spec fn holds(before: Simulation, after: Simulation, start: Int, values: [u16]) -> Bool {
   (was, now) = (before.plant, after.plant)
-  now.heat == (values.get(0 - start) else was.heat)
+  time_left = max(was.order.time_left - seconds_in(start, values), 0)
+  now.heat == (written_to(:heat, start, values) else was.heat)
     and u16.wrap(now.weather.temperature)
-      == (values.get(1 - start) else u16.wrap(was.weather.temperature))
-    and now.weather.humidity == (values.get(2 - start) else was.weather.humidity)
-    and after.speed == (values.get(4 - start) else before.speed)
-    and now.order.chillers.bits == (values.get(5 - start) else was.order.chillers.bits)
-    and now.order.time_left
-      == (values.get(6 - start) else max(was.order.time_left - seconds_in(start, values), 0))
-    and now.least_run_time == (values.get(7 - start) else was.least_run_time)
+      == (written_to(:outdoor_temperature, start, values) else u16.wrap(was.weather.temperature))
+    and now.weather.humidity == (written_to(:humidity, start, values) else was.weather.humidity)
+    and after.speed == (written_to(:speed, start, values) else before.speed)
+    and now.order.chillers.bits == (written_to(:order, start, values) else was.order.chillers.bits)
+    and now.order.time_left == (written_to(:order_time, start, values) else time_left)
+    and now.least_run_time == (written_to(:least_run_time, start, values) else was.least_run_time)
+}
+
+// The value that a write gives this register, or none if the write doesn't cover it.
+spec fn written_to(register: Register, start: Int, values: [u16]) -> u16? {
+  values.get(address_of(register) - start)
+}
+
+// These are README.md's addresses. They're written out so that the claims check Register's order.
+spec fn address_of(register: Register) -> Int {
+  match register {
+    :heat => 0
+    :outdoor_temperature => 1
+    :humidity => 2
+    :advance => 3
+    :speed => 4
+    :order => 5
+    :order_time => 6
+    :least_run_time => 7
+  }
 }
 
 spec fn are_valid(start: Int, values: [u16]) -> Bool {
@@ -88,7 +107,7 @@ spec fn are_valid(start: Int, values: [u16]) -> Bool {
   }
 }
 
-spec fn seconds_in(start: Int, values: [u16]) -> Int { values.get(3 - start) else 0 }
+spec fn seconds_in(start: Int, values: [u16]) -> Int { written_to(:advance, start, values) else 0 }
 
 fn set(edit simulation: Simulation, register: Register, value: u16) fails Exception {
   spec seconds = if register is :advance { Int(value) } else { 0 }

@@ -167,9 +167,14 @@ pub fn Plant.loads(self) -> Loads {
 
   var ranges: Ranges = [Range {}; chiller_count]
   for id, chiller in @sequencer.chillers { ranges[id] = chiller.range() }
+
+  // `share` speaks of the ranges and their sum, and the claims above of each chiller. These two
+  // steps join them: each range is its chiller's, and the sum is those four.
   prove every id: ChillerId { ranges[id] == @sequencer.chillers[id].range() }
   prove ranges.sum(range => Int(range.high))
     == ranges[0].high + ranges[1].high + ranges[2].high + ranges[3].high
+
+  // The rest cover the heat, and a spare chiller can make something on top, whichever it is.
   prove every id: ChillerId {
     if rules.is_spare(@sequencer, id, @heat) { ranges.sum(range => Int(range.high)) > @heat }
   } by {
