@@ -2,39 +2,15 @@
 // that README.md gives, and none of the server's names for them.
 import tasks
 import server/scenarios { checkpoint, send_sigterm, wait, write_bytes }
+import ./scenes/client {
+  advance, advance_hours, alarms, ask, frame, give_order, hold_heat, holding, input, input_run,
+  inputs, is_order_short, is_tank_low, order_and_time, pdu, read_bits, rests, running_chillers,
+  send, set_coil, set_least_run_time, set_order, set_order_time, set_register, set_registers,
+  settle_with_all_four, sit_through_outage, stages, starts, withdraw,
+}
 
 fn with_server(scenario: fn()) {
   scenarios.run(main, settings: ["--listen", "127.0.0.1:8090", "--speed", "0"], scenario)
-}
-
-fn pdu(function: u8, words: [u16]) -> List<u8> {
-  var bytes: List<u8> = [function]
-  for word in words { bytes.put_be16(word) }
-  bytes
-}
-
-fn frame(request: [u8]) -> List<u8> {
-  concat([[0xab, 0xcd, 0, 0, 0, u8(request.size + 1), 7], request])
-}
-
-fn send(connection: Str, bytes: [u8]) -> List<u8> { write_bytes(connection, bytes, 1s).bytes() }
-
-// Sends a PDU, and returns the reply's.
-fn ask(request: [u8], connection: Str = "a") -> List<u8> {
-  reply = send(connection, frame(request))
-  expect reply == frame(reply[7..])
-  copy reply[7..]
-}
-
-fn read_register(function: u8, address: u16) -> u16 {
-  ask(pdu(function, [address, 1])).be16(2) else panic("the read was refused")
-}
-
-fn holding(address: u16) -> u16 { read_register(3, address) }
-
-fn set_register(address: u16, value: u16) {
-  request = pdu(6, [address, value])
-  expect ask(request) == request
 }
 
 test "every client sees the heat that one has set" with scenarios {
@@ -90,10 +66,6 @@ test "a shutdown doesn't wait for an idle client" with scenarios {
   })
 }
 
-fn set_registers(start: u16, values: [u16], connection: Str = "a") -> List<u8> {
-  ask(pdu(16, [start, u16(values.size)]) + pdu(u8(2 * values.size), values), connection)
-}
-
 test "heat and weather are written together or not at all" with scenarios {
   with_server(() => {
     minus_five_degrees: u16 = 65486
@@ -104,20 +76,6 @@ test "heat and weather are written together or not at all" with scenarios {
     expect [holding(0), holding(1), holding(2)] == [700, minus_five_degrees, 80]
   })
 }
-
-fn input(address: u16) -> u16 { read_register(4, address) }
-
-fn input_run(start: u16, count: u16) -> List<u16> {
-  reply = ask(pdu(4, [start, count]))
-  List.filled_by(count, i => reply.be16(2 + 2 * i) else panic("the read was refused"))
-}
-
-// Reads up to eight coils or discrete inputs. The first is the lowest bit.
-fn read_bits(function: u8, start: u16, count: u16) -> u8 { ask(pdu(function, [start, count]))[2] }
-
-fn alarms() -> u8 { read_bits(2, 0, 5) }
-
-fn advance(seconds: u16) { set_register(3, seconds) }
 
 test "the registers show a settled plant" with scenarios {
   with_server(() => {
@@ -190,19 +148,6 @@ test "with no heat, the last chiller stops and the reserve has no limit" with sc
   })
 }
 
-fn hold_heat(heat: u16, seconds: u16) {
-  set_register(0, heat)
-  advance(seconds)
-}
-
-fn settle_with_all_four() {
-  for _ in 0..3 { hold_heat(4800, seconds: 3600) }
-}
-
-fn stages() -> List<u16> { [u16(100), 200, 300, 400].map(input) }
-
-fn rests() -> List<u16> { [u16(103), 203, 303, 403].map(input) }
-
 test "one second without heat releases nothing" with scenarios {
   with_server(() => {
     settle_with_all_four()
@@ -253,16 +198,6 @@ test "a read that strays outside the map is refused" with scenarios {
     expect ask(pdu(2, [0, 2000])) == [0x82, 2]
   })
 }
-
-fn coil_request(address: u16, is_on: Bool) -> List<u8> {
-  pdu(5, [address, if is_on { 0xff00 } else { 0 }])
-}
-
-fn set_coil(address: u16, is_on: Bool) {
-  expect ask(coil_request(address, is_on)) == coil_request(address, is_on)
-}
-
-fn running_chillers() -> u16 { input(15) }
 
 test "the tank rides through an outage, and rested chillers restart first" with scenarios {
   with_server(() => {
@@ -332,14 +267,6 @@ test "a write that strays outside the coils changes none of them" with scenarios
   })
 }
 
-// Asks to take a chiller out of service, and returns whether that was accepted.
-fn withdraw(number: Int, connection: Str = "a") -> Bool {
-  request = coil_request(u16(100 * number + 3), true)
-  reply = ask(request, connection)
-  expect reply == request or reply == [0x85, 4]
-  reply == request
-}
-
 test "a chiller leaves service only if the rest can carry the heat" with scenarios {
   with_server(() => {
     set_register(0, 2901)
@@ -353,13 +280,6 @@ test "a chiller leaves service only if the rest can carry the heat" with scenari
     set_coil(103, false)
     expect input(13) == 4900
   })
-}
-
-fn sit_through_outage(heat: u16, seconds: u16) {
-  set_register(0, heat)
-  set_coil(0, false)
-  advance(seconds)
-  set_coil(0, true)
 }
 
 fn overheat() {
@@ -389,8 +309,6 @@ test "while the tank is low, the rest need 500 kW more than the heat" with scena
     set_coil(103, false)
   })
 }
-
-fn is_tank_low() -> Bool { read_bits(2, 3, 1) == 1 }
 
 test "half a tank needs no margin, and a later alarm undoes no request" with scenarios {
   with_server(() => {
@@ -614,12 +532,6 @@ test "a caller can speed the plant up and pause it" with scenarios {
   })
 }
 
-fn set_order(chillers: u16) { set_register(5, chillers) }
-
-fn set_order_time(seconds: u16) { set_register(6, seconds) }
-
-fn order_and_time() -> List<u16> { [holding(5), holding(6)] }
-
 test "the order and its time are set apart, and only the time runs out" with scenarios {
   with_server(() => {
     expect order_and_time() == [0, 0]
@@ -644,17 +556,6 @@ test "a refused write changes neither the order nor its time" with scenarios {
     expect order_and_time() == [6, 600] and input(18) == 0
   })
 }
-
-fn give_order(chillers: u16, seconds: u16) {
-  set_order(chillers)
-  set_order_time(seconds)
-}
-
-fn inputs(addresses: [u16]) -> List<u16> { addresses.map(input) }
-
-fn starts() -> List<u16> { inputs([107, 207, 307, 407]) }
-
-fn is_order_short() -> Bool { read_bits(2, 5, 1) == 1 }
 
 test "an order is followed for exactly its time" with scenarios {
   with_server(() => {
@@ -856,8 +757,6 @@ test "the meters count with no order, and the map ends after them" with scenario
   })
 }
 
-fn set_least_run_time(seconds: u16) { set_register(7, seconds) }
-
 test "the least run time begins at 0, and may be up to an hour" with scenarios {
   with_server(() => {
     expect holding(7) == 0
@@ -1046,10 +945,6 @@ test "a short order is overruled for as long as a chiller that's out of service 
     advance(1)
     expect inputs([19, 14, 15]) == [1, 8, 6]
   })
-}
-
-fn advance_hours(hours: Int) {
-  for _ in 0..hours { advance(3600) }
 }
 
 test "after a low tank, a small order keeps only the chiller that it needs" with scenarios {
