@@ -3,10 +3,10 @@
 import tasks
 import server/scenarios { checkpoint, send_sigterm, wait, write_bytes }
 import ./scenes/client {
-  advance, advance_hours, alarms, ask, frame, give_order, hold_heat, holding, input, input_run,
-  inputs, is_order_short, is_tank_low, order_and_time, pdu, read_bits, rests, running_chillers,
-  send, set_coil, set_least_run_time, set_order, set_order_time, set_register, set_registers,
-  settle_with_all_four, sit_through_outage, stages, starts, withdraw,
+  advance, advance_hours, alarms, ask, coils, discretes, frame, give_order, hold_heat, holding,
+  holdings, input, input_run, inputs, is_order_short, is_tank_low, pdu, rests, running_chillers,
+  send, set_coil, set_heat, set_least_run_time, set_order, set_order_time, set_register,
+  set_registers, settle_with_all_four, sit_through_outage, stages, starts, take_out,
 }
 
 fn with_server(scenario: fn()) {
@@ -16,7 +16,7 @@ fn with_server(scenario: fn()) {
 test "every client sees the heat that one has set" with scenarios {
   with_server(() => {
     expect holding(0) == 1800
-    set_register(0, 6000)
+    set_heat(6000)
     expect ask(pdu(3, [0, 1]), "b") == [3, 2, 0x17, 0x70]
   })
 }
@@ -57,7 +57,7 @@ test "a connection is closed after a minute of silence, even partway through a f
 
 test "a shutdown doesn't wait for an idle client" with scenarios {
   with_server(() => {
-    set_register(0, 900)
+    set_heat(900)
     since = checkpoint()
     send_sigterm()
     expect since.exit_codes() == [0]
@@ -73,7 +73,7 @@ test "heat and weather are written together or not at all" with scenarios {
     expect set_registers(0, [900, 300, 101]) == [0x90, 3]
     expect set_registers(0, [900, 551, 10]) == [0x90, 3]
     expect set_registers(0, [9999, 0, 0, 0, 0, 0, 0, 0, 0]) == [0x90, 2]
-    expect [holding(0), holding(1), holding(2)] == [700, minus_five_degrees, 80]
+    expect holdings([0, 1, 2]) == [700, minus_five_degrees, 80]
   })
 }
 
@@ -88,16 +88,16 @@ test "the registers show a settled plant" with scenarios {
     expect input_run(12, 7) == [1800, 4900, 0b0001, 0b0001, 0b110, 0, 3600]
     expect input_run(100, 7) == [5, 1800, 2450, 0, 0, 2000, 600]
     expect input_run(400, 7) == [0, 0, 0, 0, 0, 500, 50]
-    expect alarms() == 0
+    expect alarms() == []
   })
 }
 
 test "the humidity or the temperature alone changes which chiller runs" with scenarios {
   with_server(() => {
     expect set_registers(0, [1100, 300, 0, 3600]) == pdu(16, [0, 4])
-    expect input_run(14, 2) == [0b0010, 0b0010]
+    expect inputs([14, 15]) == [0b0010, 0b0010]
     set_register(2, 100)
-    expect input(3) == 300 and input_run(14, 2) == [0b0001, 0b0010]
+    expect input(3) == 300 and inputs([14, 15]) == [0b0001, 0b0010]
     advance(3600)
     expect running_chillers() == 0b0001
     set_register(1, 50)
@@ -117,34 +117,33 @@ test "the discrete inputs show a start in order" with scenarios {
       (1, 0b11111),
     ] {
       advance(u16(seconds))
-      expect read_bits(2, 100, 5) == switches
+      expect discretes(100, 5) == switches
     }
   })
 }
 
 test "an overload raises alarms as the reserve runs out" with scenarios {
   with_server(() => {
-    set_register(0, 6000)
-    expect input_run(4, 2) == [10, 10] and alarms() == 0b00100
+    set_heat(6000)
+    expect inputs([4, 5]) == [10, 10] and alarms() == [:short_of_capacity]
     advance(1200)
-    expect alarms() == 0b01100
+    expect alarms() == [:short_of_capacity, :low_tank]
     advance(60 * input(5))
     expect input(0) == 70
     advance(120)
-    expect input(0) > 70 and alarms() == 0b11100
+    expect input(0) > 70 and alarms() == [:short_of_capacity, :low_tank, :empty_tank]
   })
 }
 
 test "with no heat, the last chiller stops and the reserve has no limit" with scenarios {
   with_server(() => {
     advance(3600)
-    set_register(0, 0)
-    advance(59)
+    hold_heat(0, seconds: 59)
     expect running_chillers() == 0b0001
     advance(60)
-    expect input_run(4, 5) == [65535, 65535, 1000, 0, 0] and holding(3) == 0
-    set_register(0, 1)
-    expect input_run(4, 2) == [60_000, 60_000]
+    expect inputs([4, 5, 6, 7, 8]) == [65535, 65535, 1000, 0, 0] and holding(3) == 0
+    set_heat(1)
+    expect inputs([4, 5]) == [60_000, 60_000]
   })
 }
 
@@ -152,7 +151,7 @@ test "one second without heat releases nothing" with scenarios {
   with_server(() => {
     settle_with_all_four()
     hold_heat(0, seconds: 1)
-    expect input_run(14, 2) == [0, 0b1111]
+    expect inputs([14, 15]) == [0b0000, 0b1111]
     hold_heat(4800, seconds: 1100)
     expect stages() == [5, 5, 5, 5] and rests() == [0, 0, 0, 0] and input(6) == 1000
   })
@@ -164,7 +163,9 @@ test "chillers are released once a lower heat has lasted for 60 seconds" with sc
     hold_heat(0, seconds: 59)
     expect running_chillers() == 0b1111
     advance(1)
-    expect running_chillers() == 0 and stages() == [6, 6, 6, 6] and rests() == [900, 300, 600, 180]
+    expect running_chillers() == 0b0000
+      and stages() == [6, 6, 6, 6]
+      and rests() == [900, 300, 600, 180]
   })
 }
 
@@ -175,9 +176,9 @@ test "a peak begins the wait again only if a second passes under it" with scenar
     hold_heat(4800, seconds: 1)
     hold_heat(0, seconds: 59)
     expect running_chillers() == 0b1111
-    set_register(0, 4800)
+    set_heat(4800)
     hold_heat(0, seconds: 1)
-    expect running_chillers() == 0
+    expect running_chillers() == 0b0000
   })
 }
 
@@ -203,14 +204,14 @@ test "the tank rides through an outage, and rested chillers restart first" with 
   with_server(() => {
     advance(3600)
     set_coil(0, false)
-    expect read_bits(1, 0, 1) == 0 and alarms() == 0b101
-    expect input_run(7, 2) == [0, 0]
+    expect coils(0, 1) == 0 and alarms() == [:outage, :short_of_capacity]
+    expect inputs([7, 8]) == [0, 0]
     advance(300)
-    expect input_run(4, 3) == [28, 28, 850]
+    expect inputs([4, 5, 6]) == [28, 28, 850]
 
     set_coil(0, true)
     advance(51)
-    expect running_chillers() == 0
+    expect running_chillers() == 0b0000
     advance(1)
     expect running_chillers() == 0b0010
     advance(30)
@@ -224,7 +225,7 @@ test "an empty tank shows no minutes, even with no heat" with scenarios {
   with_server(() => {
     set_coil(0, false)
     advance(3600)
-    set_register(0, 0)
+    set_heat(0)
     expect inputs([0, 4, 5]) == [185, 0, 0]
     set_coil(0, true)
     advance(3600)
@@ -236,14 +237,14 @@ test "a broken pump trips its chiller at once, and others take over" with scenar
   with_server(() => {
     advance(3600)
     set_coil(101, true)
-    expect running_chillers() == 0 and input(104) == 1 and alarms() == 0b10
+    expect running_chillers() == 0b0000 and input(104) == 1 and alarms() == [:trip]
     advance(3600)
-    expect running_chillers() == 0b0110 and read_bits(1, 100, 3) == 0b011
+    expect running_chillers() == 0b0110 and coils(100, 3) == 0b011
 
     // One write mends the pump and resets the trip.
     expect ask([15, 0, 100, 0, 2, 1, 0]) == [15, 0, 100, 0, 2]
     advance(600)
-    expect running_chillers() == 0b0001 and alarms() == 0
+    expect running_chillers() == 0b0001 and alarms() == []
   })
 }
 
@@ -253,9 +254,8 @@ test "a chiller keeps running while its replacements fail to start" with scenari
     set_coil(202, true)
     set_coil(301, true)
     set_coil(400, true)
-    set_register(0, 700)
-    advance(600)
-    expect [input(204), input(304), input(404)] == [2, 1, 3]
+    hold_heat(700, seconds: 600)
+    expect inputs([204, 304, 404]) == [2, 1, 3]
     expect running_chillers() == 0b0001 and input(6) == 1000
   })
 }
@@ -263,20 +263,20 @@ test "a chiller keeps running while its replacements fail to start" with scenari
 test "a write that strays outside the coils changes none of them" with scenarios {
   with_server(() => {
     expect ask([15, 0, 0, 0, 2, 1, 0]) == [0x8f, 2]
-    expect read_bits(1, 0, 1) == 1
+    expect coils(0, 1) == 1
   })
 }
 
 test "a chiller leaves service only if the rest can carry the heat" with scenarios {
   with_server(() => {
-    set_register(0, 2901)
-    expect not withdraw(1) and read_bits(1, 103, 1) == 0
-    set_register(0, 2900)
-    expect withdraw(1) and read_bits(1, 103, 1) == 1
+    set_heat(2901)
+    expect not take_out(1) and coils(103, 1) == 0
+    set_heat(2900)
+    expect take_out(1) and coils(103, 1) == 1
 
     // Saying it again isn't a new request, and coming back is never refused.
-    set_register(0, 6000)
-    expect withdraw(1)
+    set_heat(6000)
+    expect take_out(1)
     set_coil(103, false)
     expect input(13) == 4900
   })
@@ -291,7 +291,7 @@ fn overheat() {
 test "a chiller that an overheated building needs can't leave service" with scenarios {
   with_server(() => {
     overheat()
-    expect not withdraw(1) and read_bits(1, 103, 1) == 0
+    expect not take_out(1) and coils(103, 1) == 0
     advance(3600)
     expect input(0) == 70 and input(6) == 263
   })
@@ -300,12 +300,12 @@ test "a chiller that an overheated building needs can't leave service" with scen
 test "while the tank is low, the rest need 500 kW more than the heat" with scenarios {
   with_server(() => {
     overheat()
-    set_register(0, 2401)
-    expect not withdraw(1)
-    set_register(0, 2400)
-    expect withdraw(1)
-    set_register(0, 2900)
-    expect withdraw(1)
+    set_heat(2401)
+    expect not take_out(1)
+    set_heat(2400)
+    expect take_out(1)
+    set_heat(2900)
+    expect take_out(1)
     set_coil(103, false)
   })
 }
@@ -313,18 +313,18 @@ test "while the tank is low, the rest need 500 kW more than the heat" with scena
 test "half a tank needs no margin, and a later alarm undoes no request" with scenarios {
   with_server(() => {
     sit_through_outage(heat: 2500, seconds: 720)
-    expect input(6) == 500 and not is_tank_low() and withdraw(1)
+    expect input(6) == 500 and not is_tank_low() and take_out(1)
     advance(60)
-    expect is_tank_low() and read_bits(1, 103, 1) == 1
+    expect is_tank_low() and coils(103, 1) == 1
   })
 }
 
 test "the margin is needed for as long as the low tank alarm is on" with scenarios {
   with_server(() => {
     sit_through_outage(heat: 2500, seconds: 721)
-    expect input(6) == 499 and is_tank_low() and not withdraw(1)
+    expect input(6) == 499 and is_tank_low() and not take_out(1)
     advance(600)
-    expect input(6) == 729 and is_tank_low() and not withdraw(1)
+    expect input(6) == 729 and is_tank_low() and not take_out(1)
   })
 }
 
@@ -332,7 +332,7 @@ test "a chiller that couldn't start doesn't count among the rest" with scenarios
   (coil, is_on) = each((0, false), (200, true), (201, true), (202, true), (203, true))
   with_server(() => {
     set_coil(u16(coil), is_on)
-    expect not withdraw(1)
+    expect not take_out(1)
   })
 }
 
@@ -342,9 +342,9 @@ test "a resting chiller doesn't count until its rest is over" with scenarios {
     set_coil(100, true)
     set_coil(100, false)
     advance(899)
-    expect not withdraw(2)
+    expect not take_out(2)
     advance(1)
-    expect withdraw(2)
+    expect take_out(2)
   })
 }
 
@@ -353,7 +353,7 @@ test "a chiller that was mended too late for its start doesn't count" with scena
     set_coil(101, true)
     advance(50)
     set_coil(101, false)
-    expect not withdraw(2)
+    expect not take_out(2)
     advance(3600)
     expect input(104) == 1 and input(7) == 1800
   })
@@ -361,21 +361,19 @@ test "a chiller that was mended too late for its start doesn't count" with scena
 
 test "a refusal undoes the rest of the write" with scenarios {
   with_server(() => {
-    set_register(0, 4000)
+    set_heat(4000)
     expect ask([15, 0, 100, 0, 4, 1, 0b1111]) == [0x8f, 4]
-    expect read_bits(1, 100, 4) == 0
+    expect coils(100, 4) == 0
   })
 }
 
 test "a chiller that's leaving service runs on for as long as the rest fall short" with scenarios {
   with_server(() => {
     advance(3600)
-    expect withdraw(1)
-    set_register(0, 3000)
-    advance(3600)
+    expect take_out(1)
+    hold_heat(3000, seconds: 3600)
     expect running_chillers() == 0b1111 and input(6) == 1000
-    set_register(0, 2900)
-    advance(59)
+    hold_heat(2900, seconds: 59)
     expect running_chillers() == 0b1111
     advance(1)
     expect running_chillers() == 0b1110
@@ -385,7 +383,7 @@ test "a chiller that's leaving service runs on for as long as the rest fall shor
 // Leaves chiller 1 out of service but running, with the tank empty and the supply warm.
 fn overheat_while_leaving() {
   advance(3600)
-  expect withdraw(1)
+  expect take_out(1)
   hold_heat(6000, seconds: 3600)
 }
 
@@ -394,11 +392,11 @@ test "a chiller that's leaving service runs on until an overheated building has 
   with_server(() => {
     overheat_while_leaving()
     hold_heat(2900, seconds: 60)
-    expect inputs([0, 15]) == [89, 15]
+    expect inputs([0, 15]) == [89, 0b1111]
     advance(1865)
-    expect running_chillers() == 15 and is_tank_low()
+    expect running_chillers() == 0b1111 and is_tank_low()
     advance(1)
-    expect inputs([0, 6, 15]) == [70, 900, 14] and not is_tank_low()
+    expect inputs([0, 6, 15]) == [70, 900, 0b1110] and not is_tank_low()
   })
 }
 
@@ -406,9 +404,9 @@ test "while the tank is low, a release needs 500 kW more than the recent heat" w
   with_server(() => {
     overheat_while_leaving()
     hold_heat(2400, seconds: 59)
-    expect running_chillers() == 15
+    expect running_chillers() == 0b1111
     advance(1)
-    expect running_chillers() == 14
+    expect running_chillers() == 0b1110
   })
 }
 
@@ -416,18 +414,17 @@ test "while the tank is low, 499 kW to spare releases nothing" with scenarios {
   with_server(() => {
     overheat_while_leaving()
     hold_heat(2401, seconds: 600)
-    expect running_chillers() == 15
+    expect running_chillers() == 0b1111
   })
 }
 
 test "a chiller leaves service though the heat wavers between two replacements" with scenarios {
   with_server(() => {
     advance(3600)
-    expect withdraw(1)
+    expect take_out(1)
     for _ in 0..30 {
       for (heat, chosen) in [(255, 0b1000), (270, 0b0010)] {
-        set_register(0, u16(heat))
-        advance(10)
+        hold_heat(u16(heat), seconds: 10)
         if running_chillers() == 0b0001 { expect input(14) == chosen }
       }
     }
@@ -441,12 +438,12 @@ test "loads, reserve and service requests go by the present heat, and not a rece
   with_server(() => {
     settle_with_all_four()
     hold_heat(2000, seconds: 1)
-    expect input(7) == 2000 and input(4) == 30 and withdraw(1)
+    expect input(7) == 2000 and input(4) == 30 and take_out(1)
   })
 }
 
 test "a trip, a broken pump or an outage doesn't wait for a lower heat to last" with scenarios {
-  (coil, is_on, left) = each((100, true, 0b1110), (101, true, 0b1110), (0, false, 0))
+  (coil, is_on, left) = each((100, true, 0b1110), (101, true, 0b1110), (0, false, 0b0000))
   with_server(() => {
     settle_with_all_four()
     hold_heat(0, seconds: 1)
@@ -458,31 +455,30 @@ test "a trip, a broken pump or an outage doesn't wait for a lower heat to last" 
 test "a chiller that leaves service partway through a start never runs" with scenarios {
   with_server(() => {
     advance(36)
-    expect read_bits(2, 100, 5) == 0b01111 and withdraw(1)
+    expect discretes(100, 5) == 0b01111 and take_out(1)
     advance(1)
-    expect read_bits(2, 100, 5) == 0
+    expect discretes(100, 5) == 0
   })
 }
 
 test "an outage mends nothing, and puts no chiller back in service" with scenarios {
   with_server(() => {
-    expect withdraw(1)
+    expect take_out(1)
     for address in [u16(200), 301, 402] { set_coil(address, true) }
     for has_power in [false, true] {
       set_coil(0, has_power)
       advance(20)
-      expect [u16(100), 200, 300, 400].map(at => read_bits(1, at, 4))
-        == [0b1000, 0b0001, 0b0010, 0b0100]
+      expect [u16(100), 200, 300, 400].map(at => coils(at, 4)) == [0b1000, 0b0001, 0b0010, 0b0100]
     }
 
     advance(3600)
-    expect running_chillers() == 0
+    expect running_chillers() == 0b0000
   })
 }
 
 test "of two callers who each count on the other's chiller, one is refused" with scenarios {
   with_server(() => {
-    accepted = simulate(only: [], () => tasks.map_index(2, i => withdraw(i + 1, "client-{i}")))
+    accepted = simulate(only: [], () => tasks.map_index(2, i => take_out(i + 1, "client-{i}")))
     expect accepted.sorted() == [false, true]
   })
 }
@@ -534,54 +530,54 @@ test "a caller can speed the plant up and pause it" with scenarios {
 
 test "the order and its time are set apart, and only the time runs out" with scenarios {
   with_server(() => {
-    expect order_and_time() == [0, 0]
+    expect holdings([5, 6]) == [0b0000, 0]
     set_order_time(65535)
-    set_order(15)
+    set_order(0b1111)
     expect ask(pdu(6, [5, each(16, 256, 65535)])) == [0x86, 3]
-    expect order_and_time() == [15, 65535]
+    expect holdings([5, 6]) == [0b1111, 65535]
     set_order_time(100)
     set_coil(0, false)
     advance(99)
-    expect order_and_time() == [15, 1]
+    expect holdings([5, 6]) == [0b1111, 1]
     advance(2)
-    expect order_and_time() == [15, 0]
+    expect holdings([5, 6]) == [0b1111, 0]
   })
 }
 
 test "a refused write changes neither the order nor its time" with scenarios {
   with_server(() => {
-    expect set_registers(5, [6, 600]) == pdu(16, [5, 2])
+    expect set_registers(5, [0b0110, 600]) == pdu(16, [5, 2])
     expect set_registers(3, [100, 0, 16, 50]) == [0x90, 3]
-    expect set_registers(5, [1, 50, 0, 0]) == [0x90, 2]
-    expect order_and_time() == [6, 600] and input(18) == 0
+    expect set_registers(5, [0b0001, 50, 0, 0]) == [0x90, 2]
+    expect holdings([5, 6]) == [0b0110, 600] and input(18) == 0
   })
 }
 
 test "an order is followed for exactly its time" with scenarios {
   with_server(() => {
-    set_order(6)
-    expect inputs([19, 14]) == [0, 1]
+    set_order(0b0110)
+    expect inputs([19, 14]) == [0, 0b0001]
     set_order_time(600)
-    expect inputs([19, 14, 20]) == [1, 6, 1]
+    expect inputs([19, 14, 20]) == [1, 0b0110, 0b0001]
     expect ask(pdu(6, [5, 16])) == [0x86, 3]
     advance(599)
-    expect holding(6) == 1 and inputs([19, 15]) == [1, 6]
+    expect holding(6) == 1 and inputs([19, 15]) == [1, 0b0110]
     advance(1)
-    expect order_and_time() == [6, 0] and inputs([19, 14, 100]) == [0, 1, 0]
+    expect holdings([5, 6]) == [0b0110, 0] and inputs([19, 14, 100]) == [0, 0b0001, 0]
     advance(1)
     expect input(100) == 1
     advance(299)
-    expect running_chillers() == 1
+    expect running_chillers() == 0b0001
   })
 }
 
 test "chillers that are ordered ahead of a load spare the tank" with scenarios {
   with_server(() => {
     advance(3600)
-    give_order(15, seconds: 3600)
+    give_order(0b1111, seconds: 3600)
     advance(600)
-    expect inputs([15, 20]) == [15, 1]
-    set_register(0, 4800)
+    expect inputs([15, 20]) == [0b1111, 0b0001]
+    set_heat(4800)
     for _ in 0..600 {
       advance(1)
       expect input(6) == 1000
@@ -595,21 +591,21 @@ test "an order that's too small keeps what the heat needs, and a resting chiller
     with scenarios {
   with_server(() => {
     advance(3600)
-    give_order(8, seconds: 3600)
+    give_order(0b1000, seconds: 3600)
     advance(600)
-    expect inputs([14, 15]) == [8, 9] and is_order_short()
-    set_order(6)
+    expect inputs([14, 15]) == [0b1000, 0b1001] and is_order_short()
+    set_order(0b0110)
     expect not is_order_short()
     advance(187)
-    expect running_chillers() == 15
+    expect running_chillers() == 0b1111
     advance(1)
-    expect running_chillers() == 6
-    set_order(1)
-    expect input(14) == 0 and is_order_short()
+    expect running_chillers() == 0b0110
+    set_order(0b0001)
+    expect input(14) == 0b0000 and is_order_short()
     advance(899)
-    expect inputs([14, 15]) == [0, 6]
+    expect inputs([14, 15]) == [0b0000, 0b0110]
     advance(1)
-    expect input(14) == 1 and not is_order_short()
+    expect input(14) == 0b0001 and not is_order_short()
   })
 }
 
@@ -617,46 +613,48 @@ test "an order is overruled while the tank is low, and then followed again" with
   with_server(() => {
     set_order_time(65535)
     advance(1000)
-    expect inputs([6, 15, 19]) == [500, 0, 1]
+    expect inputs([6, 15, 19]) == [500, 0b0000, 1]
     advance(1)
-    expect is_tank_low() and inputs([19, 14]) == [2, 15] and stages() == [1, 1, 1, 1]
+    expect is_tank_low() and inputs([19, 14]) == [2, 0b1111] and stages() == [1, 1, 1, 1]
     advance(1500)
-    expect inputs([6, 19, 14, 15]) == [924, 1, 0, 10] and holding(6) == 63034 and is_order_short()
+    expect inputs([6, 19, 14, 15]) == [924, 1, 0b0000, 0b1010]
+      and holding(6) == 63034
+      and is_order_short()
   })
 }
 
 test "a short order is overruled until a chiller that's out of service has stopped" with scenarios {
   with_server(() => {
-    give_order(1, seconds: 65535)
+    give_order(0b0001, seconds: 65535)
     advance(3600)
-    expect withdraw(1) and inputs([19, 14]) == [3, 6] and is_order_short()
+    expect take_out(1) and inputs([19, 14]) == [3, 0b0110] and is_order_short()
     advance(600)
-    expect inputs([19, 14, 15, 103]) == [1, 0, 6, 488]
+    expect inputs([19, 14, 15, 103]) == [1, 0b0000, 0b0110, 488]
   })
 }
 
 test "an order that covers the heat may replace a chiller that's out of service" with scenarios {
   with_server(() => {
-    give_order(1, seconds: 65535)
+    give_order(0b0001, seconds: 65535)
     advance(3600)
-    set_order(7)
-    expect withdraw(1) and inputs([19, 14]) == [1, 6] and not is_order_short()
+    set_order(0b0111)
+    expect take_out(1) and inputs([19, 14]) == [1, 0b0110] and not is_order_short()
     advance(600)
-    expect inputs([19, 14, 15]) == [1, 6, 6]
+    expect inputs([19, 14, 15]) == [1, 0b0110, 0b0110]
   })
 }
 
 test "an order outlasts an outage, and nothing outside it restarts" with scenarios {
   with_server(() => {
-    give_order(1, seconds: 3600)
+    give_order(0b0001, seconds: 3600)
     advance(600)
     sit_through_outage(heat: 1800, seconds: 15)
     advance(100)
-    expect holding(6) == 2885 and inputs([19, 14, 20, 6]) == [1, 0, 6, 920]
+    expect holding(6) == 2885 and inputs([19, 14, 20, 6]) == [1, 0b0000, 0b0110, 920]
     expect stages() == [0, 0, 0, 0]
-    set_order(6)
+    set_order(0b0110)
     advance(300)
-    expect running_chillers() == 6
+    expect running_chillers() == 0b0110
     set_order_time(0)
     expect input(19) == 0
   })
@@ -667,7 +665,7 @@ test "a low tank is shown ahead of service, and a short order only while it has 
   with_server(() => {
     sit_through_outage(heat: 1800, seconds: 1500)
     advance(100)
-    expect withdraw(1) and running_chillers() == 0b0011 and not is_order_short()
+    expect take_out(1) and running_chillers() == 0b0011 and not is_order_short()
     set_order_time(1)
     expect input(19) == 2 and is_order_short()
     advance(1)
@@ -679,9 +677,9 @@ test "an order that exactly covers the heat isn't short" with scenarios {
   with_server(() => {
     advance(3600)
     give_order(0b1010, seconds: 600)
-    set_register(0, 1900)
-    expect withdraw(1) and input(19) == 1 and not is_order_short()
-    set_register(0, 1901)
+    set_heat(1900)
+    expect take_out(1) and input(19) == 1 and not is_order_short()
+    set_heat(1901)
     expect input(19) == 3 and is_order_short()
   })
 }
@@ -690,9 +688,9 @@ test "the seconds of a write pass before its order takes effect" with scenarios 
   with_server(() => {
     give_order(0b0110, seconds: 1000)
     expect set_registers(0, [1500, 250, 50, 600, 0, 0b0001, 700]) == pdu(16, [0, 7])
-    expect order_and_time() == [0b0001, 700] and stages() == [0, 5, 5, 0]
+    expect holdings([5, 6]) == [0b0001, 700] and stages() == [0, 5, 5, 0]
     expect set_registers(3, [600, 0, 0b1000]) == pdu(16, [3, 3])
-    expect order_and_time() == [0b1000, 100] and stages() == [5, 0, 0, 0]
+    expect holdings([5, 6]) == [0b1000, 100] and stages() == [5, 0, 0, 0]
   })
 }
 
@@ -703,7 +701,7 @@ test "a start that began before an order is seen through only if the building is
     advance(3600)
     give_order(0b0010, seconds: 3600)
     hold_heat(u16(heat), seconds: 1)
-    set_order(0)
+    set_order(0b0000)
     advance(300)
     expect stages() == [5, u16(stage), 0, 0]
   })
@@ -749,7 +747,8 @@ test "the meters count with no order, and the map ends after them" with scenario
   with_server(() => {
     advance(3600)
     expect inputs([21, 22, 107, 207]) == [0, 3126, 1, 0]
-    for _ in 0..7 { hold_heat(4800, seconds: 3600) }
+    set_heat(4800)
+    advance_hours(7)
     expect input_run(21, 2) == [1, 1691]
     for (function, address) in [(4, 23), (4, 109), (3, 8), (2, 6)] {
       expect ask(pdu(u8(function), [u16(address), 1])) == [u8(0x80 + function), 2]
@@ -762,9 +761,9 @@ test "the least run time begins at 0, and may be up to an hour" with scenarios {
     expect holding(7) == 0
     set_least_run_time(3600)
     expect ask(pdu(6, [7, each(3601, 65535)])) == [0x86, 3]
-    expect set_registers(5, [6, 600, 3601]) == [0x90, 3]
+    expect set_registers(5, [0b0110, 600, 3601]) == [0x90, 3]
     advance(100)
-    expect holding(7) == 3600 and order_and_time() == [0, 0]
+    expect holding(7) == 3600 and holdings([5, 6]) == [0b0000, 0]
   })
 }
 
@@ -779,7 +778,7 @@ test "the least run time counts down from the compressor's start" with scenarios
     expect input(108) == 1
     for _ in 0..2 {
       advance(1)
-      expect inputs([108, 15]) == [0, 1]
+      expect inputs([108, 15]) == [0, 0b0001]
     }
   })
 }
@@ -796,7 +795,7 @@ test "a trip, a broken pump or an outage ends the least run time, and a restart 
   with_server(() => {
     start_for_600_seconds()
     set_coil(u16(coil), is_on)
-    expect inputs([15, 108, 103]) == [0, 0, 900]
+    expect inputs([15, 108, 103]) == [0b0000, 0, 900]
 
     set_coil(u16(coil), not is_on)
     set_coil(100, false)
@@ -829,11 +828,11 @@ test "a chiller that isn't chosen shares the load until its least run time is up
   with_server(() => {
     start_for_600_seconds()
     hold_heat(300, seconds: 300)
-    expect inputs([14, 15, 101, 108]) == [2, 3, 600, 300]
+    expect inputs([14, 15, 101, 108]) == [0b0010, 0b0011, 600, 300]
     advance(299)
-    expect inputs([15, 108]) == [3, 1]
+    expect inputs([15, 108]) == [0b0011, 1]
     advance(1)
-    expect inputs([15, 108, 103]) == [2, 0, 900]
+    expect inputs([15, 108, 103]) == [0b0010, 0, 900]
   })
 }
 
@@ -842,29 +841,29 @@ test "a held chiller that's chosen again carries on with no new start" with scen
     start_for_600_seconds()
     hold_heat(300, seconds: 300)
     hold_heat(1800, seconds: 600)
-    expect inputs([14, 15, 107]) == [1, 1, 1]
+    expect inputs([14, 15, 107]) == [0b0001, 0b0001, 1]
   })
 }
 
 test "an order doesn't cut a least run time short" with scenarios {
   with_server(() => {
     start_for_600_seconds()
-    give_order(6, seconds: 3600)
+    give_order(0b0110, seconds: 3600)
     advance(599)
-    expect inputs([19, 14, 15]) == [1, 6, 7]
+    expect inputs([19, 14, 15]) == [1, 0b0110, 0b0111]
     advance(1)
-    expect running_chillers() == 6
+    expect running_chillers() == 0b0110
   })
 }
 
 test "a chiller that's taken out of service runs out its least run time" with scenarios {
   with_server(() => {
     start_for_600_seconds()
-    expect withdraw(1)
+    expect take_out(1)
     advance(599)
-    expect inputs([14, 15]) == [6, 7]
+    expect inputs([14, 15]) == [0b0110, 0b0111]
     advance(1)
-    expect running_chillers() == 6
+    expect running_chillers() == 0b0110
   })
 }
 
@@ -872,12 +871,12 @@ test "a new least run time changes no run that's under way" with scenarios {
   with_server(() => {
     start_for_600_seconds()
     set_least_run_time(0)
-    set_register(0, 300)
+    set_heat(300)
     expect input(108) == 600
     advance(599)
-    expect inputs([15, 207, 208]) == [3, 1, 0]
+    expect inputs([15, 207, 208]) == [0b0011, 1, 0]
     advance(1)
-    expect running_chillers() == 2
+    expect running_chillers() == 0b0010
   })
 }
 
@@ -886,16 +885,16 @@ test "a held chiller delays no other's release" with scenarios {
     advance(3600)
     set_least_run_time(600)
     expect input(108) == 0
-    give_order(9, seconds: 3600)
+    give_order(0b1001, seconds: 3600)
     advance(100)
-    expect inputs([15, 408]) == [9, 537]
-    set_order(6)
+    expect inputs([15, 408]) == [0b1001, 537]
+    set_order(0b0110)
     advance(188)
-    expect inputs([15, 408]) == [14, 349]
+    expect inputs([15, 408]) == [0b1110, 349]
     advance(348)
-    expect running_chillers() == 14
+    expect running_chillers() == 0b1110
     advance(1)
-    expect running_chillers() == 6
+    expect running_chillers() == 0b0110
   })
 }
 
@@ -905,7 +904,7 @@ test "a start that hasn't reached the compressor is dropped whatever the least r
     set_least_run_time(600)
     advance(10)
     hold_heat(0, seconds: 300)
-    expect inputs([107, 108, 15]) == [0, 0, 0]
+    expect inputs([107, 108, 15]) == [0, 0, 0b0000]
   })
 }
 
@@ -916,9 +915,9 @@ test "the last chiller is held at its minimum with no heat, even while it's load
     set_least_run_time(least)
     advance(37)
     hold_heat(0, seconds: least - 1)
-    expect inputs([14, 15, 101]) == [0, 1, 600]
+    expect inputs([14, 15, 101]) == [0b0000, 0b0001, 600]
     advance(1)
-    expect inputs([15, 103]) == [0, 900]
+    expect inputs([15, 103]) == [0b0000, 900]
   })
 }
 
@@ -928,9 +927,9 @@ test "a peak just before the least run time is up still puts off the release" wi
     hold_heat(300, seconds: 598)
     hold_heat(1800, seconds: 1)
     hold_heat(300, seconds: 59)
-    expect inputs([15, 108]) == [3, 0]
+    expect inputs([15, 108]) == [0b0011, 0]
     advance(1)
-    expect running_chillers() == 2
+    expect running_chillers() == 0b0010
   })
 }
 
@@ -938,22 +937,22 @@ test "a short order is overruled for as long as a chiller that's out of service 
     with scenarios {
   with_server(() => {
     start_for_600_seconds()
-    give_order(8, seconds: 3600)
-    expect withdraw(1)
+    give_order(0b1000, seconds: 3600)
+    expect take_out(1)
     advance(599)
-    expect inputs([19, 14, 15]) == [3, 6, 7]
+    expect inputs([19, 14, 15]) == [3, 0b0110, 0b0111]
     advance(1)
-    expect inputs([19, 14, 15]) == [1, 8, 6]
+    expect inputs([19, 14, 15]) == [1, 0b1000, 0b0110]
   })
 }
 
 test "after a low tank, a small order keeps only the chiller that it needs" with scenarios {
   with_server(() => {
-    set_register(0, 600)
-    give_order(8, seconds: 65535)
+    set_heat(600)
+    give_order(0b1000, seconds: 65535)
     for hours in [6, 12] {
       advance_hours(hours)
-      expect inputs([7, 14, 15, 19]) == [600, 8, 12, 1]
+      expect inputs([7, 14, 15, 19]) == [600, 0b1000, 0b1100, 1]
     }
   })
 }
@@ -961,12 +960,12 @@ test "after a low tank, a small order keeps only the chiller that it needs" with
 test "a short order keeps the least capacity that covers the last 60 seconds" with scenarios {
   with_server(() => {
     hold_heat(4500, seconds: 3600)
-    set_register(0, 1800)
-    give_order(8, seconds: 65535)
+    set_heat(1800)
+    give_order(0b1000, seconds: 65535)
     advance(59)
-    expect running_chillers() == 15
+    expect running_chillers() == 0b1111
     advance(1)
-    expect inputs([14, 15, 19]) == [8, 10, 1] and is_order_short()
+    expect inputs([14, 15, 19]) == [0b1000, 0b1010, 1] and is_order_short()
   })
 }
 
@@ -975,9 +974,9 @@ test "least run times delay a short order's releases, and don't change what it k
   with_server(() => {
     set_least_run_time(3600)
     hold_heat(4500, seconds: 600)
-    set_register(0, 1800)
-    give_order(8, seconds: 65535)
-    for (seconds, running) in [(3036, 15), (1, 14), (59, 14), (1, 10)] {
+    set_heat(1800)
+    give_order(0b1000, seconds: 65535)
+    for (seconds, running) in [(3036, 0b1111), (1, 0b1110), (59, 0b1110), (1, 0b1010)] {
       advance(u16(seconds))
       expect running_chillers() == running
     }
@@ -987,20 +986,20 @@ test "least run times delay a short order's releases, and don't change what it k
 test "a short order drops the starts that the building doesn't need" with scenarios {
   with_server(() => {
     advance(3600)
-    give_order(14, seconds: 65535)
+    give_order(0b1110, seconds: 65535)
     advance(1)
-    set_order(0)
+    set_order(0b0000)
     advance(60)
-    expect inputs([10, 15]) == [400, 1] and stages() == [5, 0, 0, 0]
+    expect inputs([10, 15]) == [400, 0b0001] and stages() == [5, 0, 0, 0]
   })
 }
 
 test "a short order gives up nothing until its own chillers are carrying load" with scenarios {
   with_server(() => {
     hold_heat(4400, seconds: 3600)
-    give_order(7, seconds: 65535)
+    give_order(0b0111, seconds: 65535)
     hold_heat(1400, seconds: 3600)
-    set_order(8)
+    set_order(0b1000)
     advance(67)
     expect stages() == [5, 5, 5, 5]
     advance(1)
@@ -1012,10 +1011,10 @@ test "a short order gives up nothing while those carrying load couldn't cover a 
     with scenarios {
   with_server(() => {
     settle_with_all_four()
-    give_order(8, seconds: 65535)
+    give_order(0b1000, seconds: 65535)
     hold_heat(4901, seconds: 1)
     hold_heat(600, seconds: 59)
-    expect running_chillers() == 15
+    expect running_chillers() == 0b1111
     advance(1)
     expect running_chillers() == 0b1100
   })
@@ -1034,12 +1033,12 @@ data Panel { heat: Int = 1800, has_power: Bool = true, coils: [[Bool; 4]; 4] = [
 // Returns the exception's code, if the write is refused.
 fn Panel.write(edit self, write: CoilWrite) -> u8? {
   if write.first + write.values.size > 4 { return 2 }
-  var coils = @coils
-  for i, is_on in write.values { coils[write.id][write.first + i] = is_on }
-  usable = [0, 1, 2, 3].filter(id => @has_power and not coils[id].has(true))
-  is_withdrawal = coils[write.id][3] and not @coils[write.id][3]
-  if is_withdrawal and usable.sum(id => [2000, 1400, 1000, 500][id]) < @heat { return 4 }
-  @coils = coils
+  var next = @coils
+  for i, is_on in write.values { next[write.id][write.first + i] = is_on }
+  usable = [0, 1, 2, 3].filter(id => @has_power and not next[id].has(true))
+  is_leaving = next[write.id][3] and not @coils[write.id][3]
+  if is_leaving and usable.sum(id => [2000, 1400, 1000, 500][id]) < @heat { return 4 }
+  @coils = next
   none
 }
 
@@ -1068,12 +1067,12 @@ fn compare_with_panel(actions: [Action]) {
       }
       :heat(level) => {
         panel.heat = [0, 1500, 2900, 3900][level]
-        set_register(0, u16(panel.heat))
+        set_heat(u16(panel.heat))
       }
     }
 
-    expect read_bits(1, 0, 1) == packed([panel.has_power]) and holding(0) == panel.heat
-    for id, coils in panel.coils { expect read_bits(1, u16(100 * (id + 1)), 4) == packed(coils) }
+    expect coils(0, 1) == packed([panel.has_power]) and holding(0) == panel.heat
+    for id, block in panel.coils { expect coils(u16(100 * (id + 1)), 4) == packed(block) }
   }
 }
 
@@ -1112,9 +1111,9 @@ test "a start that began before an order may reach its compressor first, and is 
 test "resetting a trip every second keeps the sound chillers from starting" with scenarios {
   with_server(() => {
     advance(3600)
-    set_register(0, 1300)
+    set_heat(1300)
     set_coil(201, true)
-    expect withdraw(1)
+    expect take_out(1)
     for _ in 0..1000 {
       set_coil(200, false)
       advance(1)
@@ -1132,7 +1131,7 @@ test "an order that covers the heat waits out a recent peak, and a short one kee
   with_server(() => {
     hold_heat(4500, seconds: 3600)
     hold_heat(1800, seconds: 30)
-    set_register(0, u16(heat))
+    set_heat(u16(heat))
     give_order(0b0010, seconds: 65535)
     advance(u16(seconds))
     expect running_chillers() == 0b1111
@@ -1159,9 +1158,9 @@ test "a chiller with stuck valves doesn't count among the rest, even while it ca
     advance(3600)
     set_coil(102, true)
     advance(600)
-    expect inputs([15, 104]) == [0b0001, 0] and not withdraw(2)
+    expect inputs([15, 104]) == [0b0001, 0] and not take_out(2)
     set_coil(102, false)
-    expect withdraw(2)
+    expect take_out(2)
   })
 }
 
@@ -1179,7 +1178,7 @@ test "a trip shows its first cause until it's reset" with scenarios {
 
 test "the supply warms no further than 60 C" with scenarios {
   with_server(() => {
-    set_register(0, 6000)
+    set_heat(6000)
     set_coil(0, false)
     for _ in 0..2 {
       advance(3600)

@@ -1,6 +1,8 @@
 // The Modbus client that the scenes share. It uses the addresses and codes that README.md gives,
-// and none of the server's names for them.
+// and none of the server's names for them. A set of chillers is always four bits, with chiller 1 on
+// the right.
 import server/scenarios { write_bytes }
+import ../register_map { Alarm }
 
 // Requests and replies
 
@@ -28,9 +30,7 @@ fn read_register(function: u8, address: u16) -> u16 {
 }
 
 // Reads up to eight coils or discrete inputs. The first is the lowest bit.
-pub fn read_bits(function: u8, start: u16, count: u16) -> u8 {
-  ask(pdu(function, [start, count]))[2]
-}
+fn read_bits(function: u8, start: u16, count: u16) -> u8 { ask(pdu(function, [start, count]))[2] }
 
 fn coil_request(address: u16, is_on: Bool) -> List<u8> {
   pdu(5, [address, if is_on { 0xff00 } else { 0 }])
@@ -40,7 +40,7 @@ fn coil_request(address: u16, is_on: Bool) -> List<u8> {
 
 pub fn holding(address: u16) -> u16 { read_register(3, address) }
 
-pub fn order_and_time() -> List<u16> { [holding(5), holding(6)] }
+pub fn holdings(addresses: [u16]) -> List<u16> { addresses.map(holding) }
 
 pub fn set_register(address: u16, value: u16) {
   request = pdu(6, [address, value])
@@ -51,6 +51,8 @@ pub fn set_registers(start: u16, values: [u16], connection: Str = "a") -> List<u
   ask(pdu(16, [start, u16(values.size)]) + pdu(u8(2 * values.size), values), connection)
 }
 
+pub fn set_heat(heat: u16) { set_register(0, heat) }
+
 pub fn advance(seconds: u16) { set_register(3, seconds) }
 
 pub fn advance_hours(hours: Int) {
@@ -58,7 +60,7 @@ pub fn advance_hours(hours: Int) {
 }
 
 pub fn hold_heat(heat: u16, seconds: u16) {
-  set_register(0, heat)
+  set_heat(heat)
   advance(seconds)
 }
 
@@ -75,12 +77,14 @@ pub fn set_least_run_time(seconds: u16) { set_register(7, seconds) }
 
 // Coils
 
+pub fn coils(start: u16, count: u16) -> u8 { read_bits(1, start, count) }
+
 pub fn set_coil(address: u16, is_on: Bool) {
   expect ask(coil_request(address, is_on)) == coil_request(address, is_on)
 }
 
 // Asks to take a chiller out of service, and returns whether that was accepted.
-pub fn withdraw(number: Int, connection: Str = "a") -> Bool {
+pub fn take_out(number: Int, connection: Str = "a") -> Bool {
   request = coil_request(u16(100 * number + 3), true)
   reply = ask(request, connection)
   expect reply == request or reply == [0x85, 4]
@@ -93,6 +97,7 @@ pub fn input(address: u16) -> u16 { read_register(4, address) }
 
 pub fn inputs(addresses: [u16]) -> List<u16> { addresses.map(input) }
 
+// Reads a run of registers in one request, where that's what is tested.
 pub fn input_run(start: u16, count: u16) -> List<u16> {
   reply = ask(pdu(4, [start, count]))
   List.filled_by(count, i => reply.be16(2 + 2 * i) else panic("the read was refused"))
@@ -100,26 +105,33 @@ pub fn input_run(start: u16, count: u16) -> List<u16> {
 
 pub fn running_chillers() -> u16 { input(15) }
 
-pub fn stages() -> List<u16> { [u16(100), 200, 300, 400].map(input) }
+pub fn stages() -> List<u16> { inputs([100, 200, 300, 400]) }
 
-pub fn rests() -> List<u16> { [u16(103), 203, 303, 403].map(input) }
+pub fn rests() -> List<u16> { inputs([103, 203, 303, 403]) }
 
 pub fn starts() -> List<u16> { inputs([107, 207, 307, 407]) }
 
-pub fn alarms() -> u8 { read_bits(2, 0, 5) }
+pub fn discretes(start: u16, count: u16) -> u8 { read_bits(2, start, count) }
 
-pub fn is_tank_low() -> Bool { read_bits(2, 3, 1) == 1 }
+// The alarms that are on, in the order of their addresses.
+pub fn alarms() -> List<Alarm> {
+  bits = discretes(0, 6)
+  Alarm.all.filter(alarm => ((bits >> alarm.address) & 1) == 1)
+}
 
-pub fn is_order_short() -> Bool { read_bits(2, 5, 1) == 1 }
+pub fn is_tank_low() -> Bool { alarms().has(:low_tank) }
+
+pub fn is_order_short() -> Bool { alarms().has(:short_order) }
 
 // States that several subjects begin from
 
 pub fn settle_with_all_four() {
-  for _ in 0..3 { hold_heat(4800, seconds: 3600) }
+  set_heat(4800)
+  advance_hours(3)
 }
 
 pub fn sit_through_outage(heat: u16, seconds: u16) {
-  set_register(0, heat)
+  set_heat(heat)
   set_coil(0, false)
   advance(seconds)
   set_coil(0, true)
