@@ -1,58 +1,16 @@
-// These tests run the real main on a simulated network and clock. They use the addresses and codes
-// that README.md gives, and none of the server's names for them.
+// A scene runs the real main on a simulated network and clock. Those here are about the server's
+// speed and its shutdown, and scenes/ has a file for each other subject.
 import tasks
-import server/scenarios { checkpoint, send_sigterm, wait, write_bytes }
+import server/scenarios { checkpoint, send_sigterm, wait }
 import ./scenes/client {
-  advance, advance_hours, alarms, ask, coils, discretes, frame, give_order, hold_heat, holding,
-  holdings, input, input_run, inputs, is_order_short, is_tank_low, pdu, rests, running_chillers,
-  send, set_coil, set_heat, set_least_run_time, set_order, set_order_time, set_register,
-  set_registers, settle_with_all_four, sit_through_outage, stages, starts, take_out,
+  advance, advance_hours, ask, coils, discretes, give_order, hold_heat, holding, holdings, input,
+  input_run, inputs, is_order_short, is_tank_low, pdu, rests, running_chillers, set_coil, set_heat,
+  set_least_run_time, set_order, set_order_time, set_register, set_registers, settle_with_all_four,
+  sit_through_outage, stages, starts, take_out,
 }
 
-fn with_server(scenario: fn()) {
+pub fn with_server(scenario: fn()) {
   scenarios.run(main, settings: ["--listen", "127.0.0.1:8090", "--speed", "0"], scenario)
-}
-
-test "every client sees the heat that one has set" with scenarios {
-  with_server(() => {
-    expect holding(0) == 1800
-    set_heat(6000)
-    expect ask(pdu(3, [0, 1]), "b") == [3, 2, 0x17, 0x70]
-  })
-}
-
-test "a bad request gets an exception, and the connection stays open" with scenarios {
-  with_server(() => {
-    expect ask([43]) == [0xab, 1]
-    expect ask(pdu(3, [65535, 2])) == [0x83, 2]
-    expect ask(pdu(6, [0, 6001])) == [0x86, 3]
-    expect holding(0) == 1800
-  })
-}
-
-test "frames may be split or sent together" with scenarios {
-  with_server(() => {
-    request = frame(pdu(6, [0, 900]))
-    expect send("a", request[..3]).is_empty()
-    expect send("a", request[3..9]).is_empty()
-    expect send("a", concat([request[9..], request])) == request + request
-  })
-}
-
-test "another protocol's bytes close the connection" with scenarios {
-  with_server(() => {
-    reply = write_bytes("a", "hello, plant\n", 1s)
-    expect reply.bytes().is_empty() and reply.is_closed()
-  })
-}
-
-test "a connection is closed after a minute of silence, even partway through a frame"
-    with scenarios {
-  with_server(() => {
-    _ = send("a", frame(pdu(3, [0, 1])).first_items(each(3, 9, 12)))
-    expect not write_bytes("a", [], 58s).is_closed()
-    expect write_bytes("a", [], 3s).is_closed()
-  })
 }
 
 test "a shutdown doesn't wait for an idle client" with scenarios {
@@ -63,87 +21,6 @@ test "a shutdown doesn't wait for an idle client" with scenarios {
     expect since.exit_codes() == [0]
     elapsed_ms = checkpoint().at - since.at
     expect elapsed_ms < 1000
-  })
-}
-
-test "heat and weather are written together or not at all" with scenarios {
-  with_server(() => {
-    minus_five_degrees: u16 = 65486
-    expect set_registers(0, [700, minus_five_degrees, 80]) == pdu(16, [0, 3])
-    expect set_registers(0, [900, 300, 101]) == [0x90, 3]
-    expect set_registers(0, [900, 551, 10]) == [0x90, 3]
-    expect set_registers(0, [9999, 0, 0, 0, 0, 0, 0, 0, 0]) == [0x90, 2]
-    expect holdings([0, 1, 2]) == [700, minus_five_degrees, 80]
-  })
-}
-
-test "the registers show a settled plant" with scenarios {
-  with_server(() => {
-    advance(3600)
-    expect input_run(0, 4) == [70, 100, 256, 179]
-    expect input_run(4, 4) == [33, 65535, 1000, 1800]
-
-    // By hand: 310 kW * (0.18 + 0.33 * 0.9 + 0.49 * 0.81) * (1 - 0.022 * 4.34) is 245.0 kW.
-    expect input_run(8, 4) == [3110, 2450, 400, 260]
-    expect input_run(12, 7) == [1800, 4900, 0b0001, 0b0001, 0b110, 0, 3600]
-    expect input_run(100, 7) == [5, 1800, 2450, 0, 0, 2000, 600]
-    expect input_run(400, 7) == [0, 0, 0, 0, 0, 500, 50]
-    expect alarms() == []
-  })
-}
-
-test "the humidity or the temperature alone changes which chiller runs" with scenarios {
-  with_server(() => {
-    expect set_registers(0, [1100, 300, 0, 3600]) == pdu(16, [0, 4])
-    expect inputs([14, 15]) == [0b0010, 0b0010]
-    set_register(2, 100)
-    expect input(3) == 300 and inputs([14, 15]) == [0b0001, 0b0010]
-    advance(3600)
-    expect running_chillers() == 0b0001
-    set_register(1, 50)
-    advance(3600)
-    expect input(3) == 50 and running_chillers() == 0b0010
-  })
-}
-
-test "the discrete inputs show a start in order" with scenarios {
-  with_server(() => {
-    for (seconds, switches) in [
-      (19, 0),
-      (1, 0b1),
-      (1, 0b11),
-      (5, 0b111),
-      (10, 0b1111),
-      (1, 0b11111),
-    ] {
-      advance(u16(seconds))
-      expect discretes(100, 5) == switches
-    }
-  })
-}
-
-test "an overload raises alarms as the reserve runs out" with scenarios {
-  with_server(() => {
-    set_heat(6000)
-    expect inputs([4, 5]) == [10, 10] and alarms() == [:short_of_capacity]
-    advance(1200)
-    expect alarms() == [:short_of_capacity, :low_tank]
-    advance(60 * input(5))
-    expect input(0) == 70
-    advance(120)
-    expect input(0) > 70 and alarms() == [:short_of_capacity, :low_tank, :empty_tank]
-  })
-}
-
-test "with no heat, the last chiller stops and the reserve has no limit" with scenarios {
-  with_server(() => {
-    advance(3600)
-    hold_heat(0, seconds: 59)
-    expect running_chillers() == 0b0001
-    advance(60)
-    expect inputs([4, 5, 6, 7, 8]) == [65535, 65535, 1000, 0, 0] and holding(3) == 0
-    set_heat(1)
-    expect inputs([4, 5]) == [60_000, 60_000]
   })
 }
 
@@ -190,80 +67,6 @@ test "starts for a brief peak wait at proven flow until it's 60 seconds old" wit
     expect stages() == [5, 3, 3, 3] and running_chillers() == 0b0001
     advance(1)
     expect stages() == [5, 7, 7, 7] and rests() == [0, 0, 0, 0]
-  })
-}
-
-test "a read that strays outside the map is refused" with scenarios {
-  with_server(() => {
-    for address in [u16(22), 99, 108, 500, 65535] { expect ask(pdu(4, [address, 2])) == [0x84, 2] }
-    expect ask(pdu(2, [0, 2000])) == [0x82, 2]
-  })
-}
-
-test "the tank rides through an outage, and rested chillers restart first" with scenarios {
-  with_server(() => {
-    advance(3600)
-    set_coil(0, false)
-    expect coils(0, 1) == 0 and alarms() == [:outage, :short_of_capacity]
-    expect inputs([7, 8]) == [0, 0]
-    advance(300)
-    expect inputs([4, 5, 6]) == [28, 28, 850]
-
-    set_coil(0, true)
-    advance(51)
-    expect running_chillers() == 0b0000
-    advance(1)
-    expect running_chillers() == 0b0010
-    advance(30)
-    expect running_chillers() == 0b0110 and input(103) == 900 - 382
-    advance(3600)
-    expect running_chillers() == 0b0001 and input(6) == 1000
-  })
-}
-
-test "an empty tank shows no minutes, even with no heat" with scenarios {
-  with_server(() => {
-    set_coil(0, false)
-    advance(3600)
-    set_heat(0)
-    expect inputs([0, 4, 5]) == [185, 0, 0]
-    set_coil(0, true)
-    advance(3600)
-    expect inputs([0, 4, 5]) == [70, 65535, 65535]
-  })
-}
-
-test "a broken pump trips its chiller at once, and others take over" with scenarios {
-  with_server(() => {
-    advance(3600)
-    set_coil(101, true)
-    expect running_chillers() == 0b0000 and input(104) == 1 and alarms() == [:trip]
-    advance(3600)
-    expect running_chillers() == 0b0110 and coils(100, 3) == 0b011
-
-    // One write mends the pump and resets the trip.
-    expect ask([15, 0, 100, 0, 2, 1, 0]) == [15, 0, 100, 0, 2]
-    advance(600)
-    expect running_chillers() == 0b0001 and alarms() == []
-  })
-}
-
-test "a chiller keeps running while its replacements fail to start" with scenarios {
-  with_server(() => {
-    advance(3600)
-    set_coil(202, true)
-    set_coil(301, true)
-    set_coil(400, true)
-    hold_heat(700, seconds: 600)
-    expect inputs([204, 304, 404]) == [2, 1, 3]
-    expect running_chillers() == 0b0001 and input(6) == 1000
-  })
-}
-
-test "a write that strays outside the coils changes none of them" with scenarios {
-  with_server(() => {
-    expect ask([15, 0, 0, 0, 2, 1, 0]) == [0x8f, 2]
-    expect coils(0, 1) == 1
   })
 }
 
@@ -356,14 +159,6 @@ test "a chiller that was mended too late for its start doesn't count" with scena
     expect not take_out(2)
     advance(3600)
     expect input(104) == 1 and input(7) == 1800
-  })
-}
-
-test "a refusal undoes the rest of the write" with scenarios {
-  with_server(() => {
-    set_heat(4000)
-    expect ask([15, 0, 100, 0, 4, 1, 0b1111]) == [0x8f, 4]
-    expect coils(100, 4) == 0
   })
 }
 
@@ -461,50 +256,10 @@ test "a chiller that leaves service partway through a start never runs" with sce
   })
 }
 
-test "an outage mends nothing, and puts no chiller back in service" with scenarios {
-  with_server(() => {
-    expect take_out(1)
-    for address in [u16(200), 301, 402] { set_coil(address, true) }
-    for has_power in [false, true] {
-      set_coil(0, has_power)
-      advance(20)
-      expect [u16(100), 200, 300, 400].map(at => coils(at, 4)) == [0b1000, 0b0001, 0b0010, 0b0100]
-    }
-
-    advance(3600)
-    expect running_chillers() == 0b0000
-  })
-}
-
 test "of two callers who each count on the other's chiller, one is refused" with scenarios {
   with_server(() => {
     accepted = simulate(only: [], () => tasks.map_index(2, i => take_out(i + 1, "client-{i}")))
     expect accepted.sorted() == [false, true]
-  })
-}
-
-test "a reader never sees part of another caller's write, or any of a refused one" with scenarios {
-  with_server(() => {
-    seen = simulate(only: [], () => tasks.map_index(3, i => {
-      value = u16(99 + i)  // The last is too high for a humidity.
-      reply = set_registers(0, [value, value, value], "client-{i}")
-      expect reply == if value <= 100 { pdu(16, [0, 3]) } else { [0x90, 3] }
-      ask(pdu(3, [0, 3]), "client-{i}")
-    }))
-
-    expect seen.all(
-      reply => [[1800, 250, 50], [99, 99, 99], [100, 100, 100]].any(
-        whole => reply[1..] == pdu(6, whole.map(value => u16(value)))
-      )
-    )
-  })
-}
-
-test "a refused write lets no time pass" with scenarios {
-  with_server(() => {
-    expect set_registers(3, [3600, 3601]) == [0x90, 3]
-    expect set_registers(3, [3601]) == [0x90, 3]
-    expect input(18) == 0 and input(100) == 0
   })
 }
 
@@ -716,43 +471,6 @@ test "of two controllers who order at once, one's order stands with its own time
 
     expect seen.all(reply => reply[1..] == pdu(4, [1, 100]) or reply[1..] == pdu(4, [2, 200]))
     expect input(14) == holding(5)
-  })
-}
-
-test "only a start that reaches the compressor is counted, and nothing resets the count"
-    with scenarios {
-  with_server(() => {
-    advance(36)
-    expect starts() == [0, 0, 0, 0]
-    advance(1)
-    expect starts() == [1, 0, 0, 0]
-
-    // One of these starts fails, and the others are dropped at proven flow.
-    advance(3600)
-    set_coil(201, true)
-    hold_heat(4800, seconds: 1)
-    hold_heat(1800, seconds: 600)
-    expect input(204) == 1 and starts() == [1, 0, 0, 0]
-
-    give_order(0b0001, seconds: 3600)
-    set_coil(100, true)
-    set_coil(100, false)
-    sit_through_outage(heat: 1000, seconds: 900)
-    advance(300)
-    expect starts() == [2, 0, 0, 0]
-  })
-}
-
-test "the meters count with no order, and the map ends after them" with scenarios {
-  with_server(() => {
-    advance(3600)
-    expect inputs([21, 22, 107, 207]) == [0, 3126, 1, 0]
-    set_heat(4800)
-    advance_hours(7)
-    expect input_run(21, 2) == [1, 1691]
-    for (function, address) in [(4, 23), (4, 109), (3, 8), (2, 6)] {
-      expect ask(pdu(u8(function), [u16(address), 1])) == [u8(0x80 + function), 2]
-    }
   })
 }
 
@@ -1020,79 +738,6 @@ test "a short order gives up nothing while those carrying load couldn't cover a 
   })
 }
 
-// A write to one chiller's coils, which may run past the last of them.
-type UpToThree = Int where 0 <= it <= 3
-type CoilValues = List<Bool> where 1 <= it.size <= 4
-data CoilWrite { id: UpToThree, first: UpToThree, values: CoilValues }
-type Action = write(CoilWrite) | mains(Bool) | heat(UpToThree)
-type Actions = List<Action> where it.size <= 12
-
-// The switches of a plant in which no time passes, so that nothing runs or rests.
-data Panel { heat: Int = 1800, has_power: Bool = true, coils: [[Bool; 4]; 4] = [[false; 4]; 4] }
-
-// Returns the exception's code, if the write is refused.
-fn Panel.write(edit self, write: CoilWrite) -> u8? {
-  if write.first + write.values.size > 4 { return 2 }
-  var next = @coils
-  for i, is_on in write.values { next[write.id][write.first + i] = is_on }
-  usable = [0, 1, 2, 3].filter(id => @has_power and not next[id].has(true))
-  is_leaving = next[write.id][3] and not @coils[write.id][3]
-  if is_leaving and usable.sum(id => [2000, 1400, 1000, 500][id]) < @heat { return 4 }
-  @coils = next
-  none
-}
-
-fn packed(bits: [Bool]) -> u8 {
-  var byte: u8 = 0
-  for i, is_set in bits {
-    if is_set { byte |= 1 << i }
-  }
-
-  byte
-}
-
-fn compare_with_panel(actions: [Action]) {
-  var panel = Panel {}
-  for action in actions {
-    match action {
-      :write(write) => {
-        echo = pdu(15, [u16(100 * (write.id + 1) + write.first), u16(write.values.size)])
-        refusal = panel.write(write)
-        expect ask(echo + [1, packed(write.values)])
-          == if refusal is some(code) { [0x8f, code] } else { echo }
-      }
-      :mains(is_on) => {
-        panel.has_power = is_on
-        set_coil(0, is_on)
-      }
-      :heat(level) => {
-        panel.heat = [0, 1500, 2900, 3900][level]
-        set_heat(u16(panel.heat))
-      }
-    }
-
-    expect coils(0, 1) == packed([panel.has_power]) and holding(0) == panel.heat
-    for id, block in panel.coils { expect coils(u16(100 * (id + 1)), 4) == packed(block) }
-  }
-}
-
-test "the server agrees with a plain panel of switches" (actions: Actions) with scenarios {
-  with_server(() => compare_with_panel(actions))
-}
-
-test "every run of a chiller's coils can be set and cleared in one write" with scenarios {
-  var actions = List<Action>()
-  for first in 0..4 {
-    for count in 1..=4 - first {
-      for is_on in [true, false] {
-        actions.push(:write(CoilWrite { id: 2, first, values: List.filled(count, is_on) }))
-      }
-    }
-  }
-
-  with_server(() => compare_with_panel(actions))
-}
-
 test "a start that began before an order may reach its compressor first, and is then held"
     with scenarios {
   with_server(() => {
@@ -1105,23 +750,6 @@ test "a start that began before an order may reach its compressor first, and is 
     expect running_chillers() == 0b0111
     advance(1)
     expect running_chillers() == 0b0110
-  })
-}
-
-test "resetting a trip every second keeps the sound chillers from starting" with scenarios {
-  with_server(() => {
-    advance(3600)
-    set_heat(1300)
-    set_coil(201, true)
-    expect take_out(1)
-    for _ in 0..1000 {
-      set_coil(200, false)
-      advance(1)
-    }
-
-    expect inputs([15, 307, 407]) == [0b0001, 0, 0]
-    advance(600)
-    expect inputs([15, 204]) == [0b1100, 1]
   })
 }
 
@@ -1161,28 +789,5 @@ test "a chiller with stuck valves doesn't count among the rest, even while it ca
     expect inputs([15, 104]) == [0b0001, 0] and not take_out(2)
     set_coil(102, false)
     expect take_out(2)
-  })
-}
-
-test "a trip shows its first cause until it's reset" with scenarios {
-  with_server(() => {
-    advance(3600)
-    set_coil(101, true)
-    expect input(104) == 1
-    for (is_tripped, cause) in [(true, 1), (false, 0), (true, 3)] {
-      set_coil(100, is_tripped)
-      expect input(104) == cause
-    }
-  })
-}
-
-test "the supply warms no further than 60 C" with scenarios {
-  with_server(() => {
-    set_heat(6000)
-    set_coil(0, false)
-    for _ in 0..2 {
-      advance(3600)
-      expect inputs([0, 1]) == [600, 700]
-    }
   })
 }
