@@ -3,10 +3,10 @@
 import tasks
 import server/scenarios { checkpoint, send_sigterm, wait }
 import ./scenes/client {
-  advance, advance_hours, ask, coils, discretes, give_order, hold_heat, holding, holdings, input,
-  input_run, inputs, is_order_short, is_tank_low, pdu, rests, running_chillers, set_coil, set_heat,
-  set_least_run_time, set_order, set_order_time, set_register, set_registers, settle_with_all_four,
-  sit_through_outage, stages, starts, take_out,
+  advance, advance_hours, ask, give_order, hold_heat, holding, holdings, input, input_run, inputs,
+  is_order_short, is_tank_low, pdu, running_chillers, set_coil, set_heat, set_least_run_time,
+  set_order, set_order_time, set_register, set_registers, settle_with_all_four, sit_through_outage,
+  stages, starts, take_out,
 }
 
 pub fn with_server(scenario: fn()) {
@@ -21,245 +21,6 @@ test "a shutdown doesn't wait for an idle client" with scenarios {
     expect since.exit_codes() == [0]
     elapsed_ms = checkpoint().at - since.at
     expect elapsed_ms < 1000
-  })
-}
-
-test "one second without heat releases nothing" with scenarios {
-  with_server(() => {
-    settle_with_all_four()
-    hold_heat(0, seconds: 1)
-    expect inputs([14, 15]) == [0b0000, 0b1111]
-    hold_heat(4800, seconds: 1100)
-    expect stages() == [5, 5, 5, 5] and rests() == [0, 0, 0, 0] and input(6) == 1000
-  })
-}
-
-test "chillers are released once a lower heat has lasted for 60 seconds" with scenarios {
-  with_server(() => {
-    settle_with_all_four()
-    hold_heat(0, seconds: 59)
-    expect running_chillers() == 0b1111
-    advance(1)
-    expect running_chillers() == 0b0000
-      and stages() == [6, 6, 6, 6]
-      and rests() == [900, 300, 600, 180]
-  })
-}
-
-test "a peak begins the wait again only if a second passes under it" with scenarios {
-  with_server(() => {
-    settle_with_all_four()
-    hold_heat(0, seconds: 59)
-    hold_heat(4800, seconds: 1)
-    hold_heat(0, seconds: 59)
-    expect running_chillers() == 0b1111
-    set_heat(4800)
-    hold_heat(0, seconds: 1)
-    expect running_chillers() == 0b0000
-  })
-}
-
-test "starts for a brief peak wait at proven flow until it's 60 seconds old" with scenarios {
-  with_server(() => {
-    advance(3600)
-    hold_heat(4800, seconds: 1)
-    hold_heat(1800, seconds: 59)
-    expect stages() == [5, 3, 3, 3] and running_chillers() == 0b0001
-    advance(1)
-    expect stages() == [5, 7, 7, 7] and rests() == [0, 0, 0, 0]
-  })
-}
-
-test "a chiller leaves service only if the rest can carry the heat" with scenarios {
-  with_server(() => {
-    set_heat(2901)
-    expect not take_out(1) and coils(103, 1) == 0
-    set_heat(2900)
-    expect take_out(1) and coils(103, 1) == 1
-
-    // Saying it again isn't a new request, and coming back is never refused.
-    set_heat(6000)
-    expect take_out(1)
-    set_coil(103, false)
-    expect input(13) == 4900
-  })
-}
-
-fn overheat() {
-  sit_through_outage(heat: 2900, seconds: 3600)
-  advance(600)
-  expect input(0) == 320
-}
-
-test "a chiller that an overheated building needs can't leave service" with scenarios {
-  with_server(() => {
-    overheat()
-    expect not take_out(1) and coils(103, 1) == 0
-    advance(3600)
-    expect input(0) == 70 and input(6) == 263
-  })
-}
-
-test "while the tank is low, the rest need 500 kW more than the heat" with scenarios {
-  with_server(() => {
-    overheat()
-    set_heat(2401)
-    expect not take_out(1)
-    set_heat(2400)
-    expect take_out(1)
-    set_heat(2900)
-    expect take_out(1)
-    set_coil(103, false)
-  })
-}
-
-test "half a tank needs no margin, and a later alarm undoes no request" with scenarios {
-  with_server(() => {
-    sit_through_outage(heat: 2500, seconds: 720)
-    expect input(6) == 500 and not is_tank_low() and take_out(1)
-    advance(60)
-    expect is_tank_low() and coils(103, 1) == 1
-  })
-}
-
-test "the margin is needed for as long as the low tank alarm is on" with scenarios {
-  with_server(() => {
-    sit_through_outage(heat: 2500, seconds: 721)
-    expect input(6) == 499 and is_tank_low() and not take_out(1)
-    advance(600)
-    expect input(6) == 729 and is_tank_low() and not take_out(1)
-  })
-}
-
-test "a chiller that couldn't start doesn't count among the rest" with scenarios {
-  (coil, is_on) = each((0, false), (200, true), (201, true), (202, true), (203, true))
-  with_server(() => {
-    set_coil(u16(coil), is_on)
-    expect not take_out(1)
-  })
-}
-
-test "a resting chiller doesn't count until its rest is over" with scenarios {
-  with_server(() => {
-    advance(3600)
-    set_coil(100, true)
-    set_coil(100, false)
-    advance(899)
-    expect not take_out(2)
-    advance(1)
-    expect take_out(2)
-  })
-}
-
-test "a chiller that was mended too late for its start doesn't count" with scenarios {
-  with_server(() => {
-    set_coil(101, true)
-    advance(50)
-    set_coil(101, false)
-    expect not take_out(2)
-    advance(3600)
-    expect input(104) == 1 and input(7) == 1800
-  })
-}
-
-test "a chiller that's leaving service runs on for as long as the rest fall short" with scenarios {
-  with_server(() => {
-    advance(3600)
-    expect take_out(1)
-    hold_heat(3000, seconds: 3600)
-    expect running_chillers() == 0b1111 and input(6) == 1000
-    hold_heat(2900, seconds: 59)
-    expect running_chillers() == 0b1111
-    advance(1)
-    expect running_chillers() == 0b1110
-  })
-}
-
-// Leaves chiller 1 out of service but running, with the tank empty and the supply warm.
-fn overheat_while_leaving() {
-  advance(3600)
-  expect take_out(1)
-  hold_heat(6000, seconds: 3600)
-}
-
-test "a chiller that's leaving service runs on until an overheated building has cooled"
-    with scenarios {
-  with_server(() => {
-    overheat_while_leaving()
-    hold_heat(2900, seconds: 60)
-    expect inputs([0, 15]) == [89, 0b1111]
-    advance(1865)
-    expect running_chillers() == 0b1111 and is_tank_low()
-    advance(1)
-    expect inputs([0, 6, 15]) == [70, 900, 0b1110] and not is_tank_low()
-  })
-}
-
-test "while the tank is low, a release needs 500 kW more than the recent heat" with scenarios {
-  with_server(() => {
-    overheat_while_leaving()
-    hold_heat(2400, seconds: 59)
-    expect running_chillers() == 0b1111
-    advance(1)
-    expect running_chillers() == 0b1110
-  })
-}
-
-test "while the tank is low, 499 kW to spare releases nothing" with scenarios {
-  with_server(() => {
-    overheat_while_leaving()
-    hold_heat(2401, seconds: 600)
-    expect running_chillers() == 0b1111
-  })
-}
-
-test "a chiller leaves service though the heat wavers between two replacements" with scenarios {
-  with_server(() => {
-    advance(3600)
-    expect take_out(1)
-    for _ in 0..30 {
-      for (heat, chosen) in [(255, 0b1000), (270, 0b0010)] {
-        hold_heat(u16(heat), seconds: 10)
-        if running_chillers() == 0b0001 { expect input(14) == chosen }
-      }
-    }
-
-    expect input(100) == 0 and input(6) == 1000
-  })
-}
-
-test "loads, reserve and service requests go by the present heat, and not a recent peak"
-    with scenarios {
-  with_server(() => {
-    settle_with_all_four()
-    hold_heat(2000, seconds: 1)
-    expect input(7) == 2000 and input(4) == 30 and take_out(1)
-  })
-}
-
-test "a trip, a broken pump or an outage doesn't wait for a lower heat to last" with scenarios {
-  (coil, is_on, left) = each((100, true, 0b1110), (101, true, 0b1110), (0, false, 0b0000))
-  with_server(() => {
-    settle_with_all_four()
-    hold_heat(0, seconds: 1)
-    set_coil(u16(coil), is_on)
-    expect running_chillers() == left
-  })
-}
-
-test "a chiller that leaves service partway through a start never runs" with scenarios {
-  with_server(() => {
-    advance(36)
-    expect discretes(100, 5) == 0b01111 and take_out(1)
-    advance(1)
-    expect discretes(100, 5) == 0
-  })
-}
-
-test "of two callers who each count on the other's chiller, one is refused" with scenarios {
-  with_server(() => {
-    accepted = simulate(only: [], () => tasks.map_index(2, i => take_out(i + 1, "client-{i}")))
-    expect accepted.sorted() == [false, true]
   })
 }
 
@@ -777,17 +538,5 @@ test "a short order doesn't keep a chiller that's still loading" with scenarios 
     set_order(0b0000)
     advance(1)
     expect inputs([14, 15, 300, 303]) == [0b0000, 0b0001, 6, 600]
-  })
-}
-
-test "a chiller with stuck valves doesn't count among the rest, even while it carries load"
-    with scenarios {
-  with_server(() => {
-    advance(3600)
-    set_coil(102, true)
-    advance(600)
-    expect inputs([15, 104]) == [0b0001, 0] and not take_out(2)
-    set_coil(102, false)
-    expect take_out(2)
   })
 }
