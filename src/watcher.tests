@@ -3,9 +3,12 @@
 import random
 import ./coils
 import ./equipment { Lineup }
-import ./inputs { discrete, register }
 import ./order { Order }
 import ./plant { Plant }
+import ./register_map {
+  ChillerCoil, ChillerReading, ChillerStatus, chiller_coil, chiller_reading, has_alarm, has_power,
+  has_status, is_set, mains_coil, reading,
+}
 import ./weather { Weather }
 
 const capacities: [Int; 4] = [2000, 1400, 1000, 500]
@@ -13,6 +16,11 @@ const minimums: [Int; 4] = [600, 280, 250, 50]
 const rest_times: [Int; 4] = [900, 300, 600, 180]
 const pump_tenths_of_kw: [Int; 4] = [200, 150, 90, 50]  // for each of a chiller's two pumps
 const fan_tenths_of_kw: [Int; 3] = [300, 180, 80]
+
+// README.md's codes for a chiller's stage, and for an order that's followed.
+const off = 0
+const carrying_load = 5
+const followed = 1
 
 type Watcher {
   plant: Plant = Plant.new(),
@@ -28,12 +36,10 @@ type Watcher {
   order_ends_at: Int = 0,
   least_run_ends_at: [Int; 4] = [0; 4],
   delayed_releases: Int = 0,
-  power_sum: Int = 0,  // of input register 8, as each second began
+  power_sum: Int = 0,  // of the total power, as each second began
 }
 
-pub fn block(id: Int) -> Int { 100 * (id + 1) }
-
-fn Watcher.is_running(self, id: Int) -> Bool { discrete(@plant, block(id) + 4) }
+fn Watcher.is_running(self, id: Int) -> Bool { has_status(@plant, id, :compressor) }
 
 // The capacity of the chillers that pass a test.
 pub fn capacity_where(counts: fn(Int) -> Bool) -> Int {
@@ -41,21 +47,21 @@ pub fn capacity_where(counts: fn(Int) -> Bool) -> Int {
 }
 
 fn Watcher.margin(self) -> Int {
-  if discrete(@plant, 3) { 500 } else { 0 }
+  if has_alarm(@plant, :low_tank) { 500 } else { 0 }
 }
 
-fn Watcher.set_coil(edit self, address: Int, is_on: Bool) {
+fn Watcher.set_coil(edit self, address: u16, is_on: Bool) {
   was_on = coils.get(@plant, address)
-  is_withdrawal = address % 100 == 3 and is_on and not was_on
-  coils.write(edit @plant, u16(address), [is_on]) catch e {
-    expect is_withdrawal and e == :device_failure and not coils.get(@plant, address)
+  is_leaving =
+    is_on and not was_on and [0, 1, 2, 3].any(id => address == chiller_coil(id, :out_of_service))
+  coils.write(edit @plant, address, [is_on]) catch e {
+    expect is_leaving and e == :device_failure and not coils.get(@plant, address)
     return
   }
 
   expect coils.get(@plant, address) == is_on
-  if is_withdrawal {
-    is_sound =
-      List.filled_by(4, id => not [0, 1, 2, 3].any(at => coils.get(@plant, block(id) + at)))
+  if is_leaving {
+    is_sound = List.filled_by(4, id => not ChillerCoil.all.any(coil => is_set(@plant, id, coil)))
     expect capacity_where(id => is_sound[id]) >= @plant.heat + @margin()
   }
 
@@ -72,19 +78,22 @@ fn has_bit(bits: Int, id: Int) -> Bool { ((bits >> id) & 1) == 1 }
 
 // Whether it's running, and other chillers are chosen that will have taken over in the next second.
 fn Watcher.is_replaced(self, id: Int) -> Bool {
-  chosen = [0, 1, 2, 3].filter(other => has_bit(@reading(14), other))
+  chosen = [0, 1, 2, 3].filter(other => has_bit(reading(@plant, :chosen), other))
   capacity = capacity_where(other => chosen.has(other))
   @is_running(id)
-    and chosen.all(other => other != id and @reading(block(other)) == 5)
+    and chosen.all(other => other != id and chiller_reading(@plant, other, :stage) == carrying_load)
     and @plant.heat + @margin() <= capacity
     and @heats.last_items(59).all(heat => heat + @margin() <= capacity)
 }
 
 // The chillers that a short order should leave going in the next second, if it gives up the rest.
 fn Watcher.left_by_short_order(self) -> List<Int>? {
-  if @reading(19) != 1 or not discrete(@plant, 5) { return none }
-  chosen = [0, 1, 2, 3].filter(id => has_bit(@reading(14), id))
-  carrying = [0, 1, 2, 3].filter(id => @reading(block(id)) == 5)
+  if reading(@plant, :order_status) != followed or not has_alarm(@plant, :short_order) {
+    return none
+  }
+
+  chosen = [0, 1, 2, 3].filter(id => has_bit(reading(@plant, :chosen), id))
+  carrying = [0, 1, 2, 3].filter(id => chiller_reading(@plant, id, :stage) == carrying_load)
   if not chosen.all(id => carrying.has(id)) { return none }
   peak = max(@plant.heat, @heats.last_items(59).max() else 0)
   List
@@ -96,29 +105,32 @@ fn Watcher.left_by_short_order(self) -> List<Int>? {
 fn Watcher.check_only_left(self, left: [Int]) {
   for id in 0..4 {
     is_held = @was_running[id] and @now < @least_run_ends_at[id]
-    expect (@reading(block(id)) is 1..=5) == (left.has(id) or is_held)
+    expect (off < chiller_reading(@plant, id, :stage) <= carrying_load) == (left.has(id) or is_held)
   }
 }
 
 fn Watcher.tick(edit self) {
-  was_followed = @reading(19) == 1
-  was_off = List.filled_by(4, id => @reading(block(id)) == 0)
+  was_followed = reading(@plant, :order_status) == followed
+  was_off = List.filled_by(4, id => chiller_reading(@plant, id, :stage) == off)
   due = [0, 1, 2, 3].filter(id => @least_run_ends_at[id] == @now + 1 and @is_replaced(id))
   left = @left_by_short_order()
-  demand = @reading(12)
-  @power_sum += @reading(8)
+  demand = reading(@plant, :demand)
+  @power_sum += reading(@plant, :total_power)
   @plant.advance(1)
   @now += 1
   @heats.push(@plant.heat)
-  if left is some(ids) and not discrete(@plant, 3) { @check_only_left(ids) }
+  if left is some(ids) and not has_alarm(@plant, :low_tank) { @check_only_left(ids) }
   for id in 0..4 {
     // The plant takes over in the very second that raises the low tank alarm.
-    if was_followed and not discrete(@plant, 3) and was_off[id] and not has_bit(@ordered, id) {
-      expect @reading(block(id)) == 0
+    if was_followed
+        and not has_alarm(@plant, :low_tank)
+        and was_off[id]
+        and not has_bit(@ordered, id) {
+      expect chiller_reading(@plant, id, :stage) == off
     }
 
     // A second that changes the tank's refill may change the choice too.
-    if due.has(id) and @reading(12) == demand {
+    if due.has(id) and reading(@plant, :demand) == demand {
       expect not @is_running(id)
       @delayed_releases += 1
     }
@@ -127,8 +139,8 @@ fn Watcher.tick(edit self) {
     expect @now >= @least_run_ends_at[id]
 
     // The building doesn't notice a release, even if a heat of the last minute comes back.
-    expect register(@plant, 7) >= @plant.heat
-    carrying = capacity_where(other => register(@plant, block(other)) == 5)
+    expect reading(@plant, :cooling) >= @plant.heat
+    carrying = capacity_where(other => chiller_reading(@plant, other, :stage) == carrying_load)
     expect @heats.last_items(60).all(heat => heat + @margin() <= carrying)
     @releases += 1
   }
@@ -140,21 +152,21 @@ fn Watcher.look(edit self) {
   for id in 0..4 {
     @check_flow(id)
     @check_timing(id)
-    load = register(@plant, block(id) + 1)
+    load = chiller_reading(@plant, id, :load)
     expect if @is_running(id) { minimums[id] <= load <= capacities[id] } else { load == 0 }
   }
 
-  if not coils.get(@plant, 0) { expect register(@plant, 8) == 0 }
+  if not has_power(@plant) { expect reading(@plant, :total_power) == 0 }
 }
 
 fn Watcher.check_flow(edit self, id: Int) {
-  are_valves_open = discrete(@plant, block(id))
-  is_condenser_pump_on = discrete(@plant, block(id) + 1)
-  is_chilled_pump_on = discrete(@plant, block(id) + 2)
+  are_valves_open = has_status(@plant, id, :valves_open)
+  is_condenser_pump_on = has_status(@plant, id, :condenser_pump)
+  is_chilled_pump_on = has_status(@plant, id, :chilled_pump)
   if is_condenser_pump_on { expect are_valves_open }
   if is_chilled_pump_on { expect is_condenser_pump_on }
 
-  is_flowing = is_chilled_pump_on and not coils.get(@plant, block(id) + 1)
+  is_flowing = is_chilled_pump_on and not is_set(@plant, id, :pump_broken)
   @flowing_since[id] = if is_flowing { @flowing_since[id] else @now } else { none }
   if @is_running(id) {
     expect @flowing_since[id] is some(since) and @now - since >= 10
@@ -165,23 +177,23 @@ fn Watcher.check_timing(edit self, id: Int) {
   if @is_running(id) and not @was_running[id] {
     if @stopped_at[id] is some(stop) { expect @now - stop >= rest_times[id] }
     if @last_start is some(start) { expect @now - start >= 30 }
-    expect not coils.get(@plant, block(id) + 3)
+    expect not is_set(@plant, id, :out_of_service)
     @last_start = @now
     @starts[id] += 1
     @least_run_ends_at[id] = @now + @plant.least_run_time
   }
 
   least_run_left = if @is_running(id) { max(@least_run_ends_at[id] - @now, 0) } else { 0 }
-  expect register(@plant, block(id) + 8) == least_run_left
-  expect register(@plant, block(id) + 7) == @starts[id]
+  expect chiller_reading(@plant, id, :least_run_left) == least_run_left
+  expect chiller_reading(@plant, id, :starts) == @starts[id]
   if @was_running[id] and not @is_running(id) { @stopped_at[id] = @now }
   @was_running[id] = @is_running(id)
 }
 
-fn Watcher.reading(self, address: Int) -> Int { register(@plant, address) }
-
 // Adds up one register of each chiller.
-fn Watcher.total(self, at: Int) -> Int { [0, 1, 2, 3].sum(id => @reading(block(id) + at)) }
+fn Watcher.total(self, which: ChillerReading) -> Int {
+  [0, 1, 2, 3].sum(id => chiller_reading(@plant, id, which))
+}
 
 // The plant's readings and alarms have to agree with each chiller's.
 fn Watcher.check_readings(self) {
@@ -192,41 +204,50 @@ fn Watcher.check_readings(self) {
 }
 
 fn Watcher.is_available(self, id: Int) -> Bool {
-  is_resting_or_tripped = @reading(block(id) + 3) > 0 or @reading(block(id) + 4) > 0
-  coils.get(@plant, 0) and not is_resting_or_tripped and not coils.get(@plant, block(id) + 3)
+  is_resting_or_tripped =
+    chiller_reading(@plant, id, :rest_left) > 0 or chiller_reading(@plant, id, :trip) > 0
+  has_power(@plant) and not is_resting_or_tripped and not is_set(@plant, id, :out_of_service)
 }
 
 fn Watcher.check_capacity(self) {
-  expect @reading(13) == capacity_where(id => @is_available(id))
-  expect @reading(7) == @total(1)
-  expect discrete(@plant, 0) == not coils.get(@plant, 0)
-  expect discrete(@plant, 1) == (@total(4) > 0)
-  expect discrete(@plant, 2) == (@reading(13) < @plant.heat)
+  expect reading(@plant, :available_capacity) == capacity_where(id => @is_available(id))
+  expect reading(@plant, :cooling) == @total(:load)
+  expect has_alarm(@plant, :outage) == not has_power(@plant)
+  expect has_alarm(@plant, :trip) == (@total(:trip) > 0)
+  expect has_alarm(@plant, :short_of_capacity)
+    == (reading(@plant, :available_capacity) < @plant.heat)
 }
 
 fn Watcher.check_power(self) {
   var pumps = 0
   for id in 0..4 {
-    for at in [1, 2] {
-      if discrete(@plant, block(id) + at) { pumps += pump_tenths_of_kw[id] }
+    for pump in [ChillerStatus.condenser_pump, :chilled_pump] {
+      if has_status(@plant, id, pump) { pumps += pump_tenths_of_kw[id] }
     }
   }
 
   // Each of the four compressors' readings is rounded down by itself.
-  expect 0 <= @reading(9) - @total(2) < 4
-  expect @reading(10) == pumps
-  towers = @reading(16)
-  expect @reading(11) == [0, 1, 2].sum(tower => ((towers >> tower) & 1) * fan_tenths_of_kw[tower])
-  expect @reading(8) == @reading(9) + @reading(10) + @reading(11)
-  expect 65536 * @reading(21) + @reading(22) == @power_sum / 3600
+  expect 0 <= reading(@plant, :compressor_power) - @total(:compressor_power) < 4
+  expect reading(@plant, :pump_power) == pumps
+  towers = reading(@plant, :towers)
+  expect reading(@plant, :fan_power)
+    == [0, 1, 2].sum(tower => ((towers >> tower) & 1) * fan_tenths_of_kw[tower])
+  expect reading(@plant, :total_power)
+    == reading(@plant, :compressor_power)
+      + reading(@plant, :pump_power)
+      + reading(@plant, :fan_power)
+  expect 65536 * reading(@plant, :energy_high) + reading(@plant, :energy_low) == @power_sum / 3600
 }
 
 fn Watcher.check_tank(self) {
-  charge = @reading(6)
-  refill = @reading(12) - @plant.heat
-  if discrete(@plant, 4) { expect @reading(4) == 0 and @reading(5) == 0 }
-  if discrete(@plant, 3) {
-    expect charge < 900 and @reading(12) > capacities.sum()
+  charge = reading(@plant, :tank_charge)
+  refill = reading(@plant, :demand) - @plant.heat
+  if has_alarm(@plant, :empty_tank) {
+    expect reading(@plant, :reserve_minutes) == 0 and reading(@plant, :shortfall_minutes) == 0
+  }
+
+  if has_alarm(@plant, :low_tank) {
+    expect charge < 900 and reading(@plant, :demand) > capacities.sum()
   } else {
     expect (refill == 500 and 500 <= charge < 1000) or (refill == 0 and charge >= 900)
   }
@@ -236,24 +257,26 @@ fn Watcher.check_order(self) {
   has_time = @now < @order_ends_at
   usable = [0, 1, 2, 3].filter(id => has_bit(@ordered, id) and @is_available(id))
   is_short = usable.sum(id => capacities[id]) < @plant.heat
-  is_leaving = [0, 1, 2, 3].any(id => @is_running(id) and coils.get(@plant, block(id) + 3))
-  status = match (has_time, discrete(@plant, 3), is_leaving and is_short) {
+  is_leaving = [0, 1, 2, 3].any(id => @is_running(id) and is_set(@plant, id, :out_of_service))
+  status = match (has_time, has_alarm(@plant, :low_tank), is_leaving and is_short) {
     (false, _, _) => 0
     (true, true, _) => 2
     (true, false, true) => 3
-    (true, false, false) => 1
+    (true, false, false) => followed
   }
 
-  expect @reading(19) == status and discrete(@plant, 5) == (has_time and is_short)
-  expect @reading(14) == if status == 1 { usable.sum(id => 1 << id) } else { @reading(20) }
+  expect reading(@plant, :order_status) == status
+    and has_alarm(@plant, :short_order) == (has_time and is_short)
+  expect reading(@plant, :chosen)
+    == if status == followed { usable.sum(id => 1 << id) } else { reading(@plant, :own_choice) }
 }
 
 fn Watcher.mistreat(edit self, edit rng: random.Rng) {
   match rng.below(10) {
     0 | 1 => @plant.heat = rng.below(1 + rng.below(6001))
     2 => @plant.set_weather(Weather { temperature: rng.below(951) - 400, humidity: rng.below(101) })
-    3 => @set_coil(0, rng.below(4) > 0)
-    4..=6 => @set_coil(block(rng.below(4)) + rng.below(4), rng.below(5) == 0)
+    3 => @set_coil(mains_coil, rng.below(4) > 0)
+    4..=6 => @set_coil(chiller_coil(rng.below(4), ChillerCoil.all[rng.below(4)]), rng.below(5) == 0)
     else => {
       for _ in 0..rng.below(1 + rng.below(300)) { @tick() }
     }
@@ -261,19 +284,20 @@ fn Watcher.mistreat(edit self, edit rng: random.Rng) {
 }
 
 fn Watcher.expect_recovery(edit self) {
-  @set_coil(0, true)
+  @set_coil(mains_coil, true)
   for id in 0..4 {
-    for at in 0..4 { @set_coil(block(id) + at, false) }
+    for coil in ChillerCoil.all { @set_coil(chiller_coil(id, coil), false) }
   }
 
   // A start that was already failing may trip yet.
   for _ in 0..60 { @tick() }
-  for id in 0..4 { @set_coil(block(id), false) }
+  for id in 0..4 { @set_coil(chiller_coil(id, :tripped), false) }
 
   @plant.heat = 1800
   @plant.set_weather(Weather {})
   for _ in 0..3 * 3600 { @tick() }
-  expect [0, 6, 15].map(address => register(@plant, address)) == [70, 1000, 0b0001]
+  expect reading(@plant, :supply) == 70 and reading(@plant, :tank_charge) == 1000
+  expect reading(@plant, :running) == 0b0001
 }
 
 test "the rules hold under mistreatment, and the plant recovers once it stops" {
@@ -293,10 +317,10 @@ test "the rules hold under any orders too, and the plant recovers once its contr
     if rng.below(8) == 0 { watcher.give_order(u8(rng.below(16)), u16(rng.below(900))) }
     watcher.mistreat(edit rng)
     watcher.check_readings()
-    statuses.add(watcher.reading(19))
+    statuses.add(reading(watcher.plant, :order_status))
   }
 
-  expect statuses.has(1) and statuses.size >= 3
+  expect statuses.has(followed) and statuses.size >= 3
   watcher.expect_recovery()
 }
 
@@ -330,7 +354,8 @@ test "the rules hold under short orders that follow an order for all four" {
       before = watcher.releases
       for _ in 0..rng.below(120) { watcher.tick() }
       watcher.check_readings()
-      if watcher.reading(19) == 1 and discrete(watcher.plant, 5) {
+      if reading(watcher.plant, :order_status) == followed
+          and has_alarm(watcher.plant, :short_order) {
         short_releases += watcher.releases - before
       }
     }
