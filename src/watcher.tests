@@ -39,61 +39,93 @@ type Watcher {
   power_sum: Int = 0,  // of the total power, as each second began
 }
 
-fn Watcher.is_running(self, id: Int) -> Bool { has_status(@plant, id, :compressor) }
+// What the watcher reads
 
 // The capacity of the chillers that pass a test.
 pub fn capacity_where(counts: fn(Int) -> Bool) -> Int {
   [0, 1, 2, 3].filter(counts).sum(id => capacities[id])
 }
 
+fn has_bit(bits: Int, id: Int) -> Bool { ((bits >> id) & 1) == 1 }
+
+fn Watcher.is_off(self, id: Int) -> Bool { chiller_reading(@plant, id, :stage) == off }
+
+fn Watcher.is_running(self, id: Int) -> Bool { has_status(@plant, id, :compressor) }
+
+fn Watcher.is_carrying(self, id: Int) -> Bool {
+  chiller_reading(@plant, id, :stage) == carrying_load
+}
+
+fn Watcher.is_available(self, id: Int) -> Bool {
+  is_resting_or_tripped =
+    chiller_reading(@plant, id, :rest_left) > 0 or chiller_reading(@plant, id, :trip) > 0
+  has_power(@plant) and not is_resting_or_tripped and not is_set(@plant, id, :out_of_service)
+}
+
+fn Watcher.chosen(self) -> List<Int> {
+  [0, 1, 2, 3].filter(id => has_bit(reading(@plant, :chosen), id))
+}
+
+fn Watcher.follows_order(self) -> Bool { reading(@plant, :order_status) == followed }
+
+fn Watcher.follows_short_order(self) -> Bool {
+  @follows_order() and has_alarm(@plant, :short_order)
+}
+
 fn Watcher.margin(self) -> Int {
   if has_alarm(@plant, :low_tank) { 500 } else { 0 }
 }
 
-fn Watcher.set_coil(edit self, address: u16, is_on: Bool) {
-  was_on = coils.get(@plant, address)
-  is_leaving =
-    is_on and not was_on and [0, 1, 2, 3].any(id => address == chiller_coil(id, :out_of_service))
-  coils.write(edit @plant, address, [is_on]) catch e {
-    expect is_leaving and e == :device_failure and not coils.get(@plant, address)
-    return
+// Adds up one register of each chiller.
+fn Watcher.total(self, which: ChillerReading) -> Int {
+  [0, 1, 2, 3].sum(id => chiller_reading(@plant, id, which))
+}
+
+// What it checks in each second
+
+// Lets one second pass, and checks what happened in it.
+fn Watcher.tick(edit self) {
+  barred = @barred_by_order()
+  left = @left_by_short_order()
+  due = @due_for_release()
+  demand = reading(@plant, :demand)
+  @pass_second()
+
+  // The plant takes over in the very second that raises the low tank alarm.
+  if not has_alarm(@plant, :low_tank) {
+    @check_still_off(barred)
+    if left is some(ids) { @check_only_left(ids) }
   }
 
-  expect coils.get(@plant, address) == is_on
-  if is_leaving {
-    is_sound = List.filled_by(4, id => not ChillerCoil.all.any(coil => is_set(@plant, id, coil)))
-    expect capacity_where(id => is_sound[id]) >= @plant.heat + @margin()
-  }
-
+  // A second that changes the tank's refill may change the choice too.
+  if reading(@plant, :demand) == demand { @check_released(due) }
+  @check_handovers()
   @look()
 }
 
-fn Watcher.give_order(edit self, bits: u8, seconds: u16) {
-  @ordered = bits
-  @order_ends_at = @now + seconds
-  @plant.order = Order { chillers: Lineup { bits }, time_left: seconds }
+fn Watcher.pass_second(edit self) {
+  @power_sum += reading(@plant, :total_power)
+  @plant.advance(1)
+  @now += 1
+  @heats.push(@plant.heat)
 }
 
-fn has_bit(bits: Int, id: Int) -> Bool { ((bits >> id) & 1) == 1 }
+// The chillers that an order should leave off in the next second.
+fn Watcher.barred_by_order(self) -> List<Int> {
+  if not @follows_order() { return [] }
+  [0, 1, 2, 3].filter(id => @is_off(id) and not has_bit(@ordered, id))
+}
 
-// Whether it's running, and other chillers are chosen that will have taken over in the next second.
-fn Watcher.is_replaced(self, id: Int) -> Bool {
-  chosen = [0, 1, 2, 3].filter(other => has_bit(reading(@plant, :chosen), other))
-  capacity = capacity_where(other => chosen.has(other))
-  @is_running(id)
-    and chosen.all(other => other != id and chiller_reading(@plant, other, :stage) == carrying_load)
-    and @plant.heat + @margin() <= capacity
-    and @heats.last_items(59).all(heat => heat + @margin() <= capacity)
+fn Watcher.check_still_off(self, barred: [Int]) {
+  for id in barred { expect @is_off(id) }
 }
 
 // The chillers that a short order should leave going in the next second, if it gives up the rest.
 fn Watcher.left_by_short_order(self) -> List<Int>? {
-  if reading(@plant, :order_status) != followed or not has_alarm(@plant, :short_order) {
-    return none
-  }
+  if not @follows_short_order() { return none }
 
-  chosen = [0, 1, 2, 3].filter(id => has_bit(reading(@plant, :chosen), id))
-  carrying = [0, 1, 2, 3].filter(id => chiller_reading(@plant, id, :stage) == carrying_load)
+  chosen = @chosen()
+  carrying = [0, 1, 2, 3].filter(id => @is_carrying(id))
   if not chosen.all(id => carrying.has(id)) { return none }
   peak = max(@plant.heat, @heats.last_items(59).max() else 0)
   List
@@ -109,51 +141,46 @@ fn Watcher.check_only_left(self, left: [Int]) {
   }
 }
 
-fn Watcher.tick(edit self) {
-  was_followed = reading(@plant, :order_status) == followed
-  was_off = List.filled_by(4, id => chiller_reading(@plant, id, :stage) == off)
-  due = [0, 1, 2, 3].filter(id => @least_run_ends_at[id] == @now + 1 and @is_replaced(id))
-  left = @left_by_short_order()
-  demand = reading(@plant, :demand)
-  @power_sum += reading(@plant, :total_power)
-  @plant.advance(1)
-  @now += 1
-  @heats.push(@plant.heat)
-  if left is some(ids) and not has_alarm(@plant, :low_tank) { @check_only_left(ids) }
+// The chillers that have been replaced, and whose least run time is up in the next second.
+fn Watcher.due_for_release(self) -> List<Int> {
+  [0, 1, 2, 3].filter(id => @least_run_ends_at[id] == @now + 1 and @is_replaced(id))
+}
+
+// Whether it's running, and other chillers are chosen that will have taken over in the next second.
+fn Watcher.is_replaced(self, id: Int) -> Bool {
+  chosen = @chosen()
+  capacity = capacity_where(other => chosen.has(other))
+  @is_running(id)
+    and chosen.all(other => other != id and @is_carrying(other))
+    and @plant.heat + @margin() <= capacity
+    and @heats.last_items(59).all(heat => heat + @margin() <= capacity)
+}
+
+fn Watcher.check_released(edit self, due: [Int]) {
+  for id in due { expect not @is_running(id) }
+  @delayed_releases += due.size
+}
+
+fn Watcher.check_handovers(edit self) {
   for id in 0..4 {
-    // The plant takes over in the very second that raises the low tank alarm.
-    if was_followed
-        and not has_alarm(@plant, :low_tank)
-        and was_off[id]
-        and not has_bit(@ordered, id) {
-      expect chiller_reading(@plant, id, :stage) == off
-    }
-
-    // A second that changes the tank's refill may change the choice too.
-    if due.has(id) and reading(@plant, :demand) == demand {
-      expect not @is_running(id)
-      @delayed_releases += 1
-    }
-
     if not @was_running[id] or @is_running(id) { continue }
     expect @now >= @least_run_ends_at[id]
 
     // The building doesn't notice a release, even if a heat of the last minute comes back.
     expect reading(@plant, :cooling) >= @plant.heat
-    carrying = capacity_where(other => chiller_reading(@plant, other, :stage) == carrying_load)
+    carrying = capacity_where(other => @is_carrying(other))
     expect @heats.last_items(60).all(heat => heat + @margin() <= carrying)
     @releases += 1
   }
-
-  @look()
 }
+
+// What it checks after each second, and each write to a coil
 
 fn Watcher.look(edit self) {
   for id in 0..4 {
     @check_flow(id)
     @check_timing(id)
-    load = chiller_reading(@plant, id, :load)
-    expect if @is_running(id) { minimums[id] <= load <= capacities[id] } else { load == 0 }
+    @check_load(id)
   }
 
   if not has_power(@plant) { expect reading(@plant, :total_power) == 0 }
@@ -190,10 +217,12 @@ fn Watcher.check_timing(edit self, id: Int) {
   @was_running[id] = @is_running(id)
 }
 
-// Adds up one register of each chiller.
-fn Watcher.total(self, which: ChillerReading) -> Int {
-  [0, 1, 2, 3].sum(id => chiller_reading(@plant, id, which))
+fn Watcher.check_load(self, id: Int) {
+  load = chiller_reading(@plant, id, :load)
+  expect if @is_running(id) { minimums[id] <= load <= capacities[id] } else { load == 0 }
 }
+
+// What it checks when a test asks
 
 // The plant's readings and alarms have to agree with each chiller's.
 fn Watcher.check_readings(self) {
@@ -201,12 +230,6 @@ fn Watcher.check_readings(self) {
   @check_power()
   @check_tank()
   @check_order()
-}
-
-fn Watcher.is_available(self, id: Int) -> Bool {
-  is_resting_or_tripped =
-    chiller_reading(@plant, id, :rest_left) > 0 or chiller_reading(@plant, id, :trip) > 0
-  has_power(@plant) and not is_resting_or_tripped and not is_set(@plant, id, :out_of_service)
 }
 
 fn Watcher.check_capacity(self) {
@@ -269,6 +292,32 @@ fn Watcher.check_order(self) {
     and has_alarm(@plant, :short_order) == (has_time and is_short)
   expect reading(@plant, :chosen)
     == if status == followed { usable.sum(id => 1 << id) } else { reading(@plant, :own_choice) }
+}
+
+// What it does to the plant
+
+fn Watcher.set_coil(edit self, address: u16, is_on: Bool) {
+  was_on = coils.get(@plant, address)
+  is_leaving =
+    is_on and not was_on and [0, 1, 2, 3].any(id => address == chiller_coil(id, :out_of_service))
+  coils.write(edit @plant, address, [is_on]) catch e {
+    expect is_leaving and e == :device_failure and not coils.get(@plant, address)
+    return
+  }
+
+  expect coils.get(@plant, address) == is_on
+  if is_leaving {
+    is_sound = List.filled_by(4, id => not ChillerCoil.all.any(coil => is_set(@plant, id, coil)))
+    expect capacity_where(id => is_sound[id]) >= @plant.heat + @margin()
+  }
+
+  @look()
+}
+
+fn Watcher.give_order(edit self, bits: u8, seconds: u16) {
+  @ordered = bits
+  @order_ends_at = @now + seconds
+  @plant.order = Order { chillers: Lineup { bits }, time_left: seconds }
 }
 
 fn Watcher.mistreat(edit self, edit rng: random.Rng) {
@@ -344,7 +393,7 @@ test "the rules hold under short orders that follow an order for all four" {
   var rng = random.new(each(0..20)), watcher = Watcher {}, short_releases = 0
   for _ in 0..12 {
     watcher.plant.least_run_time = u16(rng.below(2) * rng.below(900))
-    watcher.give_order(15, 65535)
+    watcher.give_order(0b1111, 65535)
     for _ in 0..rng.below(1200) { watcher.tick() }
 
     // The heats that matter are those that some of the chillers can only just cover.
@@ -354,10 +403,7 @@ test "the rules hold under short orders that follow an order for all four" {
       before = watcher.releases
       for _ in 0..rng.below(120) { watcher.tick() }
       watcher.check_readings()
-      if reading(watcher.plant, :order_status) == followed
-          and has_alarm(watcher.plant, :short_order) {
-        short_releases += watcher.releases - before
-      }
+      if watcher.follows_short_order() { short_releases += watcher.releases - before }
     }
   }
 
