@@ -6,6 +6,28 @@ fn settled(heat: Heat) -> Plant {
   plant
 }
 
+// The capacity of the other three, for each chiller.
+const rest_capacities: [Heat; 4] = [2900, 3500, 3900, 4400]
+
+// A plant in which this chiller is running, and has just been taken out of service.
+fn settled_and_leaving(leaving: ChillerId) -> Plant {
+  var plant = settled([1800, 700, 3800, 100][leaving])
+  expect plant.sequencer.chillers[leaving].is_running()
+  plant.set_switch(:chiller(leaving, :out_of_service), true)
+  plant
+}
+
+// The chiller has to be released within ten minutes, whatever `disturb` does before each second.
+fn expect_release(start: Plant, leaving: ChillerId, disturb: fn(edit Plant, Int)) {
+  var plant = copy start, second = 0
+  while plant.sequencer.chillers[leaving].is_running() {
+    expect second < 600
+    disturb(edit plant, second)
+    plant.advance(1)
+    second += 1
+  }
+}
+
 test "the tank carries the building until the chillers do, and is then refilled" {
   var plant = Plant { ..Plant.new(), heat: 1800 }
   plant.advance(30)
@@ -69,46 +91,33 @@ test "a heat that swings back and forth never spends the tank" {
 }
 
 test "a chiller leaves service under any wavering heat whose peaks the rest could cover" {
-  (leaving, rest_capacity, first_heat) =
-    each((0, 2900, 1800), (1, 3500, 700), (2, 3900, 3800), (3, 4400, 100))
-  var start = settled(first_heat)
-  expect start.sequencer.chillers[leaving].is_running()
-  start.set_switch(:chiller(leaving, :out_of_service), true)
+  leaving = each(0..4)
+  (start, rest_capacity) = (settled_and_leaving(leaving), rest_capacities[leaving])
 
   // The dips fall on both sides of the 60 seconds for which a peak is remembered.
   (peak_time, dip_time) = (each(1, 45), each(1, 29, 58, 59, 60, 61))
   for peak in [500, 1400, 2400, rest_capacity] {
     for dip in [0, 255, peak / 2] {
-      var plant = copy start, second = 0
-      while plant.sequencer.chillers[leaving].is_running() {
-        expect second < 600
+      expect_release(start, leaving, (edit plant, second) => {
         plant.heat = if second % (peak_time + dip_time) < peak_time { peak } else { dip }
-        plant.advance(1)
-        second += 1
-      }
+      })
     }
   }
 }
 
 test "a chiller leaves service under any order, even if the order and the heat both waver" {
-  (leaving, rest_capacity, first_heat) =
-    each((0, 2900, 1800), (1, 3500, 700), (2, 3900, 3800), (3, 4400, 100))
-  var start = settled(first_heat)
-  start.set_switch(:chiller(leaving, :out_of_service), true)
+  leaving = each(0..4)
+  (start, rest_capacity) = (settled_and_leaving(leaving), rest_capacities[leaving])
 
   // Many of these orders are short only in the one second of each peak.
   (dip, dip_time) = (each(0, 400), each(0, 1, 29, 59, 60))
   for bits in 0..16 {
     for step in [0, 1, 7] {
-      var plant = copy start, second = 0
-      while plant.sequencer.chillers[leaving].is_running() {
-        expect second < 600
+      expect_release(start, leaving, (edit plant, second) => {
         chillers = Lineup { bits: u8((bits + step * second) % 16) }
         plant.order = Order { chillers, time_left: 65535 }
         plant.heat = if second % (1 + dip_time) == 0 { rest_capacity } else { dip }
-        plant.advance(1)
-        second += 1
-      }
+      })
     }
   }
 }

@@ -34,6 +34,7 @@ type Watcher {
   releases: Int = 0,
   ordered: u8 = 0,
   order_ends_at: Int = 0,
+  statuses: Set<Int> = Set(),  // the order's statuses that have been seen
   least_run_ends_at: [Int; 4] = [0; 4],
   delayed_releases: Int = 0,
   power_sum: Int = 0,  // of the total power, as each second began
@@ -349,42 +350,41 @@ fn Watcher.expect_recovery(edit self) {
   expect reading(@plant, :running) == 0b0001
 }
 
-test "the rules hold under mistreatment, and the plant recovers once it stops" {
-  var rng = random.new(each(0..40)), watcher = Watcher {}
+// Mistreats a new plant a thousand times. Where odds are given, one time in that many begins with a
+// new least run time, or a new order.
+fn mistreated(seed: Int, least_run_odds: Int? = none, order_odds: Int? = none) -> Watcher {
+  var rng = random.new(seed), watcher = Watcher {}
   for _ in 0..1000 {
+    if least_run_odds is some(odds) and rng.below(odds) == 0 {
+      watcher.plant.least_run_time = u16(rng.below(1 + rng.below(3601)))
+    }
+
+    if order_odds is some(odds) and rng.below(odds) == 0 {
+      watcher.give_order(u8(rng.below(16)), u16(rng.below(900)))
+    }
+
     watcher.mistreat(edit rng)
     watcher.check_readings()
+    watcher.statuses.add(reading(watcher.plant, :order_status))
   }
 
+  watcher
+}
+
+test "the rules hold under mistreatment, and the plant recovers once it stops" {
+  var watcher = mistreated(each(0..40))
   expect watcher.starts.sum() >= 10 and watcher.releases >= 1
   watcher.expect_recovery()
 }
 
 test "the rules hold under any orders too, and the plant recovers once its controller dies" {
-  var rng = random.new(each(0..20)), watcher = Watcher {}, statuses = Set<Int>()
-  for _ in 0..1000 {
-    if rng.below(8) == 0 { watcher.give_order(u8(rng.below(16)), u16(rng.below(900))) }
-    watcher.mistreat(edit rng)
-    watcher.check_readings()
-    statuses.add(reading(watcher.plant, :order_status))
-  }
-
-  expect statuses.has(followed) and statuses.size >= 3
+  var watcher = mistreated(each(0..20), order_odds: 8)
+  expect watcher.statuses.has(followed) and watcher.statuses.size >= 3
   watcher.expect_recovery()
 }
 
 test "the rules hold under any least run times too, and the plant recovers" {
-  var rng = random.new(each(0..20)), watcher = Watcher {}
-  for _ in 0..1000 {
-    if rng.below(8) == 0 {
-      watcher.plant.least_run_time = u16(rng.below(1 + rng.below(3601)))
-    }
-
-    if rng.below(16) == 0 { watcher.give_order(u8(rng.below(16)), u16(rng.below(900))) }
-    watcher.mistreat(edit rng)
-    watcher.check_readings()
-  }
-
+  var watcher = mistreated(each(0..20), least_run_odds: 8, order_odds: 16)
   expect watcher.starts.sum() >= 10
   watcher.expect_recovery()
 }
