@@ -1,5 +1,6 @@
 // The plant's rules, for the prover. Each part in rules/ has one subject, and this file has the
-// terms that they share. Most rules compare the machines before and after a change.
+// terms that they share. NOTES.md names the part for each rule that must always hold. Most rules
+// compare the machines before and after a change.
 //
 // The rules look at each chiller directly, and call none of Sequencer's methods, so that one slip
 // can't change both the code and its check. They do use the other types' methods, such as
