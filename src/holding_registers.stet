@@ -50,13 +50,15 @@ pub fn write(edit simulation: Simulation, start: u16, values: [u16]) fails Excep
   // Modbus reports a bad address ahead of a bad value.
   registers = List.filled_by(values.size, i => register_at(start + i))
   for i, register in registers {
+    // Each claim holds for the values that have been written so far.
     invariant simulation.plant.has_only_ticked(old simulation.plant, seconds_in(start, values[..i]))
     invariant holds(old simulation, simulation, start, values[..i])
     invariant are_valid(start, values[..i])
 
+    prove Int(register) == start + i
+
     // No time has passed yet when the heat or the weather is set, and none passes after an order or
     // a least run time is.
-    prove Int(register) == start + i
     prove if start + i <= address_of(:advance) {
       seconds_in(start, values[..i]) == 0
         and simulation.plant.order == old simulation.plant.order
