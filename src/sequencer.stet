@@ -119,8 +119,7 @@ pub fn Sequencer.tick(
   if starter is not none { @start_gap_left = start_gap }
 
   for id in 0..chiller_count {
-    command: Command = if starter == id { :run } else if needed.has(id) { :prepare } else { :stop }
-    @chillers[id].tick(command, least_run_time)
+    @chillers[id].tick(command_for(id, needed, starter), least_run_time)
   }
 
   // Each chiller did as it was told, so the handover only depends on which were needed.
@@ -128,7 +127,16 @@ pub fn Sequencer.tick(
     rules.obeys((old self).chillers[id], @chillers[id], needed.has(id))
   }
 
+  // A wait for the target shortens because each chiller gained ground under its own command.
+  prove every id: ChillerId {
+    rules.gains_ground((old self).chillers[id], @chillers[id], command_for(id, needed, starter))
+  }
+
   proof rules.following_hands_over(old self, self, target, needed_capacity)
+}
+
+fn command_for(id: ChillerId, needed: Lineup, starter: ChillerId?) -> Command {
+  if starter == id { :run } else if needed.has(id) { :prepare } else { :stop }
 }
 
 fn Sequencer.is_needed(self, id: ChillerId, target: Lineup, needed_capacity: Int) -> Bool {
